@@ -1,0 +1,163 @@
+// Reads a site file, whose format is in README.md. A name may be used above the line that declares
+// it.
+import ./names { Names }
+import ./site {
+  Budget, Cable, CableEnd, Medium, Port, PortPower, Rating, Site, Switch, SwitchId, Tent, TentId,
+  Watts,
+}
+import ./statements { Keyword, Mistake, Statement, read_all }
+
+// A switch sets power aside by a device's PoE class, whatever the device really draws.
+const class_powers: List<PortPower> = [4, 7, 15.4, 30, 45, 60, 75, 90]
+
+type PortNumber = Int where 0 <= it <= 999
+
+type Model { name: Text, budget: Budget, ports: List<Port> = [] }
+
+pub fn parse(text: Str) -> Site {
+  statements = read_all(text)
+  tents = read_tents(statements)
+  switches = read_switches(statements)
+  cables = read_cables(statements, switches)
+  Site { title: read_title(statements), tents, switches, cables }
+}
+
+fn only(statements: [Statement], keyword: Keyword) -> List<Statement> {
+  statements.filter(statement => statement.keyword == keyword)
+}
+
+// Each `child` statement, with the position of the nearest `parent` above it among all the parents.
+fn children(statements: [Statement], parent: Keyword, child: Keyword) -> List<(Size, Statement)> {
+  var found = List<(Size, Statement)>(), parent_count = 0
+  for statement in statements {
+    if statement.keyword == parent { parent_count += 1 }
+    if statement.keyword != child { continue }
+    if parent_count == 0 {
+      fail statement.mistake("this line belongs below a {parent.name}")
+    }
+
+    found.push((parent_count - 1, statement))
+  }
+
+  found
+}
+
+fn checked_title(statement: Statement, title: Str) -> Text {
+  if title.is_blank() or title.chars.any(char => char.is_unsafe_to_print()) {
+    fail statement.mistake("a title can't be blank or have control characters")
+  }
+
+  title
+}
+
+fn read_title(statements: [Statement]) -> Text {
+  match only(statements, :festival) {
+    [] => fail Mistake { line: 1, message: "the file needs a line such as: festival \"My Fair\"" }
+    [festival] => checked_title(festival, festival.subject)
+    [_, second, ..] => fail second.mistake("there's already a festival line")
+  }
+}
+
+fn read_tents(statements: [Statement]) -> List<Tent> {
+  _ = Names.of(statements, :tent)
+  only(statements, :tent).map(tent => {
+    Tent { name: tent.subject, title: checked_title(tent, tent.option("title") else tent.subject) }
+  })
+}
+
+fn read_medium(statement: Statement) -> Medium {
+  if statement.has_flag("fiber") { :fiber } else { :copper }
+}
+
+fn read_rating(statement: Statement) -> Rating {
+  medium = read_medium(statement)
+  text = statement.option("poe") else return Rating { medium, power: 0 }
+  if medium == :fiber { fail statement.mistake("fiber can't carry power") }
+  watts = Watts.read(text)
+  power = class_powers.first_where(each => watts == each) else fail statement.mistake(
+    "poe= is the watts of a PoE class: 4, 7, 15.4, 30, 45, 60, 75 or 90"
+  )
+
+  Rating { medium, power }
+}
+
+fn port_number(digits: Str) -> PortNumber? { PortNumber.of(try digits.parse_digits(10)) }
+
+// "Gi1/0/1-3" stands for Gi1/0/1, Gi1/0/2 and Gi1/0/3.
+fn port_names(range: Str) -> List<Text>? {
+  (start, end) = range.cut_last('-')
+  if start.get(0)?.is_letter() != true { return none }
+  if not start.bytes.all(byte => byte.is_letter() or byte.is_digit() or byte == '/') { return none }
+  prefix_size = 1 + try start.bytes.find_last_where(byte => not byte.is_digit())
+  first = try port_number(start[prefix_size..])
+  last = if end is some(digits) { try port_number(digits) } else { first }
+  if last < first { return none }
+  List.filled_by(last - first + 1, offset => "{start[..prefix_size]}{first + offset}")
+}
+
+fn read_budget(model: Statement) -> Budget {
+  text = model.option("budget") else return 0
+  if Watts.read(text) is not some(watts) or watts < 0 {
+    fail model.mistake("budget= is a number of watts, such as 370 or 123.2")
+  }
+
+  watts
+}
+
+fn read_models(statements: [Statement]) -> List<Model> {
+  var models =
+    only(statements, :model).map(model => Model { name: model.subject, budget: read_budget(model) })
+  for (position, statement) in children(statements, :model, :ports) {
+    edit model = models[position]
+    rating = read_rating(statement)
+    names = port_names(statement.subject)
+      else fail statement.mistake("write ports as in Gi1/0/9 or Gi1/0/1-8, with numbers up to 999")
+    for name in names {
+      if model.ports.any(port => port.name.equals_no_case_ascii(name)) {
+        fail statement.mistake("model {model.name} already has a port {name}")
+      }
+
+      model.ports.push(Port { name, rating })
+    }
+  }
+
+  models
+}
+
+fn read_switches(statements: [Statement]) -> List<Switch> {
+  model_names = Names.of(statements, :model)
+  models = read_models(statements)
+  children(statements, :tent, :switch).map(((tent, switch)) => {
+    model = models[model_names.find(switch, switch.required("model"))]
+    Switch {
+      name: switch.subject,
+      tent: TentId(tent),
+      model: model.name,
+      budget: model.budget,
+      ports: model.ports,
+    }
+  })
+}
+
+// The port that this option chooses, if the statement has it.
+fn read_port(statement: Statement, option: Str, switch: Switch) -> Size? {
+  name = try statement.option(option)
+  switch.ports.find_where(port => port.name.equals_no_case_ascii(name))
+    else fail statement.mistake("switch {switch.name} has no port \"{name}\"")
+}
+
+fn read_cable_end(cable: Statement, side: Str, names: Names, switches: [Switch]) -> CableEnd {
+  switch = names.find(cable, cable.required(side))
+  CableEnd { switch: SwitchId(switch), port: read_port(cable, "{side}-port", switches[switch]) }
+}
+
+fn read_cables(statements: [Statement], switches: [Switch]) -> List<Cable> {
+  _ = Names.of(statements, :cable)
+  switch_names = Names.of(statements, :switch)
+  only(statements, :cable).map(cable => {
+    from = read_cable_end(cable, "from", switch_names, switches)
+    to = read_cable_end(cable, "to", switch_names, switches)
+    if from.switch == to.switch { fail cable.mistake("a cable joins two different switches") }
+    Cable { name: cable.subject, medium: read_medium(cable), from, to }
+  })
+}
