@@ -6,11 +6,16 @@ pub type Watts = Decimal(1)
 pub type PortPower = Watts where 0 <= it <= 90
 pub type Budget = Watts where it >= 0
 
+// Switches keep 1 and 1002 to 1005 for themselves.
+pub type Vlan = Int where 2 <= it <= 4094, not 1002 <= it <= 1005
+
 pub type Medium = copper | fiber
 
 pub type TentId = index of Site.tents
 pub type SwitchId = index of Site.switches
 pub type CableId = index of Site.cables
+pub type NetworkId = index of Site.networks
+pub type DeviceId = index of Site.devices
 
 pub data Tent { name: Text, title: Text }
 
@@ -23,6 +28,37 @@ pub data Switch { name: Text, tent: TentId, model: Text, budget: Budget, ports: 
 pub data CableEnd { switch: SwitchId, port: Size? }
 pub data Cable { name: Text, medium: Medium, from: CableEnd, to: CableEnd }
 
-pub data Site { title: Text, tents: List<Tent>, switches: List<Switch>, cables: List<Cable> }
+pub data Network {
+  name: Text,
+  vlan: Vlan,
+  gateway: DeviceId,    // What the network's other devices have to reach.
+  home: SwitchId,       // The gateway's switch.
+  is_management: Bool,  // Whether every switch is on this network itself.
+}
+
+pub data Kind {
+  name: Text,
+  needs: Rating,
+  networks: List<NetworkId>,
+  untagged: NetworkId?,  // One of `networks`. The rest are tagged.
+  is_card_reader: Bool,
+}
+
+pub data Device {
+  name: Text,
+  kind: Kind,
+  tent: TentId,
+  switches: List<SwitchId>,  // Those that it may be plugged into.
+  port: Size?,               // If the technician chose a port, there's only one switch.
+}
+
+pub data Site {
+  title: Text,
+  tents: List<Tent>,
+  switches: List<Switch>,
+  cables: List<Cable>,
+  networks: List<Network>,
+  devices: List<Device>,
+}
 
 pub fn show_watts(watts: Watts) -> Text { "{watts.text().without_trailing_zeros()} W" }

@@ -2,8 +2,8 @@
 // it.
 import ./names { Names }
 import ./site {
-  Budget, Cable, CableEnd, Medium, Port, PortPower, Rating, Site, Switch, SwitchId, Tent, TentId,
-  Watts,
+  Budget, Cable, CableEnd, Device, DeviceId, Kind, Medium, Network, NetworkId, Port, PortPower,
+  Rating, Site, Switch, SwitchId, Tent, TentId, Vlan, Watts,
 }
 import ./statements { Keyword, Mistake, Statement, read_all }
 
@@ -11,6 +11,7 @@ import ./statements { Keyword, Mistake, Statement, read_all }
 const class_powers: List<PortPower> = [4, 7, 15.4, 30, 45, 60, 75, 90]
 
 type PortNumber = Int where 0 <= it <= 999
+type DeviceCount = Int where 1 <= it <= 9999
 
 type Model { name: Text, budget: Budget, ports: List<Port> = [] }
 
@@ -19,7 +20,9 @@ pub fn parse(text: Str) -> Site {
   tents = read_tents(statements)
   switches = read_switches(statements)
   cables = read_cables(statements, switches)
-  Site { title: read_title(statements), tents, switches, cables }
+  (devices, device_names) = read_devices(statements, switches)
+  networks = read_networks(statements, devices, device_names)
+  Site { title: read_title(statements), tents, switches, cables, networks, devices }
 }
 
 fn only(statements: [Statement], keyword: Keyword) -> List<Statement> {
@@ -160,4 +163,110 @@ fn read_cables(statements: [Statement], switches: [Switch]) -> List<Cable> {
     if from.switch == to.switch { fail cable.mistake("a cable joins two different switches") }
     Cable { name: cable.subject, medium: read_medium(cable), from, to }
   })
+}
+
+fn read_kind(kind: Statement, network_names: Names) -> Kind {
+  untagged = kind.option("network").map(name => NetworkId(network_names.find(kind, name)))
+  var networks: List<NetworkId> = if untagged is some(network) { [network] } else { [] }
+  if kind.option("tagged") is some(names) {
+    for name in names.split(',') {
+      network = NetworkId(network_names.find(kind, name))
+      if networks.has(network) { fail kind.mistake("network {name} is given twice") }
+      networks.push(network)
+    }
+  }
+
+  if networks.is_empty() {
+    fail kind.mistake("kind {kind.subject} needs network= or tagged=")
+  }
+
+  is_card_reader = kind.has_flag("card-reader")
+  Kind { name: kind.subject, needs: read_rating(kind), networks, untagged, is_card_reader }
+}
+
+// `device till count=2` stands for till-1 and till-2.
+fn counted_names(device: Statement) -> List<Text> {
+  text = device.option("count") else return [device.subject]
+  if text.to_int() is not some(number) or DeviceCount.of(number) is not some(count) {
+    fail device.mistake("count= is a number from 1 to 9999")
+  }
+
+  List.filled_by(count, index => "{device.subject}-{index + 1}")
+}
+
+fn allowed_switches(
+  device: Statement,
+  tent: TentId,
+  switches: [Switch],
+  switch_names: Names,
+) -> List<SwitchId> {
+  if device.option("switch") is some(name) { return [SwitchId(switch_names.find(device, name))] }
+  var allowed = List<SwitchId>()
+  for position, switch in switches {
+    if switch.tent == tent { allowed.push(SwitchId(position)) }
+  }
+
+  if allowed.is_empty() {
+    fail device.mistake("this tent has no switch: add one, or name another tent's with switch=")
+  }
+
+  if allowed.size > 1 and device.option("port") is not none {
+    fail device.mistake("this tent has several switches, so port= needs switch=")
+  }
+
+  allowed
+}
+
+fn read_devices(statements: [Statement], switches: [Switch]) -> (List<Device>, Names) {
+  network_names = Names.of(statements, :network)
+  switch_names = Names.of(statements, :switch)
+  kind_names = Names.of(statements, :kind)
+  kinds = only(statements, :kind).map(kind => read_kind(kind, network_names))
+  var devices = List<Device>(), names = Names(:device)
+  for (position, device) in children(statements, :tent, :device) {
+    tent = TentId(position)
+    kind = kinds[kind_names.find(device, device.required("kind"))]
+    allowed = allowed_switches(device, tent, switches, switch_names)
+    port = read_port(device, "port", switches[Int(allowed[0])])
+    for name in counted_names(device) {
+      names.declare(device, name)
+      devices.push(Device { name, kind, tent, switches: allowed, port })
+    }
+  }
+
+  (devices, names)
+}
+
+fn read_vlan(network: Statement) -> Vlan {
+  if network.required("vlan").to_int() is some(number) and Vlan.of(number) is some(vlan) {
+    return vlan
+  }
+
+  fail network.mistake("vlan= is a number from 2 to 4094, and not 1002 to 1005")
+}
+
+fn read_networks(statements: [Statement], devices: [Device], device_names: Names) -> List<Network> {
+  var networks = List<Network>()
+  for position, network in only(statements, :network) {
+    vlan = read_vlan(network)
+    if networks.first_where(other => other.vlan == vlan) is some(other) {
+      fail network.mistake("VLAN {vlan} already belongs to network {other.name}")
+    }
+
+    gateway = DeviceId(device_names.find(network, network.required("gateway")))
+    device = devices[Int(gateway)]
+    if not device.kind.networks.has(NetworkId(position)) {
+      fail network.mistake(
+        "gateway {device.name} isn't on this network: add it to kind {device.kind.name}"
+      )
+    }
+
+    [home] = device.switches
+      else fail network.mistake("gateway {device.name} has a choice of switches: give it switch=")
+
+    is_management = network.has_flag("management")
+    networks.push(Network { name: network.subject, vlan, gateway, home, is_management })
+  }
+
+  networks
 }

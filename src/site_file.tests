@@ -4,10 +4,16 @@ const base = """
   model edge budget=123.2
     ports Gi0/9-11 poe=15.4
     ports Te1/1 fiber
+  network staff vlan=10 gateway=router management
+  network pay vlan=20 gateway=router
+  kind router network=staff tagged=pay
+  kind reader network=pay poe=7 card-reader
   tent office
     switch core model=edge
+    device router kind=router port=Gi0/10
   tent bar title="Main Bar"
     switch bar-1 model=edge
+    device till kind=reader count=2
   """
 
 // The message for `base` with these lines after it. It has to name the last of them.
@@ -67,4 +73,56 @@ test "a switch or a cable refers to things that exist" {
   expect complaint("cable c from=core to=core") == "a cable joins two different switches"
   expect complaint("cable c from=core to=bar-1 from-port=Gi0/1")
     == "switch core has no port \"Gi0/1\""
+}
+
+test "networks and devices are read" {
+  site = parse(base)
+  expect site.devices.map(device => device.name) == ["router", "till-1", "till-2"]
+  router = site.devices[0]
+  expect router.port == 1 and not router.kind.is_card_reader
+  expect router.kind.networks == [NetworkId(0), NetworkId(1)]
+  expect router.kind.untagged == NetworkId(0)
+  till = site.devices[2]
+  expect till.switches == [SwitchId(1)] and till.kind.is_card_reader and till.kind.needs.power == 7
+  expect site.networks[0].is_management
+  expect site.networks[1] == Network {
+    name: "pay",
+    vlan: 20,
+    gateway: DeviceId(0),
+    home: SwitchId(0),
+    is_management: false,
+  }
+}
+
+test "a device may use any switch in its tent, or the one that it names" {
+  site = parse("{base}\nswitch bar-2 model=edge\ntent booth\ndevice a kind=reader switch=core")
+  expect site.devices[1].switches == [SwitchId(1), SwitchId(2)]
+  expect site.devices[3].switches == [SwitchId(0)] and site.devices[3].tent == TentId(2)
+  expect complaint("tent booth\ndevice a kind=reader").starts_with("this tent has no switch")
+  expect complaint("switch bar-2 model=edge\ndevice a kind=reader port=Gi0/9")
+    == "this tent has several switches, so port= needs switch="
+}
+
+test "kinds and devices are checked" {
+  expect complaint("kind k poe=4") == "kind k needs network= or tagged="
+  expect complaint("kind k network=pay tagged=staff,pay") == "network pay is given twice"
+  expect complaint("kind k tagged=pay,") == "there's no network \"\""
+  expect complaint("device till-2 kind=reader") == "there's already a device till-2"
+  expect complaint("device a kind=reader count={each("0", "10000", "two")}")
+    == "count= is a number from 1 to 9999"
+}
+
+test "a network has a VLAN of its own, and a gateway whose switch is known" {
+  expect complaint("network n gateway=router vlan={each("1", "1002", "1005", "4095", "x")}")
+    .starts_with("vlan= is a number")
+  expect complaint("network n gateway=router vlan=20") == "VLAN 20 already belongs to network pay"
+  expect complaint("network n gateway=router vlan=2")
+    == "gateway router isn't on this network: add it to kind router"
+  expect complaint("""
+    switch bar-2 model=edge
+    kind desk network=n
+    device desk kind=desk
+    network n gateway=desk vlan=4094
+    """)
+    == "gateway desk has a choice of switches: give it switch="
 }
