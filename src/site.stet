@@ -61,4 +61,6 @@ pub data Site {
   devices: List<Device>,
 }
 
+pub fn Site.cable_ids(self) -> List<CableId> { List.filled_by(@cables.size, at => CableId(at)) }
+
 pub fn show_watts(watts: Watts) -> Text { "{watts.text().without_trailing_zeros()} W" }

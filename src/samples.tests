@@ -1,0 +1,44 @@
+// Sites for tests, and a plain way to tell what's connected in them.
+import ./site { CableId, Site, SwitchId }
+import ./site_file
+
+// With so few switches, generated cables often form rings and run side by side.
+pub type Spot = Int where 0 <= it < 7
+pub data Link { from: Spot, to: Spot } where from != to
+
+// Switches s0, s1 and so on, each in its own tent, and cables c0, c1 and so on.
+pub fn wired(switch_count: Int, links: [(Int, Int)]) -> Site {
+  var text = "festival Test\nmodel m\nports Gi0/1-48\n"
+  for at in 0..switch_count { text += "tent t{at}\nswitch s{at} model=m\n" }
+  for at, (from, to) in links { text += "cable c{at} from=s{from} to=s{to}\n" }
+  site_file.parse(text)
+}
+
+pub fn wired_by(links: [Link]) -> Site {
+  wired(7, links.map(link => (Int(link.from), Int(link.to))))
+}
+
+// The cables that join s0 to s1, s1 to s2 and so on.
+pub fn chain(switch_count: Int) -> List<(Int, Int)> {
+  List.filled_by(switch_count - 1, at => (at, at + 1))
+}
+
+pub fn ring(switch_count: Int) -> List<(Int, Int)> { chain(switch_count) + [(switch_count - 1, 0)] }
+
+// The fewest of these cables that it takes to get from one switch to another.
+pub fn distance(site: Site, cables: [CableId], start: SwitchId, goal: SwitchId) -> Int? {
+  var queue = Deque<(SwitchId, Int)>(), seen = Set.of([start])
+  queue.push_back((start, 0))
+  while queue.pop_front() is some((at, hops)) {
+    if at == goal { return hops }
+    for id in cables {
+      ends = [site.cables[id].from.switch, site.cables[id].to.switch]
+      if not ends.has(at) { continue }
+      for end in ends {
+        if seen.add(end) { queue.push_back((end, hops + 1)) }
+      }
+    }
+  }
+
+  none
+}
