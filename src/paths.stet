@@ -35,14 +35,12 @@ pub type Paths { reached: SideTable<SwitchId, Bool>, steps: SideTable<SwitchId, 
 
 pub fn Paths.reaches(self, switch: SwitchId) -> Bool { @reached.get(switch) == true }
 
-// The cables on the path to a switch, from that switch back to the start.
-pub fn Paths.cables_to(self, goal: SwitchId) -> List<CableId> {
-  require @reaches(goal)
-
-  var cables = List<CableId>(), at = goal
-  while @steps[at] is some(step) {
-    cables.push(step.cable)
-    at = step.previous
+// The cables on the paths to these switches. One that isn't reached has no path, and adds none.
+pub fn Paths.cables_to(self, goals: [SwitchId]) -> Set<CableId> {
+  var cables = Set<CableId>()
+  for goal in goals {
+    var at = goal
+    while @steps[at] is some(step) and cables.add(step.cable) { at = step.previous }
   }
 
   cables

@@ -13,14 +13,15 @@ test "each path is unbroken, avoids the cut and is as short as any" (
   expect paths.reaches(SwitchId(goal)) == (hops is not none)
   if hops is none { return }
 
-  path = paths.cables_to(SwitchId(goal))
+  path = paths.cables_to([SwitchId(goal)]).keys()
   expect path.size == hops and not path.has(CableId(cut))
   expect distance(site, path, SwitchId(start), SwitchId(goal)) == hops
 }
 
 test "the earlier of two cables is used" {
   site = wired(2, [(1, 0), (0, 1)])
-  expect search(site, site.cable_ids(), none, SwitchId(0)).cables_to(SwitchId(1)) == [CableId(0)]
+  expect search(site, site.cable_ids(), none, SwitchId(0)).cables_to([SwitchId(1)]).keys()
+    == [CableId(0)]
 }
 
 test "a path ends after 39 cables" {
