@@ -10,6 +10,7 @@ pub type Budget = Watts where it >= 0
 pub type Vlan = Int where 2 <= it <= 4094, not 1002 <= it <= 1005
 
 pub type Medium = copper | fiber
+pub type Side = from | to
 
 pub type TentId = index of Site.tents
 pub type SwitchId = index of Site.switches
@@ -59,6 +60,24 @@ pub data Site {
   cables: List<Cable>,
   networks: List<Network>,
   devices: List<Device>,
+}
+
+// The site is described well, but its equipment can't do what's asked.
+pub data Unplannable { message: Text }
+
+pub fn Rating.serves(self, needs: Rating) -> Bool {
+  @medium == needs.medium and @power >= needs.power
+}
+
+pub fn Rating.describe(self) -> Text {
+  if @power == 0 { "{@medium.name} port" } else { "{@medium.name} port with {show_watts(@power)}" }
+}
+
+pub fn Cable.end(self, side: Side) -> CableEnd {
+  match side {
+    :from => @from
+    :to => @to
+  }
 }
 
 pub fn Site.cable_ids(self) -> List<CableId> { List.filled_by(@cables.size, at => CableId(at)) }

@@ -1,0 +1,176 @@
+// What's plugged into which port. This is the only module that hands out ports and power.
+import ./site { Budget, CableId, DeviceId, Rating, Side, Site, SwitchId, Unplannable, show_watts }
+
+pub type Plug = device(DeviceId) | cable(CableId, Side)
+
+// `port` is a position in the switch's ports.
+pub data Socket { switch: SwitchId, port: Size }
+
+pub type Patching {
+  pub readonly site: Frozen<Site>,
+  pub readonly sockets: Map<Plug, Socket>,
+  pub readonly plugs: Map<Socket, Plug>,
+  pub readonly spare_power: SideTable<SwitchId, Budget>,
+}
+  // A plug is in one port, and a port holds one plug.
+  claim every plug, socket in @sockets { @plugs.get(socket) == plug }
+  claim every socket, plug in @plugs { @sockets.get(plug) == socket }
+
+  // Each port suits what's plugged into it.
+  claim every plug, socket in @sockets { suits(@site, plug, socket) }
+
+  // No switch is over its power budget.
+  claim @spare_power.items.size == @site.switches.size
+  claim every at, switch in @site.switches {
+    load(@site, @plugs, at) <= switch.budget.units
+      and load(@site, @plugs, at) + @spare_power.items[at].units == switch.budget.units
+  }
+
+pub spec fn suits(site: Site, plug: Plug, socket: Socket) -> Bool {
+  switch = site.switches.get(Int(socket.switch)) else return false
+  port = switch.ports.get(socket.port) else return false
+  match plug {
+    :device(id) => {
+      device = site.devices.get(Int(id)) else return false
+      device.switches.has(socket.switch)
+        and (device.port is none or device.port == socket.port)
+        and port.rating.medium == device.kind.needs.medium
+        and port.rating.power >= device.kind.needs.power
+    }
+    :cable(id, side) => {
+      cable = site.cables.get(Int(id)) else return false
+      end = if side == :from { cable.from } else { cable.to }
+      end.switch == socket.switch
+        and (end.port is none or end.port == socket.port)
+        and port.rating.medium == cable.medium
+    }
+  }
+}
+
+// The power that the devices on a switch need, in tenths of a watt.
+pub spec fn load(site: Site, plugs: Map<Socket, Plug>, switch: Int) -> Int {
+  plugs.entry_list().sum(entry => {
+    if Int(entry.key.switch) == switch
+        and entry.value is :device(id)
+        and site.devices.get(Int(id)) is some(device) {
+      device.kind.needs.power.units
+    } else {
+      0
+    }
+  })
+}
+
+pub fn Plug.describe(self, site: Site) -> Text {
+  match self {
+    :device(id) => "device {site.devices[id].name}"
+    :cable(id, _) => "cable {site.cables[id].name}"
+  }
+}
+
+fn Plug.needs(self, site: Site) -> Rating {
+  match self {
+    :device(id) => site.devices[id].kind.needs
+    :cable(id, _) => Rating { medium: site.cables[id].medium, power: 0 }
+  }
+}
+
+// The port that the technician chose, if any.
+pub fn Plug.pinned_port(self, site: Site) -> Size? {
+  match self {
+    :device(id) => site.devices[id].port
+    :cable(id, side) => site.cables[id].end(side).port
+  }
+}
+
+fn Plug.may_use(self, site: Site, switch: SwitchId) -> Bool {
+  match self {
+    :device(id) => site.devices[id].switches.has(switch)
+    :cable(id, side) => site.cables[id].end(side).switch == switch
+  }
+}
+
+pub fn Patching.new(take site: Frozen<Site>) -> Patching {
+  claim result.site == old site and result.sockets.is_empty()
+
+  spare_power = SideTable<SwitchId, Budget> { items: site.switches.map(switch => switch.budget) }
+  Patching { site, sockets: Map(), plugs: Map(), spare_power }
+}
+
+pub fn Patching.socket_of(self, plug: Plug) -> Socket {
+  @sockets.get(plug) else panic("it has been plugged in")
+}
+
+pub fn Patching.is_free(self, socket: Socket) -> Bool { not @plugs.has(socket) }
+
+// The weakest free port that will do. That leaves room for as much as any other choice would, so
+// the order in which things are plugged in never decides whether they fit. Devices fill a switch
+// from its first port and cables from its last, so that a new device doesn't move a cable.
+fn Patching.best_port(self, plug: Plug, switch: SwitchId) -> Size? {
+  claim if result is some(port) {
+    @is_free(Socket { switch, port })
+      and port < @site.switches[switch].ports.size
+      and @site.switches[switch].ports[port].rating.serves(plug.needs(@site))
+  }
+
+  ports = @site.switches[switch].ports
+  needs = plug.needs(@site)
+  var best: Size? = none
+  for port in 0..ports.size {
+    rating = ports[port].rating
+    if not rating.serves(needs) or not @is_free(Socket { switch, port }) { continue }
+    if best is some(rival) {
+      rival_power = ports[rival].rating.power
+      if rating.power > rival_power { continue }
+      if rating.power == rival_power and plug is :device(_) { continue }
+    }
+
+    best = port
+  }
+
+  best
+}
+
+fn Patching.refusal(self, plug: Plug, switch: SwitchId, reason: Str) -> Unplannable {
+  name = @site.switches[switch].name
+  Unplannable { message: "{plug.describe(@site)} doesn't fit on switch {name}: {reason}" }
+}
+
+// Plug in everything that has a pinned port first, or another plug may have taken that port.
+pub fn Patching.plug_in(edit self, plug: Plug, switch: SwitchId) {
+  require not @sockets.has(plug), plug.may_use(@site, switch)
+  claim @site == old @site
+  claim if succeeds {
+    @sockets.get(plug) is some(socket) and socket.switch == switch
+  }
+
+  claim every other: Plug {
+    other == plug or @sockets.get(other) == (old @sockets).get(other)
+  }
+
+  needs = plug.needs(@site)
+  port = plug.pinned_port(@site)
+    else @best_port(plug, switch)
+    else fail @refusal(plug, switch, "it has no free {needs.describe()}")
+  socket = Socket { switch, port }
+  offered = @site.switches[switch].ports[port]
+  if not offered.rating.serves(needs) {
+    fail @refusal(plug, switch, "{offered.name} isn't a {needs.describe()}")
+  }
+
+  if @plugs.get(socket) is some(other) {
+    fail @refusal(plug, switch, "{offered.name} is taken by {other.describe(@site)}")
+  }
+
+  spare = @spare_power[switch]
+  if needs.power > spare {
+    fail @refusal(
+      plug,
+      switch,
+      "it needs {show_watts(needs.power)}, and only {show_watts(spare)} of the power budget is left",
+    )
+  }
+
+  @spare_power[switch] = spare - needs.power
+  @sockets[plug] = socket
+  @plugs[socket] = plug
+}
