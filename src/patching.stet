@@ -75,7 +75,7 @@ fn Plug.needs(self, site: Site) -> Rating {
 }
 
 // The port that the technician chose, if any.
-pub fn Plug.pinned_port(self, site: Site) -> Size? {
+fn Plug.pinned_port(self, site: Site) -> Size? {
   match self {
     :device(id) => site.devices[id].port
     :cable(id, side) => site.cables[id].end(side).port
@@ -135,18 +135,17 @@ fn Patching.refusal(self, plug: Plug, switch: SwitchId, reason: Str) -> Unplanna
   Unplannable { message: "{plug.describe(@site)} doesn't fit on switch {name}: {reason}" }
 }
 
-// Plug in everything that has a pinned port first, or another plug may have taken that port.
+// Does nothing if it's plugged in already. Plug in everything that has a pinned port first, or
+// another plug may have taken that port.
 pub fn Patching.plug_in(edit self, plug: Plug, switch: SwitchId) {
-  require not @sockets.has(plug), plug.may_use(@site, switch)
   claim @site == old @site
-  claim if succeeds {
-    @sockets.get(plug) is some(socket) and socket.switch == switch
-  }
-
+  claim if succeeds { @sockets.has(plug) }
   claim every other: Plug {
     other == plug or @sockets.get(other) == (old @sockets).get(other)
   }
 
+  if @sockets.has(plug) { return }
+  if not plug.may_use(@site, switch) { panic("a plug is only offered one of its own switches") }
   needs = plug.needs(@site)
   port = plug.pinned_port(@site)
     else @best_port(plug, switch)

@@ -82,4 +82,14 @@ pub fn Cable.end(self, side: Side) -> CableEnd {
 
 pub fn Site.cable_ids(self) -> List<CableId> { List.filled_by(@cables.size, at => CableId(at)) }
 
+pub fn Site.device_ids(self) -> List<DeviceId> { List.filled_by(@devices.size, at => DeviceId(at)) }
+
+pub fn Site.switch_ids(self) -> List<SwitchId> {
+  List.filled_by(@switches.size, at => SwitchId(at))
+}
+
+pub fn Site.switches_in(self, tent: TentId) -> List<SwitchId> {
+  @switch_ids().filter(id => @switches[id].tent == tent)
+}
+
 pub fn show_watts(watts: Watts) -> Text { "{watts.text().without_trailing_zeros()} W" }

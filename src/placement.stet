@@ -1,0 +1,169 @@
+// Decides which switch each device goes on, and plugs everything in.
+import ./packing { Item, Room, Shortage }
+import ./patching { Patching, Socket }
+import ./paths { search }
+import ./site { CableId, Device, DeviceId, Rating, Side, Site, SwitchId, Unplannable, show_watts }
+
+pub spec fn is_complete(patching: Patching) -> Bool {
+  has_every_cable(patching) and every id: DeviceId {
+    if Int(id) < patching.site.devices.size { patching.sockets.has(:device(id)) }
+  }
+}
+
+pub spec fn has_every_cable(patching: Patching) -> Bool {
+  every id: CableId {
+    if Int(id) < patching.site.cables.size {
+      patching.sockets.has(:cable(id, :from)) and patching.sockets.has(:cable(id, :to))
+    }
+  }
+}
+
+// Whatever has the least choice is plugged in first.
+pub fn place(site: Frozen<Site>) -> Patching {
+  // Every device, and each end of every cable, gets a port.
+  claim if succeeds { result.site == site and is_complete(result) }
+
+  var patching = Patching(site)
+  plug_in_pinned(edit patching)
+  for id: CableId, cable in site.cables {
+    invariant patching.site == site
+    invariant every done: CableId {
+      if Int(done) < id {
+        patching.sockets.has(:cable(done, :from)) and patching.sockets.has(:cable(done, :to))
+      }
+    }
+
+    patching.plug_in(:cable(id, :from), cable.from.switch)
+    patching.plug_in(:cable(id, :to), cable.to.switch)
+  }
+
+  for id: DeviceId, device in site.devices {
+    invariant patching.site == site and has_every_cable(patching)
+
+    if device.switches is [switch] { patching.plug_in(:device(id), switch) }
+  }
+
+  chosen = choose_switches(patching)
+  for id: DeviceId, _ in site.devices {
+    invariant patching.site == site and has_every_cable(patching)
+    invariant every done: DeviceId {
+      if Int(done) < id { patching.sockets.has(:device(done)) }
+    }
+
+    if not patching.sockets.has(:device(id)) { patching.plug_in(:device(id), chosen[id]) }
+  }
+
+  patching
+}
+
+fn plug_in_pinned(edit patching: Patching) {
+  claim patching.site == old patching.site
+
+  site = patching.site
+  for id: CableId, cable in site.cables {
+    for side in Side.all {
+      end = cable.end(side)
+      if end.port is not none { patching.plug_in(:cable(id, side), end.switch) }
+    }
+  }
+
+  for id: DeviceId, device in site.devices {
+    if device.port is not none { patching.plug_in(:device(id), device.switches[0]) }
+  }
+}
+
+// For each switch, how many single cuts would part it from a gateway's, or none if no cables lead
+// there at all.
+type Exposure = SideTable<SwitchId, Size?>
+
+fn exposure_from(site: Site, home: SwitchId) -> Exposure {
+  all = site.cable_ids()
+  intact = search(site, all, none, home)
+  switches = site.switch_ids()
+  var exposure =
+    Exposure.filled_by(switches, switch => if intact.reaches(switch) { 0 } else { none })
+  for cut in intact.cables_to(switches) {
+    paths = search(site, all, cut, home)
+    for switch in switches {
+      if edit exposure[switch] is some(count) and not paths.reaches(switch) { count += 1 }
+    }
+  }
+
+  exposure
+}
+
+// The switches from which a device could reach its gateways, with the least exposed first.
+fn rank_switches(
+  site: Site,
+  device: Device,
+  edit exposures: Map<SwitchId, Exposure>,
+) -> List<SwitchId> {
+  var scores = device.switches.map(switch => (switch, 0))
+  for network in device.kind.networks {
+    home = site.networks[network].home
+    exposure = exposures.get_or_insert_by(home, () => exposure_from(site, home))
+    scores = scores.filter_map(((switch, score)) => (switch, score + try exposure[switch]))
+  }
+
+  if scores.is_empty() {
+    fail Unplannable {
+      message: "device {device.name} can't reach its gateway from any switch in its tent",
+    }
+  }
+
+  scores.sorted_by(((_, score)) => score).map(((switch, _)) => switch)
+}
+
+fn room_on(patching: Patching, switch: SwitchId) -> Room {
+  var free = List<Rating>()
+  for port, offered in patching.site.switches[switch].ports {
+    if patching.is_free(Socket { switch, port }) { free.push(offered.rating) }
+  }
+
+  Room(patching.spare_power[switch], free)
+}
+
+fn explain(shortage: Shortage) -> Text {
+  match shortage {
+    :ports(needs) =>
+      "its switches run out of ports, and at least one more {needs.describe()} is needed"
+    :power(needed, spare) =>
+      "its devices need {show_watts(needed)}, and its switches have {show_watts(spare)} for them"
+    :no_arrangement =>
+      "no way of sharing its devices among its switches fits both their ports and their power"
+    :gave_up => "its devices are too tight a fit to share out: add a switch, or choose for some of them with switch="
+  }
+}
+
+// A switch for each device that isn't plugged in yet.
+fn choose_switches(patching: Patching) -> Map<DeviceId, SwitchId> {
+  site = patching.site
+  waiting = site.device_ids().filter(id => not patching.sockets.has(:device(id)))
+  var chosen = Map<DeviceId, SwitchId>(), exposures = Map<SwitchId, Exposure>()
+  for tent, group in waiting.group_by(id => site.devices[id].tent) {
+    // Card readers get first pick of the switches that have a backup path.
+    devices = group.sorted_by(id => {
+      kind = site.devices[id].kind
+      (not kind.is_card_reader, -kind.needs.power.units)
+    })
+
+    switches = site.switches_in(tent)
+    items = devices.map(id => {
+      ranked = rank_switches(site, site.devices[id], edit exposures)
+      Item {
+        needs: site.devices[id].kind.needs,
+        rooms: ranked.map(
+          switch => switches.find(switch) else panic("a choice is within one tent")
+        ),
+      }
+    })
+
+    rooms = packing.pack(switches.map(switch => room_on(patching, switch)), items) catch shortage {
+      fail Unplannable { message: "tent {site.tents[tent].name}: {explain(shortage)}" }
+    }
+
+    for at, id in devices { chosen[id] = switches[rooms[at]] }
+  }
+
+  chosen
+}
