@@ -100,6 +100,8 @@ pub fn Patching.socket_of(self, plug: Plug) -> Socket {
   @sockets.get(plug) else panic("it has been plugged in")
 }
 
+pub fn Patching.switch_of(self, device: DeviceId) -> SwitchId { @socket_of(:device(device)).switch }
+
 pub fn Patching.is_free(self, socket: Socket) -> Bool { not @plugs.has(socket) }
 
 // The weakest free port that will do. That leaves room for as much as any other choice would, so

@@ -7,11 +7,15 @@ pub type Spot = Int where 0 <= it < 7
 pub data Link { from: Spot, to: Spot } where from != to
 
 // Switches s0, s1 and so on, each in its own tent, and cables c0, c1 and so on.
-pub fn wired(switch_count: Int, links: [(Int, Int)]) -> Site {
+pub fn wiring(switch_count: Int, links: [(Int, Int)]) -> Text {
   var text = "festival Test\nmodel m\nports Gi0/1-48\n"
   for at in 0..switch_count { text += "tent t{at}\nswitch s{at} model=m\n" }
   for at, (from, to) in links { text += "cable c{at} from=s{from} to=s{to}\n" }
-  site_file.parse(text)
+  text
+}
+
+pub fn wired(switch_count: Int, links: [(Int, Int)]) -> Site {
+  site_file.parse(wiring(switch_count, links))
 }
 
 pub fn wired_by(links: [Link]) -> Site {
@@ -42,3 +46,36 @@ pub fn distance(site: Site, cables: [CableId], start: SwitchId, goal: SwitchId) 
 
   none
 }
+
+// The office, the stage and the bar are on a ring, and the gate hangs off the bar.
+pub const fair = """
+  festival "Tom & Ann's Fair"
+  network admin vlan=99 gateway=router management
+  network pay vlan=20 gateway=router
+  network sound vlan=30 gateway=desk
+  model small budget=60
+    ports Gi0/1-3 poe=30
+    ports Gi0/4
+    ports Te0/1-2 fiber
+  kind router network=admin tagged=pay
+  kind reader network=pay poe=7 card-reader
+  kind mixer network=sound
+  tent office
+    switch core model=small
+    device router kind=router
+  tent stage
+    switch stage model=small
+    device desk kind=mixer
+  tent bar title="<The> Bar"
+    switch bar model=small
+    device till kind=reader count=2
+  tent gate
+    switch gate model=small
+    device speaker kind=mixer
+  tent booth
+    device tickets kind=reader switch=gate
+  cable F1 from=core to=stage fiber
+  cable F2 from=stage to=bar fiber
+  cable F3 from=bar to=core fiber
+  cable C4 from=bar to=gate
+  """

@@ -84,6 +84,10 @@ pub fn Site.cable_ids(self) -> List<CableId> { List.filled_by(@cables.size, at =
 
 pub fn Site.device_ids(self) -> List<DeviceId> { List.filled_by(@devices.size, at => DeviceId(at)) }
 
+pub fn Site.network_ids(self) -> List<NetworkId> {
+  List.filled_by(@networks.size, at => NetworkId(at))
+}
+
 pub fn Site.switch_ids(self) -> List<SwitchId> {
   List.filled_by(@switches.size, at => SwitchId(at))
 }

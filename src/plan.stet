@@ -1,0 +1,182 @@
+// The whole plan for a site: ports, the networks on each cable, and what each cut would cost.
+import ./patching { Patching, Socket }
+import ./paths { Paths, leads, max_hops, search }
+import ./placement { is_complete, place }
+import ./routes { Members, Route, route }
+import ./site { CableId, DeviceId, NetworkId, Site, SwitchId, Unplannable }
+
+type Routes = SideTable<NetworkId, Route>
+
+pub type Plan {
+  pub readonly patching: Patching,
+  pub readonly routes: Routes,
+  pub readonly outages: SideTable<CableId, List<DeviceId>>,
+}
+  // Every device, and each end of every cable, has a port.
+  claim is_complete(@patching)
+
+  // While no cable is cut, every device is online.
+  claim lists_offline([], @patching, @routes, none)
+
+  // Each cable's outage lists exactly the devices that cutting it would take offline.
+  claim @outages.items.size == @patching.site.cables.size
+  claim every cut: CableId {
+    if @outages.get(cut) is some(lost) { lists_offline(lost, @patching, @routes, cut) }
+  }
+
+// Whether uncut cables that carry this network lead from its gateway's switch to the device's.
+pub spec fn reaches_gateway(
+  patching: Patching,
+  routes: Routes,
+  cut: CableId?,
+  device: DeviceId,
+  id: NetworkId,
+) -> Bool {
+  network = patching.site.networks.get(Int(id)) else return false
+  route = routes.get(id) else return false
+  start = patching.sockets.get(:device(network.gateway)) else return false
+  goal = patching.sockets.get(:device(device)) else return false
+  leads(patching.site, route.main + route.backup, cut, start.switch, goal.switch, max_hops)
+}
+
+// A device is offline if it loses any one of its networks.
+pub spec fn is_offline(patching: Patching, routes: Routes, cut: CableId?, id: DeviceId) -> Bool {
+  device = patching.site.devices.get(Int(id)) else return false
+  any network in device.kind.networks { not reaches_gateway(patching, routes, cut, id, network) }
+}
+
+pub spec fn lists_offline(
+  lost: [DeviceId],
+  patching: Patching,
+  routes: Routes,
+  cut: CableId?,
+) -> Bool {
+  every id: DeviceId { lost.has(id) == is_offline(patching, routes, cut, id) }
+}
+
+fn offline_devices(patching: Patching, routes: Routes, cut: CableId?) -> List<DeviceId> {
+  claim lists_offline(result, patching, routes, cut)
+
+  site = patching.site
+  var reach = SideTable<NetworkId, Paths>()
+  for id: NetworkId, network in site.networks {
+    invariant reach.items.size == id
+    invariant every done: NetworkId {
+      if reach.get(done) is some(paths) { agrees(paths, patching, routes, cut, done) }
+    }
+
+    reach.push(search(site, routes[id].cables(), cut, patching.switch_of(network.gateway)))
+  }
+
+  var lost = List<DeviceId>()
+  for id: DeviceId, device in site.devices {
+    invariant every done: DeviceId {
+      lost.has(done) == (Int(done) < id and is_offline(patching, routes, cut, done))
+    }
+
+    switch = patching.switch_of(id)
+    if device.kind.networks.any(network => not reach[network].reaches(switch)) { lost.push(id) }
+  }
+
+  lost
+}
+
+spec fn agrees(
+  paths: Paths,
+  patching: Patching,
+  routes: Routes,
+  cut: CableId?,
+  network: NetworkId,
+) -> Bool {
+  every device: DeviceId {
+    if patching.sockets.get(:device(device)) is some(socket) {
+      paths.reaches(socket.switch) == reaches_gateway(patching, routes, cut, device, network)
+    }
+  }
+}
+
+fn members_of(patching: Patching, id: NetworkId) -> Members {
+  site = patching.site
+  network = site.networks[id]
+  if network.is_management {
+    return Members { home: network.home, switches: site.switch_ids() }
+  }
+
+  var switches = Set<SwitchId>()
+  for device_id: DeviceId, device in site.devices {
+    if device.kind.networks.has(id) { switches.add(patching.switch_of(device_id)) }
+  }
+
+  Members { home: network.home, switches: switches.keys() }
+}
+
+fn route_network(patching: Patching, id: NetworkId) -> Route {
+  site = patching.site
+  members = members_of(patching, id)
+  paths = search(site, site.cable_ids(), none, members.home)
+  if members.switches.first_where(switch => not paths.reaches(switch)) is some(stranded) {
+    need = "switch {site.switches[stranded].name} needs network {site.networks[id].name}"
+    goal = "its gateway on switch {site.switches[members.home].name}"
+    fail Unplannable { message: "{need}, but no chain of up to {max_hops} cables leads to {goal}" }
+  }
+
+  route(site, members)
+}
+
+pub fn Plan.new(site: Site) -> Plan {
+  claim if succeeds { result.patching.site == site }
+
+  patching = place(Frozen.of(site))
+  routes = Routes { items: site.network_ids().map(id => route_network(patching, id)) }
+  if not offline_devices(patching, routes, none).is_empty() {
+    panic("a route reaches each switch that the cabling does")
+  }
+
+  var outages = SideTable<CableId, List<DeviceId>>()
+  for cut: CableId, _ in site.cables { outages.push(offline_devices(patching, routes, cut)) }
+  Plan { patching, routes, outages }
+}
+
+pub fn Plan.site(self) -> read Site { @patching.site }
+
+// The networks that a cable carries, in the order of the site file.
+pub fn Plan.networks_on(self, cable: CableId) -> List<NetworkId> {
+  // These are the lists that the outages were worked out from.
+  claim every id: NetworkId {
+    result.has(id) == (@routes.get(id) is some(route) and (route.main + route.backup).has(cable))
+  }
+
+  var networks = List<NetworkId>()
+  for at, route in @routes.items {
+    if route.main.has(cable) or route.backup.has(cable) { networks.push(NetworkId(at)) }
+  }
+
+  networks
+}
+
+// The networks that a port has to be set up for.
+pub fn Plan.networks_at(self, socket: Socket) -> List<NetworkId> {
+  match @patching.plugs.get(socket) {
+    some(:device(id)) => @site().devices[id].kind.networks
+    some(:cable(id, _)) => @networks_on(id)
+    none => []
+  }
+}
+
+// Both ends of a cable carry the same list of networks.
+pub proof fn ends_agree(plan: Plan, cable: CableId) {
+  require Int(cable) < plan.patching.site.cables.size
+  claim plan.patching.sockets.get(:cable(cable, :from)) is some(from)
+    and plan.patching.sockets.get(:cable(cable, :to)) is some(to)
+    and plan.networks_at(from) == plan.networks_on(cable)
+    and plan.networks_at(to) == plan.networks_on(cable)
+}
+
+pub fn Plan.lost_readers(self, cut: CableId) -> List<DeviceId> {
+  // No card reader is left out of a cable's outage.
+  claim every id: DeviceId {
+    result.has(id) == (@outages[cut].has(id) and @site().devices[id].kind.is_card_reader)
+  }
+
+  @outages[cut].filter(id => @site().devices[id].kind.is_card_reader)
+}

@@ -1,0 +1,57 @@
+import ./samples { chain, fair, ring }
+import ./site_file
+
+fn planned(text: Str) -> Plan { Plan(site_file.parse(text)) }
+
+fn device_names(plan: Plan, ids: [DeviceId]) -> Text {
+  ids.map(id => plan.site().devices[id].name).join(" ")
+}
+
+test "each cable carries what the tents beyond it need" {
+  plan = planned("{fair}\ntent quiet\nswitch quiet model=small\ncable C5 from=core to=quiet")
+  lists = plan.site().cable_ids().map(cable => {
+    plan.networks_on(cable).map(id => plan.site().networks[id].name).join(" ")
+  })
+
+  expect lists
+    == ["admin pay sound", "admin pay sound", "admin pay sound", "admin pay sound", "admin"]
+}
+
+test "only the cable with no way round has an outage" {
+  plan = planned(fair)
+  expect plan.outages.items.map(lost => device_names(plan, lost)) == ["", "", "", "speaker tickets"]
+  expect device_names(plan, plan.lost_readers(CableId(3))) == "tickets"
+}
+
+test "a switch that can't reach a network that it needs is refused" {
+  expect planned("{fair}\ntent far\nswitch far model=small") fails Unplannable {
+    message: "switch far needs network admin, but no chain of up to 39 cables leads to its gateway on switch core",
+  }
+
+  unmanaged = "{fair.replace(" management", "")}\ntent far\nswitch far model=small"
+  expect planned(unmanaged).outages.items.size == 4
+  expect planned("{unmanaged}\ndevice lost kind=reader") fails Unplannable { .. }
+}
+
+// The router is on s0, and there's one card reader.
+fn with_reader(switch_count: Int, links: [(Int, Int)], reader_at: Int) -> Plan {
+  planned("""
+    {samples.wiring(switch_count, links)}
+    network pay vlan=2 gateway=router
+    kind router network=pay
+    kind reader network=pay card-reader
+    device router kind=router switch=s0
+    device till kind=reader switch=s{reader_at}
+    """)
+}
+
+test "a way round that's too long for spanning tree doesn't count as cover" {
+  expect with_reader(40, ring(40), 1).lost_readers(CableId(0)).is_empty()
+  expect with_reader(41, ring(41), 1).lost_readers(CableId(0)) == [DeviceId(1)]
+  expect with_reader(41, chain(41), 40) fails Unplannable { .. }
+}
+
+test "a reader beside its gateway doesn't depend on any cable" {
+  plan = with_reader(2, chain(2), 0)
+  expect plan.networks_on(CableId(0)).is_empty() and plan.outages[CableId(0)].is_empty()
+}
