@@ -1,0 +1,87 @@
+// The technician's summary of a plan. It ends with the cuts that no backup path covers, so that
+// those stay on the screen.
+import unicode
+import ./patching { Socket }
+import ./plan { Plan }
+import ./site { CableId, DeviceId, SwitchId }
+import ./wording { cable_end_name, cable_networks, device_names, power_use }
+
+pub fn write(plan: Plan) -> Text {
+  [heading(plan), switch_table(plan), cable_table(plan), other_risks(plan), reader_risks(plan)]
+    .filter(section => not section.is_empty())
+    .join("\n")
+}
+
+fn heading(plan: Plan) -> Text {
+  site = plan.site()
+  counts = [
+    site.switches.size.with_noun("switch", "switches"),
+    site.cables.size.with_noun("cable", "cables"),
+    site.devices.size.with_noun("device", "devices"),
+  ]
+  "{site.title}: {counts.join(", ")}\n"
+}
+
+fn switch_table(plan: Plan) -> Text {
+  site = plan.site()
+  var rows: List<List<Text>> = [["Switch", "Tent", "Ports used", "Power used"]]
+  for id: SwitchId, switch in site.switches {
+    var used = 0
+    for port in 0..switch.ports.size {
+      if not plan.patching.is_free(Socket { switch: id, port }) { used += 1 }
+    }
+
+    tent = site.tents[switch.tent].name
+    rows.push([switch.name, tent, "{used} of {switch.ports.size}", power_use(plan, id)])
+  }
+
+  unicode.format_table(rows, [])
+}
+
+fn cable_table(plan: Plan) -> Text {
+  site = plan.site()
+  if site.cables.is_empty() { return "" }
+  var rows: List<List<Text>> = [["Cable", "From", "To", "Networks"]]
+  for id: CableId, cable in site.cables {
+    (from, to) = (cable_end_name(plan, id, :from), cable_end_name(plan, id, :to))
+    rows.push([cable.name, from, to, cable_networks(plan, id)])
+  }
+
+  unicode.format_table(rows, [])
+}
+
+// A line for each cable whose cut loses any of the devices that `lost` picks.
+fn risk_lines(plan: Plan, lost: fn(CableId) -> List<DeviceId>) -> Text {
+  site = plan.site()
+  var lines = ""
+  for id: CableId, cable in site.cables {
+    devices = lost(id)
+    if devices.is_empty() { continue }
+    (from, to) = (site.switches[cable.from.switch].name, site.switches[cable.to.switch].name)
+    lines += "  {cable.name} ({from} to {to}): {device_names(plan, devices)}\n"
+  }
+
+  lines
+}
+
+fn other_risks(plan: Plan) -> Text {
+  lines = risk_lines(plan, cut => {
+    plan.outages[cut].filter(id => not plan.site().devices[id].kind.is_card_reader)
+  })
+
+  if lines.is_empty() { return "" }
+  "Cutting one of these cables takes other equipment offline:\n{lines}"
+}
+
+fn reader_risks(plan: Plan) -> Text {
+  if not plan.site().devices.any(device => device.kind.is_card_reader) {
+    return "No device is marked as a card-reader.\n"
+  }
+
+  lines = risk_lines(plan, cut => plan.lost_readers(cut))
+  if lines.is_empty() {
+    return "Every card reader stays online if any one cable is cut.\n"
+  }
+
+  "WARNING: cutting one of these cables takes card readers offline, with no backup path:\n{lines}"
+}
