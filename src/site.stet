@@ -73,6 +73,10 @@ pub fn Rating.describe(self) -> Text {
   if @power == 0 { "{@medium.name} port" } else { "{@medium.name} port with {show_watts(@power)}" }
 }
 
+pub fn Side.opposite(self) -> Side {
+  if self == :from { :to } else { :from }
+}
+
 pub fn Cable.end(self, side: Side) -> CableEnd {
   match side {
     :from => @from
