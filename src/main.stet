@@ -1,7 +1,8 @@
-// festnet SITE
+// festnet SITE [--out FOLDER]
 import cli
 import io
 import system
+import ./output
 import ./plan { Plan }
 import ./report
 import ./site_file
@@ -10,9 +11,10 @@ import ./site_file
 // take card readers offline.
 data Options {
   site: cli.File,  // the switches, cables and devices
+  out: cli.File?,  // write the plan's files here, in place of an earlier plan's
 }
 
-Options is cli.Cli { site as "SITE" }
+Options is cli.Cli { site as "SITE", out as "-o --out FOLDER" }
 
 table Trouble | exit_code: u8 {
   bad_site    | 1
@@ -31,8 +33,21 @@ fn read_plan(path: Path) -> Plan {
   Plan(site) catch e { fail Failure { trouble: :bad_site, message: e.message } }
 }
 
+fn save_plan(plan: Plan, folder: Path) {
+  output.save(plan, folder) catch e {
+    message = match e {
+      output.ForeignFile(file) =>
+        "the output folder would be replaced, but festnet didn't write its \"{file.name}\""
+      else => "can't write the output folder: {e}"
+    }
+
+    fail Failure { trouble: :cant_write, message }
+  }
+}
+
 fn run(options: Options) {
   plan = read_plan(options.site.path())
+  if options.out is some(folder) { save_plan(plan, folder.path()) }
   io.with_stdout(print => print(report.write(plan))) catch e {
     fail Failure { trouble: :cant_write, message: "the report is incomplete: {e.text()}" }
   }

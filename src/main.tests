@@ -1,5 +1,7 @@
 // These tests run the real main on a simulated machine.
-import server/scenarios { CommandResult, run_command, write_file }
+import server/scenarios {
+  CommandResult, check_all_or_nothing, check_concurrent, read_file, run_command, write_file,
+}
 import ./samples { fair }
 
 fn with_site(text: Str, scene: fn()) {
@@ -63,5 +65,69 @@ test "each failure has its message and exit code" with scenarios {
       == CommandResult { exit_code: 2, stderr: "festnet: \"x\": no such file or folder\n" }
     expect run_command("").exit_code == 2
     expect run_command("--help").stdout.contains("usage")
+  })
+}
+
+const with_extra = "{fair}\ntent extra\nswitch extra model=small\ncable C5 from=core to=extra"
+
+test "a new plan replaces the whole of the old one" with scenarios {
+  with_site(with_extra, () => {
+    first = run_command("site --out plan")
+    expect first.exit_code == 0 and read_file("plan/report.txt") == first.stdout
+    expect read_file("plan/switches/extra.cfg")?.contains("hostname extra") == true
+    write_file("site", fair)
+    expect run_command("site --out plan").exit_code == 0
+    expect read_file("plan/switches/extra.cfg") is none
+    expect read_file("plan/switches/core.cfg")?.contains("C5") == false
+  })
+}
+
+test "a site that can't be planned leaves the old plan alone" with scenarios {
+  with_site(fair, () => {
+    first = run_command("site --out plan")
+    write_file("site", fair.replace("budget=60", "budget=10"))
+    expect run_command("site --out plan").exit_code == 1
+    expect read_file("plan/report.txt") == first.stdout
+  })
+}
+
+test "a folder with the technician's own file in it isn't replaced" with scenarios {
+  with_site(fair, () => {
+    own = each("notes.txt", "switches/old.cfg")
+    if each(true, false) { expect run_command("site --out plan").exit_code == 0 }
+    write_file("plan/{own}", "mine")
+    expect run_command("site --out plan") == CommandResult {
+      exit_code: 3,
+      stderr: "festnet: the output folder would be replaced, but festnet didn't write its \"{own}\"\n",
+    }
+
+    expect read_file("plan/{own}") == "mine"
+  })
+}
+
+test "the site file isn't overwritten" with scenarios {
+  with_site(fair, () => {
+    expect run_command("site --out {each("site", ".")}").exit_code == 3
+    expect read_file("site") == fair
+  })
+}
+
+// Two small plans that differ in every file that they share.
+const tiny = "festival One\nmodel m\ntent a\nswitch a model=m"
+const other_tiny = "festival Two\nmodel n\ntent a\nswitch a model=n"
+
+test "whatever fails, the folder holds the old plan or the new one" with scenarios {
+  with_site(tiny, () => {
+    expect run_command("site --out plan").exit_code == 0
+    write_file("site", other_tiny)
+    check_all_or_nothing("site --out plan")
+  })
+}
+
+test "two runs at once don't mix their plans" with scenarios {
+  with_site(tiny, () => {
+    write_file("other", other_tiny)
+    if each(true, false) { expect run_command("site --out plan").exit_code == 0 }
+    check_concurrent("site --out plan", "other --out plan", busy: ["busy"])
   })
 }

@@ -1,0 +1,54 @@
+// The output folder. It's replaced as a whole, because settings from two plans may disagree about a
+// cable, and a switch that's been removed mustn't leave its file behind.
+import file_trees
+import io
+import system
+import ./plan { Plan }
+import ./report
+import ./site { SwitchId }
+import ./switch_settings
+
+// Lists the files that a run wrote, so that the next can tell them from the technician's own.
+const manifest = ".festnet-files"
+
+const subfolders: List<Text> = ["switches"]
+
+data File { name: Text, text: Text }
+
+// The folder holds something that replacing it would destroy.
+pub data ForeignFile { name: Text }
+
+fn files_of(plan: Plan) -> List<File> {
+  var files: List<File> = [File { name: "report.txt", text: report.write(plan) }]
+  for id: SwitchId, switch in plan.site().switches {
+    files.push(File { name: "switches/{switch.name}.cfg", text: switch_settings.write(plan, id) })
+  }
+
+  files + [File { name: manifest, text: files.map(file => "{file.name}\n").join("") }]
+}
+
+fn check_is_ours(path: Path) {
+  folder = io.Folder.open_to_read(path) catch io.Error { reason: :missing, .. } { return }
+  listed = folder.read_text(manifest) catch io.Error { reason: :missing, .. } { "" }
+  ours = Set<Text>.of(listed.lines().map(line => "{line}") + [manifest] + subfolders)
+  for entry in folder.walk(enter: name => ours.has(name)) {
+    if not ours.has(entry.name) { fail ForeignFile { name: entry.name } }
+  }
+}
+
+pub fn save(plan: Plan, path: Path) {
+  files = files_of(plan)
+  options = system.TreeOptions {
+    max_total_bytes: Size.largest(),
+    mode: 0o666,
+    replace_target: true,
+  }
+
+  file_trees.save_tree_with(path, options, tree => {
+    for name in subfolders { tree.add_folder(name) }
+    for file in files { tree.add_file(file.name, add => add(file.text)) }
+
+    // This comes here because no other run can replace the folder while this one fills its tree.
+    check_is_ours(path)
+  })
+}
