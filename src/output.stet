@@ -3,6 +3,7 @@
 import file_trees
 import io
 import system
+import ./labels
 import ./plan { Plan }
 import ./report
 import ./site { SwitchId }
@@ -19,7 +20,10 @@ data File { name: Text, text: Text }
 pub data ForeignFile { name: Text }
 
 fn files_of(plan: Plan) -> List<File> {
-  var files: List<File> = [File { name: "report.txt", text: report.write(plan) }]
+  var files: List<File> = [
+    File { name: "report.txt", text: report.write(plan) },
+    File { name: "labels.csv", text: labels.write(plan) },
+  ]
   for id: SwitchId, switch in plan.site().switches {
     files.push(File { name: "switches/{switch.name}.cfg", text: switch_settings.write(plan, id) })
   }

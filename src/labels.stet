@@ -1,0 +1,29 @@
+// A label for each port that's in use, as CSV for a label printer.
+import csv
+import ./patching { Socket }
+import ./plan { Plan }
+import ./site { SwitchId }
+import ./wording { cable_end_name, network_names }
+
+// Every cell is made of checked names, so a spreadsheet can't take one for a formula.
+pub fn write(plan: Plan) -> Text {
+  site = plan.site()
+  var writer = csv.Writer.for_programs(',')
+  writer.write_row(["tent", "switch", "port", "label", "networks"])
+  for id: SwitchId, switch in site.switches {
+    for position, port in switch.ports {
+      socket = Socket { switch: id, port: position }
+      plug = plan.patching.plugs.get(socket) else continue
+      label: Text = match plug {
+        :device(device) => site.devices[device].name
+        :cable(cable, side) =>
+          "{site.cables[cable].name} to {cable_end_name(plan, cable, side.opposite())}"
+      }
+
+      networks = network_names(plan, plan.networks_at(socket))
+      writer.write_row([site.tents[switch.tent].name, switch.name, port.name, label, networks])
+    }
+  }
+
+  writer.take_text()
+}
