@@ -75,10 +75,12 @@ test "a new plan replaces the whole of the old one" with scenarios {
     first = run_command("site --out plan")
     expect first.exit_code == 0 and read_file("plan/report.txt") == first.stdout
     expect read_file("plan/labels.csv")?.contains("C5 to extra") == true
+    expect read_file("plan/tents/extra.txt")?.contains("Switch extra") == true
     expect read_file("plan/switches/extra.cfg")?.contains("hostname extra") == true
     write_file("site", fair)
     expect run_command("site --out plan").exit_code == 0
     expect read_file("plan/switches/extra.cfg") is none
+      and read_file("plan/tents/extra.txt") is none
     expect read_file("plan/switches/core.cfg")?.contains("C5") == false
   })
 }

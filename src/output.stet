@@ -6,13 +6,14 @@ import system
 import ./labels
 import ./plan { Plan }
 import ./report
-import ./site { SwitchId }
+import ./site { SwitchId, TentId }
 import ./switch_settings
+import ./tent_sheet
 
 // Lists the files that a run wrote, so that the next can tell them from the technician's own.
 const manifest = ".festnet-files"
 
-const subfolders: List<Text> = ["switches"]
+const subfolders: List<Text> = ["switches", "tents"]
 
 data File { name: Text, text: Text }
 
@@ -26,6 +27,10 @@ fn files_of(plan: Plan) -> List<File> {
   ]
   for id: SwitchId, switch in plan.site().switches {
     files.push(File { name: "switches/{switch.name}.cfg", text: switch_settings.write(plan, id) })
+  }
+
+  for id: TentId, tent in plan.site().tents {
+    files.push(File { name: "tents/{tent.name}.txt", text: tent_sheet.write(plan, id) })
   }
 
   files + [File { name: manifest, text: files.map(file => "{file.name}\n").join("") }]

@@ -180,3 +180,7 @@ pub fn Plan.lost_readers(self, cut: CableId) -> List<DeviceId> {
 
   @outages[cut].filter(id => @site().devices[id].kind.is_card_reader)
 }
+
+pub fn Plan.lost_others(self, cut: CableId) -> List<DeviceId> {
+  @outages[cut].filter(id => not @site().devices[id].kind.is_card_reader)
+}

@@ -65,10 +65,7 @@ fn risk_lines(plan: Plan, lost: fn(CableId) -> List<DeviceId>) -> Text {
 }
 
 fn other_risks(plan: Plan) -> Text {
-  lines = risk_lines(plan, cut => {
-    plan.outages[cut].filter(id => not plan.site().devices[id].kind.is_card_reader)
-  })
-
+  lines = risk_lines(plan, cut => plan.lost_others(cut))
   if lines.is_empty() { return "" }
   "Cutting one of these cables takes other equipment offline:\n{lines}"
 }
