@@ -35,6 +35,18 @@ pub type Paths { reached: SideTable<SwitchId, Bool>, steps: SideTable<SwitchId, 
 
 pub fn Paths.reaches(self, switch: SwitchId) -> Bool { @reached.get(switch) == true }
 
+// The length of the path to a switch, if it's reached.
+pub fn Paths.hops_to(self, goal: SwitchId) -> Int? {
+  if not @reaches(goal) { return none }
+  var hops = 0, at = goal
+  while @steps[at] is some(step) {
+    hops += 1
+    at = step.previous
+  }
+
+  hops
+}
+
 // The cables on the paths to these switches. One that isn't reached has no path, and adds none.
 pub fn Paths.cables_to(self, goals: [SwitchId]) -> Set<CableId> {
   var cables = Set<CableId>()

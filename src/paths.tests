@@ -11,6 +11,7 @@ test "each path is unbroken, avoids the cut and is as short as any" (
   left = site.cable_ids().filter(id => id != CableId(cut))
   hops = distance(site, left, SwitchId(start), SwitchId(goal))
   expect paths.reaches(SwitchId(goal)) == (hops is not none)
+  expect paths.hops_to(SwitchId(goal)) == hops
   if hops is none { return }
 
   path = paths.cables_to([SwitchId(goal)]).keys()

@@ -10,7 +10,7 @@ pub data Route {
 
 pub fn Route.cables(self) -> List<CableId> { @main + @backup }
 
-// How the network gets by when one of its main cables is cut.
+// How the network gets by when one of its cables is cut.
 type Detour { cut: CableId, reached_count: Size, cables: Set<CableId> }
 
 // The switches that a network has to join.
@@ -46,21 +46,38 @@ fn reroute(
   true
 }
 
-// Takes the best detour that the whole cabling has for each main cable, and then drops each backup
+fn path_lengths(site: Site, members: Members, cables: [CableId]) -> List<Int?> {
+  paths = search(site, cables, none, members.home)
+  members.switches.map(switch => paths.hops_to(switch))
+}
+
+fn shortest_paths(site: Site, members: Members, cables: [CableId]) -> Set<CableId> {
+  search(site, cables, none, members.home).cables_to(members.switches)
+}
+
+// Starts from the shortest paths and the best detour round each of their cables. Then it drops each
 // cable that the others can stand in for, starting with the last in the site file.
 pub fn route(site: Site, members: Members) -> Route {
   all = site.cable_ids()
-  main = search(site, all, none, members.home).cables_to(members.switches)
-  var detours = main.map(cut => find_detour(site, members, all, cut))
-  var used = Set<CableId>()
+  direct = shortest_paths(site, members, all)
+  var detours = direct.map(cut => find_detour(site, members, all, cut))
+  var used = copy direct
   for detour in detours { used.add_all(detour.cables) }
 
-  candidates = all.filter(id => used.has(id) and not main.has(id))
-  var chosen = Route { main: main.keys().sorted(), backup: candidates }
-  for candidate in reverse candidates {
-    leaner = Route { ..chosen, backup: chosen.backup.filter(id => id != candidate) }
-    if reroute(edit detours, site, members, leaner.cables(), candidate) { chosen = leaner }
+  // Where two paths are equally short, one of these may end up as a main cable.
+  candidates = used.keys().sorted()
+  for cut in candidates {
+    if not direct.has(cut) { detours.push(find_detour(site, members, candidates, cut)) }
   }
 
-  chosen
+  lengths = path_lengths(site, members, all)
+  var kept = copy candidates
+  for candidate in reverse candidates {
+    leaner = kept.filter(id => id != candidate)
+    if path_lengths(site, members, leaner) != lengths { continue }
+    if reroute(edit detours, site, members, leaner, candidate) { kept = leaner }
+  }
+
+  main = shortest_paths(site, members, kept)
+  Route { main: kept.filter(id => main.has(id)), backup: kept.filter(id => not main.has(id)) }
 }

@@ -24,6 +24,12 @@ test "of three cables side by side, two are used" {
   expect routed(wired(2, [(0, 1), (0, 1), (0, 1)]), [0, 1]) == ([0], [1])
 }
 
+test "a shortest path gives way to one that's as short and is carried anyway" {
+  // s3 is two hops away through s1, s2 or s4. The last two are members, and need that ring.
+  site = wired(5, [(0, 1), (1, 3), (0, 2), (2, 3), (0, 4), (4, 3)])
+  expect routed(site, [0, 2, 3, 4]) == ([2, 3, 4], [5])
+}
+
 test "a way round that's too long for spanning tree isn't used" {
   expect routed(wired(40, ring(40)), [0, 1]).1.size == 39
   expect routed(wired(41, ring(41)), [0, 1]) == ([0], [])
@@ -57,6 +63,12 @@ test "a route survives all that the cabling survives, and has no cable to spare"
 
   best = survivors(site, members, site.cable_ids())
   expect survivors(site, members, found.cables()) == best
+  for spare in found.cables() {
+    left = found.cables().filter(id => id != spare)
+    expect survivors(site, members, left) != best
+      or members.switches.map(switch => distance(site, left, members.home, switch)) != lengths
+  }
+
   for spare in found.backup {
     expect survivors(site, members, found.cables().filter(id => id != spare)) != best
   }
