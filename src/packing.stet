@@ -38,6 +38,11 @@ fn Room.admit(edit self, needs: Rating) -> Bool {
   true
 }
 
+fn Room.power_per_port(self) -> F64 {
+  count = @ports.sum(stock => if stock.rating.power > 0 { stock.count } else { 0 })
+  if count == 0 { 0.0 } else { F64(@spare_power) / F64(count) }
+}
+
 // Fails if the items wouldn't fit even if the rooms were one large switch.
 fn check_totals(rooms: [Room], items: [Item]) {
   var ports = rooms.flat_map(room => room.ports).sorted_by(stock => stock.rating.power)
@@ -53,7 +58,7 @@ fn check_totals(rooms: [Room], items: [Item]) {
 
 type Strategy =
   | as_preferred  // Items go in the order given, each in the best of its rooms.
-  | balanced      // The hungriest go first, each where there's most power. This suits a tight fit.
+  | balanced      // The hungriest go first, each where there's most power for each free port.
 
 // An item that's in a room, with what it takes to undo that and try the next.
 type Choice { room: Size, before: Room, untried: List<Size> }
@@ -62,7 +67,7 @@ type Choice { room: Size, before: Room, untried: List<Size> }
 fn options(strategy: Strategy, item: Item, rooms: [Room]) -> List<Size> {
   match strategy {
     :as_preferred => item.rooms.reversed()
-    :balanced => item.rooms.reversed().sorted_by(room => rooms[room].spare_power)
+    :balanced => item.rooms.reversed().sorted_by(room => rooms[room].power_per_port())
   }
 }
 

@@ -98,3 +98,15 @@ test "six large switches are filled to their last port, with 4% of their power t
     expect here.size == 48 and here.sum(item => Watts(powers[item])) <= 600
   }
 }
+
+test "switches of mixed sizes and budgets are filled with 3% of their power to spare" {
+  var rng = random.new(each(0..20))
+  choices: List<PortPower> = [0, 7, 15.4, 30]
+  loads = [8, 24, 48, 24, 48].map(size => List.filled_by(size, _ => choices[rng.below(4)]))
+  rooms = loads.map(load => {
+    room(Watts.units(load.sum(power => power.units) * 103 / 100), load.size)
+  })
+
+  powers = loads.flat_map(load => load).sorted()
+  expect pack(rooms, anywhere(rooms, powers), effort: 5000).size == powers.size
+}
