@@ -4,9 +4,10 @@
 - **Which make of switch?** The spec names none. Settings are written in Cisco IOS's syntax, with a
   spanning tree for each network (Rapid PVST+). A switch that runs one tree for all networks could
   block the only cable that carries one of them, so it can't use these lists.
-- **What is a "suitable" port?** One on a switch in the device's tent, of the right medium (copper
-  or fiber), that can supply the device's power. Speed isn't considered.
+- **What is a "suitable" port?** One on a switch in the device's tent (or the switch that it
+  names), of the right medium, that can supply the device's power. Speed isn't considered.
 - **What is a card reader isolated from?** Its network's gateway, a device that the technician names.
+  Only cables between switches count as cuts, and not a device's own lead or the router's uplink.
 - **Does only the card readers' network get backup paths?** No. Every network gets them, wherever
   the cabling has a way round.
 - **Is an uncovered cut an error?** No. It's reported, the settings are still written, and the exit
@@ -20,3 +21,23 @@
 5. If the cabling has a way round a cut, the settings use it.
 6. A cable carries a network only if that network's main path or a backup path needs it.
 7. The output folder holds one whole plan, never parts of two, and none of my own files is lost.
+
+## Other rules
+- Names have up to 32 ASCII letters, digits and hyphens, and don't start with a hyphen. Case doesn't
+  tell two apart, because they become file names.
+- A VLAN is 2 to 4094, but not 1002 to 1005. Port numbers go up to 999, and `count=` up to 9999.
+- Only the first mistake in a site file is reported.
+- A device gets the weakest free port that will do. Among equals, devices start from a switch's
+  first port and cables from its last.
+- In a tent with several switches, card readers get first pick of the switches that the fewest cuts
+  would isolate. In a very tight fit that preference is dropped, and the risks are still reported.
+- If a tent's fit is so tight that the search gives up (seen with 1% or less of its power to spare),
+  the message says so, and doesn't call it impossible.
+- A site is refused if a device, or a switch on a management network, can't reach its gateway while
+  every cable is whole. Other switches needn't be joined to each other.
+- A network's main paths are those with the fewest cables. Where there's a choice of cables, those
+  that are earlier in the site file are kept.
+- A device on several networks counts as offline when it loses any of them. A switch that only loses
+  its management network isn't listed in the report.
+- A cable that no network needs still gets its ports, and carries nothing.
+- Unused ports are shut down, and only a device that asks for power is given any.

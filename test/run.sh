@@ -18,6 +18,14 @@ expect_text() {
   grep -qF -- "$2" "$1" || { echo "expected '$2' in $1, but got: $(cat "$1")"; exit 1; }
 }
 
+# README.md's example.
+expect_exit 0 "$PROGRAM" "$(dirname "$0")/../examples/green-fields.site" --out plan
+expect_text out 'F7 (core to gate): gate-reader-1, gate-reader-2'
+diff out plan/report.txt
+expect_text plan/switches/foh.cfg 'switchport trunk allowed vlan 30,99'
+expect_text plan/labels.csv 'gate,gate,Gi1/0/1,gate-reader-1,payments 20'
+expect_text plan/tents/gate.txt 'F7: CARD READERS go offline'
+
 echo 'festival Empty' > site
 expect_exit 0 "$PROGRAM" site
 expect_text out 'Empty: 0 switches'
