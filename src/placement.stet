@@ -26,7 +26,6 @@ pub fn place(site: Frozen<Site>) -> Patching {
   var patching = Patching(site)
   plug_in_pinned(edit patching)
   for id: CableId, cable in site.cables {
-    invariant patching.site == site
     invariant every done: CableId {
       if Int(done) < id {
         patching.sockets.has(:cable(done, :from)) and patching.sockets.has(:cable(done, :to))
