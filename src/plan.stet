@@ -182,5 +182,10 @@ pub fn Plan.lost_readers(self, cut: CableId) -> List<DeviceId> {
 }
 
 pub fn Plan.lost_others(self, cut: CableId) -> List<DeviceId> {
+  // This is the rest of the outage, so each device in it is on exactly one of the two lists.
+  claim every id: DeviceId {
+    result.has(id) == (@outages[cut].has(id) and not @site().devices[id].kind.is_card_reader)
+  }
+
   @outages[cut].filter(id => not @site().devices[id].kind.is_card_reader)
 }

@@ -21,6 +21,7 @@ test "only the cable with no way round has an outage" {
   plan = planned(fair)
   expect plan.outages.items.map(lost => device_names(plan, lost)) == ["", "", "", "speaker tickets"]
   expect device_names(plan, plan.lost_readers(CableId(3))) == "tickets"
+  expect device_names(plan, plan.lost_others(CableId(3))) == "speaker"
 }
 
 test "a switch that can't reach a network that it needs is refused" {
