@@ -108,6 +108,19 @@ test "a folder with the technician's own file in it isn't replaced" with scenari
   })
 }
 
+test "a file that has the name of one of the plan's folders isn't taken for it" with scenarios {
+  with_site(fair, () => {
+    own = each("switches", "tents")
+    write_file("plan/{own}", fair)
+    expect run_command("{each("site", "plan/{own}"[..])} --out plan") == CommandResult {
+      exit_code: 3,
+      stderr: "festnet: the output folder would be replaced, but festnet didn't write its \"{own}\"\n",
+    }
+
+    expect read_file("plan/{own}") == fair
+  })
+}
+
 test "the site file isn't overwritten" with scenarios {
   with_site(fair, () => {
     expect run_command("site --out {each("site", ".")}").exit_code == 3

@@ -39,9 +39,15 @@ fn files_of(plan: Plan) -> List<File> {
 fn check_is_ours(path: Path) {
   folder = io.Folder.open_to_read(path) catch io.Error { reason: :missing, .. } { return }
   listed = folder.read_text(manifest) catch io.Error { reason: :missing, .. } { "" }
-  ours = Set<Text>.of(listed.lines().map(line => "{line}") + [manifest] + subfolders)
-  for entry in folder.walk(enter: name => ours.has(name)) {
-    if not ours.has(entry.name) { fail ForeignFile { name: entry.name } }
+  our_files = Set<Text>.of(listed.lines().map(line => "{line}") + [manifest])
+  for entry in folder.walk(enter: name => subfolders.has(name)) {
+    is_ours = match entry.stat.kind {
+      :file => our_files.has(entry.name)
+      :folder => subfolders.has(entry.name)
+      else => false
+    }
+
+    if not is_ours { fail ForeignFile { name: entry.name } }
   }
 }
 

@@ -19,12 +19,22 @@ expect_text() {
 }
 
 # README.md's example.
-expect_exit 0 "$PROGRAM" "$(dirname "$0")/../examples/green-fields.site" --out plan
+example="$(dirname "$0")/../examples/green-fields.site"
+expect_exit 0 "$PROGRAM" "$example" --out plan
 expect_text out 'F7 (core to gate): gate-reader-1, gate-reader-2'
 diff out plan/report.txt
 expect_text plan/switches/foh.cfg 'switchport trunk allowed vlan 30,99'
 expect_text plan/labels.csv 'gate,gate,Gi1/0/1,gate-reader-1,payments 20'
 expect_text plan/tents/gate.txt 'F7: CARD READERS go offline'
+
+# A link is the technician's own, even where the last plan had a file or a folder of that name.
+for name in labels.csv tents; do
+  mv "plan/$name" "moved-$name"
+  ln -s "../moved-$name" "plan/$name"
+  expect_exit 3 "$PROGRAM" "$example" --out plan
+  expect_text err "festnet didn't write its \"$name\""
+  rm "plan/$name"
+done
 
 echo 'festival Empty' > site
 expect_exit 0 "$PROGRAM" site
