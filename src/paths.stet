@@ -1,4 +1,6 @@
 // Which switches a network reaches over some cables, and by what paths.
+part path_lemmas
+
 import ./site { CableId, Site, SwitchId }
 
 // Spanning tree gives up on a switch that's further than this from its root, even with the longest
@@ -27,39 +29,76 @@ pub spec fn leads(
   }
 }
 
-// The last step of a path.
-data Step { cable: CableId, previous: SwitchId }
+// Each cable of `few`, apart from its cut, is an uncut cable of `more`.
+pub spec fn is_within(
+  few: [CableId],
+  few_cut: CableId?,
+  more: [CableId],
+  more_cut: CableId?,
+) -> Bool {
+  every id in few { id == few_cut or (more.has(id) and id != more_cut) }
+}
+
+// `chosen` leads to each of the goals in as few hops as `cables` does without `cut`.
+pub spec fn stands_in(
+  chosen: [CableId],
+  site: Site,
+  cables: [CableId],
+  cut: CableId?,
+  start: SwitchId,
+  goals: [SwitchId],
+) -> Bool {
+  every goal in goals {
+    every hops in 0..=max_hops {
+      if leads(site, cables, cut, start, goal, hops) {
+        leads(site, chosen, none, start, goal, hops)
+      }
+    }
+  }
+}
+
+// The last step of a path, which is `hops` cables long.
+data Step { cable: CableId, previous: SwitchId, hops: Int }
 
 // A shortest path from one switch to each that it reaches.
 pub type Paths { reached: SideTable<SwitchId, Bool>, steps: SideTable<SwitchId, Step?> }
 
 pub fn Paths.reaches(self, switch: SwitchId) -> Bool { @reached.get(switch) == true }
 
+fn Paths.last_step(self, switch: SwitchId) -> Step? { try @steps.get(switch) }
+
 // The length of the path to a switch, if it's reached.
 pub fn Paths.hops_to(self, goal: SwitchId) -> Int? {
-  if not @reaches(goal) { return none }
-  var hops = 0, at = goal
-  while @steps[at] is some(step) {
-    hops += 1
-    at = step.previous
-  }
-
-  hops
+  if @reaches(goal) { @last_step(goal)?.hops else 0 } else { none }
 }
 
 // The cables on the paths to these switches. One that isn't reached has no path, and adds none.
 pub fn Paths.cables_to(self, goals: [SwitchId]) -> Set<CableId> {
+  claim are_paths_to(result, self, goals)
+
   var cables = Set<CableId>()
-  for goal in goals {
+  for done, goal in goals {
+    invariant are_paths_to(cables, self, goals[..done])
+
     var at = goal
-    while @steps[at] is some(step) and cables.add(step.cable) { at = step.previous }
+    while @last_step(at) is some(step) and not cables.has(step.cable) {
+      invariant are_steps(cables, self)
+      invariant every earlier in goals[..done] { has_last_step(cables, self, earlier) }
+      invariant at == goal or has_last_step(cables, self, goal)
+      invariant if uses_cables_once(self) { has_no_gaps(cables, self, at) }
+
+      cables.add(step.cable)
+      at = step.previous
+    }
   }
 
   cables
 }
 
-// Makes the paths one cable longer. Returns false if that reached no more switches.
-fn Paths.extend(edit self, site: Site, cables: [CableId], cut: CableId?) -> Bool {
+// Makes the paths one cable longer, so up to `hops`. Returns false if that reached no more
+// switches.
+fn Paths.extend(edit self, site: Site, cables: [CableId], cut: CableId?, hops: Int) -> Bool {
+  proved require every switch: SwitchId { @reaches(switch) or @last_step(switch) is none }
   claim every goal: SwitchId {
     @reaches(goal)
       == ((old self).reaches(goal) or any id in cables {
@@ -71,17 +110,21 @@ fn Paths.extend(edit self, site: Site, cables: [CableId], cut: CableId?) -> Bool
   }
 
   claim result or @reached == old @reached
+  claim is_extended(self, old self, site, cables, cut, hops)
 
+  spec start = self
   before = copy @reached
   var has_grown = false
   for id in cables {
+    invariant is_extended(self, start, site, cables, cut, hops)
+
     if id == cut { continue }
     (from, to) = (site.cables[id].from.switch, site.cables[id].to.switch)
     if before[from] == before[to] { continue }
     (near, far) = if before[from] { (from, to) } else { (to, from) }
     if @reached[far] { continue }
     @reached[far] = true
-    @steps[far] = Step { cable: id, previous: near }
+    @steps[far] = Step { cable: id, previous: near, hops }
     has_grown = true
   }
 
@@ -94,6 +137,9 @@ pub fn search(site: Site, cables: [CableId], cut: CableId?, start: SwitchId) -> 
     result.reaches(goal) == leads(site, cables, cut, start, goal, max_hops)
   }
 
+  claim are_shortest(result, site, cables, cut, start, max_hops)
+  claim lead_back(result, site, cables, cut, start)
+
   var paths = Paths {
     reached: SideTable.filled(site.switches, false),
     steps: SideTable.filled(site.switches, none),
@@ -101,38 +147,39 @@ pub fn search(site: Site, cables: [CableId], cut: CableId?, start: SwitchId) -> 
 
   paths.reached[start] = true
   for hops in 0..max_hops {
-    invariant every goal: SwitchId {
-      paths.reaches(goal) == leads(site, cables, cut, start, goal, hops)
+    invariant are_shortest(paths, site, cables, cut, start, hops)
+    invariant lead_back(paths, site, cables, cut, start)
+
+    spec before = paths
+    has_grown = paths.extend(site, cables, cut, hops + 1)
+    prove every goal: SwitchId {
+      before.reaches(goal) == leads(site, cables, cut, start, goal, hops)
     }
 
-    if not paths.extend(site, cables, cut) {
-      proof stays_the_same(site, cables, cut, start, hops, max_hops)
+    prove every goal: SwitchId {
+      paths.reaches(goal) == leads(site, cables, cut, start, goal, hops + 1)
+    }
+
+    prove every goal: SwitchId {
+      if paths.last_step(goal) is some(step) and not before.reaches(goal) {
+        before.hops_to(step.previous) == hops
+      }
+    }
+
+    prove are_shortest(paths, site, cables, cut, start, hops + 1)
+
+    if not has_grown {
+      prove every more in hops..=max_hops {
+        every goal: SwitchId {
+          leads(site, cables, cut, start, goal, more) == paths.reaches(goal)
+        }
+      } by {
+        stays_the_same(site, cables, cut, start, hops, more)
+      }
+
       break
     }
   }
 
   paths
-}
-
-// Once one more hop reaches nothing new, no number of hops does.
-proof fn stays_the_same(
-  site: Site,
-  cables: [CableId],
-  cut: CableId?,
-  start: SwitchId,
-  hops: Int,
-  more: Int,
-) {
-  require 0 <= hops <= more
-  require every goal: SwitchId {
-    leads(site, cables, cut, start, goal, hops + 1) == leads(site, cables, cut, start, goal, hops)
-  }
-
-  claim every goal: SwitchId {
-    leads(site, cables, cut, start, goal, more) == leads(site, cables, cut, start, goal, hops)
-  }
-
-  decreases more - hops
-
-  if more > hops { stays_the_same(site, cables, cut, start, hops, more - 1) }
 }
