@@ -58,7 +58,7 @@ pub spec fn stands_in(
 }
 
 // The last step of a path, which is `hops` cables long.
-data Step { cable: CableId, previous: SwitchId, hops: Int }
+data Step { cable: CableId, previous: SwitchId, hops: u8 }
 
 // A shortest path from one switch to each that it reaches.
 pub type Paths { reached: SideTable<SwitchId, Bool>, steps: SideTable<SwitchId, Step?> }
@@ -81,13 +81,13 @@ pub fn Paths.cables_to(self, goals: [SwitchId]) -> Set<CableId> {
     invariant are_paths_to(cables, self, goals[..done])
 
     var at = goal
-    while @last_step(at) is some(step) and not cables.has(step.cable) {
+    while @last_step(at) is some(step) {
       invariant are_steps(cables, self)
       invariant every earlier in goals[..done] { has_last_step(cables, self, earlier) }
       invariant at == goal or has_last_step(cables, self, goal)
       invariant if uses_cables_once(self) { has_no_gaps(cables, self, at) }
 
-      cables.add(step.cable)
+      if not cables.add(step.cable) { break }
       at = step.previous
     }
   }
@@ -97,7 +97,7 @@ pub fn Paths.cables_to(self, goals: [SwitchId]) -> Set<CableId> {
 
 // Makes the paths one cable longer, so up to `hops`. Returns false if that reached no more
 // switches.
-fn Paths.extend(edit self, site: Site, cables: [CableId], cut: CableId?, hops: Int) -> Bool {
+fn Paths.extend(edit self, site: Site, cables: [CableId], cut: CableId?, hops: u8) -> Bool {
   proved require every switch: SwitchId { @reaches(switch) or @last_step(switch) is none }
   claim every goal: SwitchId {
     @reaches(goal)
@@ -118,9 +118,8 @@ fn Paths.extend(edit self, site: Site, cables: [CableId], cut: CableId?, hops: I
   for id in cables {
     invariant is_extended(self, start, site, cables, cut, hops)
 
-    if id == cut { continue }
     (from, to) = (site.cables[id].from.switch, site.cables[id].to.switch)
-    if before[from] == before[to] { continue }
+    if before[from] == before[to] or id == cut { continue }
     (near, far) = if before[from] { (from, to) } else { (to, from) }
     if @reached[far] { continue }
     @reached[far] = true
@@ -151,7 +150,7 @@ pub fn search(site: Site, cables: [CableId], cut: CableId?, start: SwitchId) -> 
     invariant lead_back(paths, site, cables, cut, start)
 
     spec before = paths
-    has_grown = paths.extend(site, cables, cut, hops + 1)
+    has_grown = paths.extend(site, cables, cut, u8(hops + 1))
     prove every goal: SwitchId {
       before.reaches(goal) == leads(site, cables, cut, start, goal, hops)
     }

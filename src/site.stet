@@ -84,7 +84,17 @@ pub fn Cable.end(self, side: Side) -> CableEnd {
   }
 }
 
-pub fn Site.cable_ids(self) -> List<CableId> { List.filled_by(@cables.size, at => CableId(at)) }
+pub spec fn all_cables(site: Site) -> [CableId] {
+  claim every id: CableId { result.has(id) == (Int(id) < site.cables.size) }
+
+  range_list(0, min(site.cables.size, 1 << 32)).map(at => CableId(at))
+}
+
+pub fn Site.cable_ids(self) -> List<CableId> {
+  claim result == all_cables(self)
+
+  List.filled_by(@cables.size, at => CableId(at))
+}
 
 pub fn Site.device_ids(self) -> List<DeviceId> { List.filled_by(@devices.size, at => DeviceId(at)) }
 
