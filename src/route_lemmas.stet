@@ -1,4 +1,5 @@
-// Why a route covers every cut that the cabling does. None of this is built.
+// Why a route covers every cut that the cabling does, with no cable to spare. None of this is
+// built.
 part of routes
 
 // The detour uses only these cables, avoids its cut, and leads to each member that it doesn't
@@ -66,6 +67,19 @@ pub proof fn stays_enough(site: Site, members: Members, few: [CableId], more: [C
   prove every cut: CableId { survives(site, members, more, cut) } by {
     prove survives(site, members, few, cut)
     still_leads(site, few, cut, more, cut, members.home, max_hops)
+  }
+}
+
+// Dropping other cables never makes one spare.
+proof fn stay_needed(site: Site, members: Members, more: [CableId], few: [CableId]) {
+  require is_within(few, none, more, none)
+  claim every cable: CableId {
+    if is_needed(site, members, more, cable) { is_needed(site, members, few, cable) }
+  } by {
+    spec without = few.filter(id => id != cable)
+    if is_enough(site, members, without) {
+      stays_enough(site, members, without, more.filter(id => id != cable))
+    }
   }
 }
 

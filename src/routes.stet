@@ -36,6 +36,15 @@ pub spec fn is_enough(site: Site, members: Members, cables: [CableId]) -> Bool {
   is_direct(site, members, cables) and every cut: CableId { survives(site, members, cables, cut) }
 }
 
+// Without this one of the cables, a path would be longer, or some cut would strand another member.
+pub spec fn is_needed(site: Site, members: Members, cables: [CableId], cable: CableId) -> Bool {
+  not is_enough(site, members, cables.filter(id => id != cable))
+}
+
+pub spec fn has_none_spare(site: Site, members: Members, cables: [CableId]) -> Bool {
+  every cable in cables { is_needed(site, members, cables, cable) }
+}
+
 // How the network gets by when one of its cables is cut.
 type Detour { cut: CableId, stranded: Set<SwitchId>, cables: Set<CableId> }
 
@@ -137,7 +146,8 @@ fn first_draft(site: Site, members: Members) -> Draft {
 fn Draft.try_dropping(edit self, site: Site, members: Members, best: Paths, dropped: CableId) {
   proved require is_sound(self, site, members)
   proved require are_shortest(best, site, all_cables(site), none, members.home, max_hops)
-  claim is_sound(self, site, members)
+  claim is_sound(self, site, members) and is_within(@cables, none, old @cables, none)
+  claim if @cables.has(dropped) { is_needed(site, members, @cables, dropped) }
 
   leaner = @cables.filter(id => id != dropped)
   prove is_within(leaner, none, @cables, none)
@@ -149,7 +159,11 @@ fn Draft.try_dropping(edit self, site: Site, members: Members, best: Paths, drop
 
     if not detour.cables.has(dropped) { continue }
     replacement = find_detour(site, members, leaner, detour.cut)
-    if not detour.stranded.has_all(replacement.stranded) { return }
+    if not detour.stranded.has_all(replacement.stranded) {
+      prove not survives(site, members, leaner, detour.cut)
+      return
+    }
+
     proof still_leads(
       site,
       leaner,
@@ -170,15 +184,20 @@ fn Draft.try_dropping(edit self, site: Site, members: Members, best: Paths, drop
 // Drops each cable that the others can stand in for, starting with the last.
 fn trim(site: Site, members: Members, take draft: Draft) -> List<CableId> {
   proved require is_sound(draft, site, members)
-  claim is_enough(site, members, result)
+  claim is_enough(site, members, result) and has_none_spare(site, members, result)
 
   best = search(site, site.cable_ids(), none, members.home)
   prove are_shortest(best, site, all_cables(site), none, members.home, max_hops)
   candidates = copy draft.cables
-  for candidate in reverse candidates {
+  for at, candidate in reverse candidates {
     invariant is_sound(draft, site, members)
+    invariant every cable in draft.cables {
+      candidates[..at].has(cable) or is_needed(site, members, draft.cables, cable)
+    }
 
+    spec before = draft.cables
     draft.try_dropping(site, members, best, candidate)
+    proof stay_needed(site, members, before, draft.cables)
   }
 
   proof sound_is_enough(draft, site, members)
@@ -190,11 +209,15 @@ pub fn route(site: Site, members: Members) -> Route {
   claim is_direct(site, members, result.main)
   claim is_enough(site, members, result.main + result.backup)
 
+  // The network is on no cable that it could do without.
+  claim has_none_spare(site, members, result.main + result.backup)
+
   kept = trim(site, members, first_draft(site, members))
   direct = shortest_paths(site, members, kept)
   main = kept.filter(id => direct.has(id))
   backup = kept.filter(id => not direct.has(id))
   proof stays_direct(site, members, direct.keys(), main)
   proof stays_enough(site, members, kept, main + backup)
+  proof stay_needed(site, members, kept, main + backup)
   Route { main, backup }
 }
