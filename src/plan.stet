@@ -2,7 +2,7 @@
 import ./patching { Patching, Socket }
 import ./paths { Paths, leads, max_hops, search }
 import ./placement { is_complete, place }
-import ./routes { Members, Route, route }
+import ./routes { Members, Route, has_none_spare, is_direct, is_enough, route }
 import ./site { CableId, DeviceId, NetworkId, Site, SwitchId, Unplannable }
 
 type Routes = SideTable<NetworkId, Route>
@@ -18,11 +18,48 @@ pub type Plan {
   // While no cable is cut, every device is online.
   claim lists_offline([], @patching, @routes, none)
 
+  // Each network has the shortest paths to the switches that need it, and a way round every cut
+  // that the cabling has a way round. It's on no cable that it could do without.
+  claim @routes.items.size == @patching.site.networks.size
+  claim every id: NetworkId {
+    if @routes.get(id) is some(route) { is_route_for(route, @patching, id) }
+  }
+
   // Each cable's outage lists exactly the devices that cutting it would take offline.
   claim @outages.items.size == @patching.site.cables.size
   claim every cut: CableId {
     if @outages.get(cut) is some(lost) { lists_offline(lost, @patching, @routes, cut) }
   }
+
+// A switch needs a network that manages it, or that a device in one of its ports is on.
+pub spec fn needs_network(patching: Patching, switch: SwitchId, id: NetworkId) -> Bool {
+  network = patching.site.networks.get(Int(id)) else return false
+  (network.is_management and Int(switch) < patching.site.switches.size) or any user: DeviceId {
+    patching.site.devices.get(Int(user)) is some(device)
+      and device.kind.networks.has(id)
+      and patching.sockets.get(:device(user))?.switch == switch
+  }
+}
+
+// The members are the switches that need this network, and their home is its gateway's.
+pub spec fn are_members(members: Members, patching: Patching, id: NetworkId) -> Bool {
+  network = patching.site.networks.get(Int(id)) else return false
+  patching.sockets.get(:device(network.gateway))?.switch == members.home
+    and every switch: SwitchId {
+      members.switches.has(switch) == needs_network(patching, switch, id)
+    }
+}
+
+pub spec fn is_route_for(route: Route, patching: Patching, id: NetworkId) -> Bool {
+  (site, members) = (patching.site, route.members)
+  are_members(members, patching, id)
+    and (every switch in members.switches {
+      leads(site, route.main, none, members.home, switch, max_hops)
+    })
+    and is_direct(site, members, route.main)
+    and is_enough(site, members, route.main + route.backup)
+    and has_none_spare(site, members, route.main + route.backup)
+}
 
 // Whether uncut cables that carry this network lead from its gateway's switch to the device's.
 pub spec fn reaches_gateway(
@@ -96,21 +133,29 @@ spec fn agrees(
 }
 
 fn members_of(patching: Patching, id: NetworkId) -> Members {
+  proved require is_complete(patching)
+  claim are_members(result, patching, id)
+
   site = patching.site
   network = site.networks[id]
-  if network.is_management {
-    return Members { home: network.home, switches: site.switch_ids() }
+  home = patching.switch_of(network.gateway)
+  if network.is_management { return Members { home, switches: site.switch_ids() } }
+
+  users = site.device_ids().filter(user => site.devices[user].kind.networks.has(id))
+  switches = users.map(user => patching.switch_of(user))
+  prove every user in users { switches.has(patching.switch_of(user)) }
+  prove every switch: SwitchId {
+    if needs_network(patching, switch, id) { switches.has(switch) }
   }
 
-  var switches = Set<SwitchId>()
-  for device_id: DeviceId, device in site.devices {
-    if device.kind.networks.has(id) { switches.add(patching.switch_of(device_id)) }
-  }
-
-  Members { home: network.home, switches: switches.keys() }
+  prove every switch in switches { needs_network(patching, switch, id) }
+  Members { home, switches: Set.of(switches).keys() }
 }
 
 fn route_network(patching: Patching, id: NetworkId) -> Route {
+  proved require is_complete(patching)
+  claim if succeeds { is_route_for(result, patching, id) }
+
   site = patching.site
   members = members_of(patching, id)
   paths = search(site, site.cable_ids(), none, members.home)
@@ -127,7 +172,8 @@ pub fn Plan.new(site: Site) -> Plan {
   claim if succeeds { result.patching.site == site }
 
   patching = place(Frozen.of(site))
-  routes = Routes { items: site.network_ids().map(id => route_network(patching, id)) }
+  var routes = Routes()
+  for id: NetworkId, _ in site.networks { routes.push(route_network(patching, id)) }
   if not offline_devices(patching, routes, none).is_empty() {
     panic("a route reaches each switch that the cabling does")
   }

@@ -7,15 +7,16 @@ import ./paths {
 }
 import ./site { CableId, Site, SwitchId, all_cables }
 
+// The switches that a network has to join.
+pub data Members { home: SwitchId, switches: List<SwitchId> }
+
 pub data Route {
+  members: Members,
   main: List<CableId>,    // The shortest paths from the gateway's switch to the network's others.
   backup: List<CableId>,  // The further cables that it needs after a cut.
 }
 
 pub fn Route.cables(self) -> List<CableId> { @main + @backup }
-
-// The switches that a network has to join.
-pub data Members { home: SwitchId, switches: List<SwitchId> }
 
 // These cables lead to each member in as few hops as all of the site's cables do.
 pub spec fn is_direct(site: Site, members: Members, cables: [CableId]) -> Bool {
@@ -205,6 +206,8 @@ fn trim(site: Site, members: Members, take draft: Draft) -> List<CableId> {
 }
 
 pub fn route(site: Site, members: Members) -> Route {
+  claim result.members == members
+
   // The main paths are the shortest, and if the cabling has a way round a cut, the route has one.
   claim is_direct(site, members, result.main)
   claim is_enough(site, members, result.main + result.backup)
@@ -219,5 +222,5 @@ pub fn route(site: Site, members: Members) -> Route {
   proof stays_direct(site, members, direct.keys(), main)
   proof stays_enough(site, members, kept, main + backup)
   proof stay_needed(site, members, kept, main + backup)
-  Route { main, backup }
+  Route { members, main, backup }
 }
