@@ -1,9 +1,11 @@
 // The whole plan for a site: ports, the networks on each cable, and what each cut would cost.
+part plan_harms
+
 import ./patching { Patching, Socket }
-import ./paths { Paths, leads, max_hops, search }
+import ./paths { Paths, leads, max_hops, search, still_leads }
 import ./placement { is_complete, place }
-import ./routes { Members, Route, has_none_spare, is_direct, is_enough, route }
-import ./site { CableId, DeviceId, NetworkId, Site, SwitchId, Unplannable }
+import ./routes { Members, Route, has_none_spare, is_direct, is_enough, is_needed, route, survives }
+import ./site { CableId, DeviceId, NetworkId, Site, SwitchId, Unplannable, all_cables }
 
 type Routes = SideTable<NetworkId, Route>
 
