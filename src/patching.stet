@@ -60,6 +60,22 @@ pub spec fn load(site: Site, plugs: Map<Socket, Plug>, switch: Int) -> Int {
   })
 }
 
+// The switch has a free port that suits this plug, and the power for it.
+pub spec fn has_room(patching: Patching, plug: Plug, id: SwitchId) -> Bool {
+  site = patching.site
+  switch = site.switches.get(Int(id)) else return false
+  power = if plug is :device(user) and site.devices.get(Int(user)) is some(device) {
+    device.kind.needs.power.units
+  } else {
+    0
+  }
+
+  load(site, patching.plugs, Int(id)) + power <= switch.budget.units and any port: Size {
+    suits(site, plug, Socket { switch: id, port })
+      and not patching.plugs.has(Socket { switch: id, port })
+  }
+}
+
 pub fn Plug.describe(self, site: Site) -> Text {
   match self {
     :device(id) => "device {site.devices[id].name}"
@@ -114,6 +130,14 @@ fn Patching.best_port(self, plug: Plug, switch: SwitchId) -> Size? {
       and @site.switches[switch].ports[port].rating.serves(plug.needs(@site))
   }
 
+  // No port that would do is passed over, except for one that's at least as weak.
+  claim every port, offered in @site.switches[switch].ports {
+    if @is_free(Socket { switch, port }) and offered.rating.serves(plug.needs(@site)) {
+      result is some(chosen)
+        and @site.switches[switch].ports[chosen].rating.power <= offered.rating.power
+    }
+  }
+
   ports = @site.switches[switch].ports
   needs = plug.needs(@site)
   var best: Size? = none
@@ -142,6 +166,9 @@ fn Patching.refusal(self, plug: Plug, switch: SwitchId, reason: Str) -> Unplanna
 pub fn Patching.plug_in(edit self, plug: Plug, switch: SwitchId) {
   claim @site == old @site
   claim if succeeds { @sockets.has(plug) }
+
+  // A plug is refused only if the switch has no room for it.
+  claim fails == not ((old @sockets).has(plug) or has_room(old self, plug, switch))
   claim every other: Plug {
     other == plug or @sockets.get(other) == (old @sockets).get(other)
   }
