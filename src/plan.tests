@@ -1,5 +1,6 @@
 import ./samples { chain, fair, ring }
 import ./site_file
+import ./small_sites { SmallSite }
 
 fn planned(text: Str) -> Plan { Plan(site_file.parse(text)) }
 
@@ -55,4 +56,75 @@ test "a way round that's too long for spanning tree doesn't count as cover" {
 test "a reader beside its gateway doesn't depend on any cable" {
   plan = with_reader(2, chain(2), 0)
   expect plan.networks_on(CableId(0)).is_empty() and plan.outages[CableId(0)].is_empty()
+}
+
+// The number of the switch that each device gets.
+fn arrangement_for(small: SmallSite) -> List<Int> {
+  site = site_file.parse(small.text()) catch e {
+    panic("a small site has no mistakes: {e.message}")
+  }
+
+  plan = Plan(site)
+  List.filled_by(small.devices.size, at => {
+    id = site.device_ids().first_where(each => site.devices[each].name == "d{at}")
+      else panic("it was read")
+    site.switches[plan.patching.switch_of(id)].name[1..].to_int()
+      else panic("switches are numbered")
+  })
+}
+
+// Few sites are a close fit, so each run tries a batch.
+fn small_sites_from(seed: u64) -> List<SmallSite> {
+  List.filled_by(25, at => SmallSite(seed *% 25 +% u64(at)))
+}
+
+test "a site is refused exactly when there's no way to plug it in" (seed: u64) {
+  for small in small_sites_from(seed) {
+    possible = small.arrangements()
+    chosen = arrangement_for(small) catch _ {
+      expect possible.is_empty()
+      continue
+    }
+
+    expect possible.has(chosen)
+  }
+}
+
+test "no card reader could be on a safer switch without moving another" (seed: u64) {
+  for small in small_sites_from(seed) {
+    chosen = arrangement_for(small) catch _ { continue }
+    readers = List.filled_by(chosen.size, at => at).filter(at => small.devices[at].is_card_reader)
+    for other in small.arrangements() {
+      if readers.filter(at => other[at] != chosen[at]) is [moved] {
+        expect small.risk(moved, other[moved]) >= small.risk(moved, chosen[moved])
+      }
+    }
+  }
+}
+
+test "small sites are often planned, and are refused for every reason" {
+  var outcomes = List<Text>()
+  for seed in 0..1000 {
+    _ = arrangement_for(SmallSite(u64(seed))) catch e {
+      outcomes.push(e.message)
+      continue
+    }
+
+    outcomes.push("planned")
+  }
+
+  expect outcomes.count(outcome => outcome == "planned") >= 250
+  for reason in [
+    "it has no free",
+    "isn't a",
+    "is taken by",
+    "of the power budget",
+    "run out of ports",
+    "its devices need",
+    "no way of sharing",
+    "can't reach its gateway",
+    "no chain of",
+  ] {
+    expect outcomes.any(outcome => outcome.contains(reason))
+  }
 }
