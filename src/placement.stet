@@ -71,46 +71,47 @@ fn plug_in_pinned(edit patching: Patching) {
   }
 }
 
-// For each switch, how many single cuts would part it from a gateway's, or none if no cables lead
+// For each switch, the single cuts that would part it from a gateway's, or none if no cables lead
 // there at all.
-type Exposure = SideTable<SwitchId, Size?>
+type Exposure = SideTable<SwitchId, List<CableId>?>
 
 fn exposure_from(site: Site, home: SwitchId) -> Exposure {
   all = site.cable_ids()
   intact = search(site, all, none, home)
   switches = site.switch_ids()
   var exposure =
-    Exposure.filled_by(switches, switch => if intact.reaches(switch) { 0 } else { none })
+    Exposure.filled_by(switches, switch => if intact.reaches(switch) { [] } else { none })
   for cut in intact.cables_to(switches) {
     paths = search(site, all, cut, home)
     for switch in switches {
-      if edit exposure[switch] is some(count) and not paths.reaches(switch) { count += 1 }
+      if edit exposure[switch] is some(cuts) and not paths.reaches(switch) { cuts.push(cut) }
     }
   }
 
   exposure
 }
 
-// The switches from which a device could reach its gateways, with the least exposed first.
+// The switches from which a device could reach its gateways, with the least exposed first. A cut
+// counts once however many networks it takes, which only settles a tie.
 fn rank_switches(
   site: Site,
   device: Device,
   edit exposures: Map<SwitchId, Exposure>,
 ) -> List<SwitchId> {
-  var scores = device.switches.map(switch => (switch, 0))
+  var risks = device.switches.map(switch => (switch, List<CableId>()))
   for network in device.kind.networks {
     home = site.networks[network].home
     exposure = exposures.get_or_insert_by(home, () => exposure_from(site, home))
-    scores = scores.filter_map(((switch, score)) => (switch, score + try exposure[switch]))
+    risks = risks.filter_map(((switch, cuts)) => (switch, cuts + try exposure[switch]))
   }
 
-  if scores.is_empty() {
+  if risks.is_empty() {
     fail Unplannable {
       message: "device {device.name} can't reach its gateway from any switch in its tent",
     }
   }
 
-  scores.sorted_by(((_, score)) => score).map(((switch, _)) => switch)
+  risks.sorted_by(((_, cuts)) => (Set.of(cuts).size, cuts.size)).map(((switch, _)) => switch)
 }
 
 fn room_on(patching: Patching, switch: SwitchId) -> Room {

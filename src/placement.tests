@@ -65,3 +65,32 @@ test "a tent that's too full is named, with what it lacks" {
     "{both_fed}device c kind=camera count=2\nkind ap network=n poe=15.4\ndevice a kind=ap"
   ).starts_with("tent bar: no way of sharing")
 }
+
+test "a cut that parts a card reader from several gateways counts once" {
+  // Cutting a or b takes the access point offline on either switch. On `spur`, so does cutting c.
+  site = site_file.parse("""
+    festival Test
+    network admin vlan=2 gateway=router
+    network pay vlan=3 gateway=router
+    network office vlan=4 gateway=router
+    network sound vlan=5 gateway=desk
+    model m
+      ports Gi0/1-4
+    kind router tagged=admin,pay,office
+    kind desk network=sound
+    kind wifi tagged=admin,pay,office,sound card-reader
+    tent office
+      switch core model=m
+      switch middle model=m
+      device router kind=router switch=core
+    tent stage
+      switch spur model=m
+      switch stage model=m
+      device desk kind=desk switch=stage
+      device wifi kind=wifi
+    cable a from=core to=middle
+    cable b from=middle to=stage
+    cable c from=core to=spur
+    """)
+  expect site.switches[place(Frozen.of(site)).switch_of(DeviceId(2))].name == "stage"
+}
