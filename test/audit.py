@@ -10,72 +10,19 @@ import subprocess
 from collections import defaultdict, namedtuple
 from pathlib import Path
 
-MAX_HOPS = 39
-BUDGET = 250
-PORTS = {f"Gi0/{n}": ("copper", 30 if n <= 8 else 15.4 if n <= 20 else 0) for n in range(1, 25)}
-PORTS.update({f"Te0/{n}": ("fiber", 0) for n in range(1, 13)})
-MANAGEMENT, PAYMENTS = 2, 3
+from festivals import MANAGEMENT, branching, vlans_of
 
-Kind = namedtuple("Kind", "vlans watts")
-Device = namedtuple("Device", "kind tent")
-Site = namedtuple("Site", "text kinds tents devices cables gateways")
+MAX_HOPS = 39
+
 Setting = namedtuple("Setting", "description vlans watts")
 
 
-def generate(rng, tent_count, crew_count, extra_cables):
-    """The devices are chosen switch by switch to fit, so there's always a plan."""
-    crews = range(10, 10 + crew_count)
-    kinds = {"router": Kind({MANAGEMENT, PAYMENTS}, 0), "reader": Kind({PAYMENTS}, 7)}
-    for vlan in crews:
-        kinds[f"desk{vlan}"] = Kind({vlan}, 0)
-        kinds[f"phone{vlan}"] = Kind({vlan}, 15.4)
-        kinds[f"wifi{vlan}"] = Kind({vlan, MANAGEMENT}, 30)
-
-    lines = ["festival Generated", f"model m budget={BUDGET}", "ports Gi0/1-8 poe=30"]
-    lines += ["ports Gi0/9-20 poe=15.4", "ports Gi0/21-24", "ports Te0/1-12 fiber"]
-    for name, kind in kinds.items():
-        first, *rest = (f"n{vlan}" for vlan in sorted(kind.vlans))
-        lines.append(f"kind {name} network={first}" + "".join(f" tagged={n}" for n in rest))
-        lines[-1] += f" poe={kind.watts}" if kind.watts else ""
-        lines[-1] += " card-reader" if name == "reader" else ""
-
-    tents = {f"s{t}-{n}": f"t{t}" for t in range(tent_count) for n in range(rng.choice([1, 1, 2, 3]))}
-    switches = list(tents)
-    gateways = {MANAGEMENT: "router", PAYMENTS: "router", **{v: f"desk{v}" for v in crews}}
-    pinned = {name: rng.choice(switches) for name in dict.fromkeys(gateways.values())}
-    devices = {}
-    for tent in dict.fromkeys(tents.values()):
-        lines.append(f"tent {tent}")
-        local = ["reader"] * 3 + rng.sample(list(kinds)[1:], 3)
-        for switch in (s for s in switches if tents[s] == tent):
-            lines.append(f"switch {switch} model=m")
-            for name in (name for name in pinned if pinned[name] == switch):
-                devices[name] = Device(name, tent)
-                lines.append(f"device {name} kind={name} switch={switch}")
-            watts = 0
-            for kind in rng.choices(local, k=rng.randrange(20)):
-                if watts + kinds[kind].watts <= BUDGET:
-                    watts += kinds[kind].watts
-                    name = f"d{len(devices)}"
-                    devices[name] = Device(kind, tent)
-                    lines.append(f"device {name} kind={kind}")
-
-    pairs = [(at, rng.randrange(max(at - 60, at // 2), at)) for at in range(1, len(switches))]
-    pairs += [rng.sample(range(len(switches)), 2) for _ in range(extra_cables)]
-    rng.shuffle(pairs)
-    cables = {f"c{n}": (switches[a], switches[b]) for n, (a, b) in enumerate(pairs)}
-    lines += [f"cable {name} from={a} to={b} fiber" for name, (a, b) in cables.items()]
-    lines += [f"network n{vlan} vlan={vlan} gateway={name}" + " management" * (vlan == MANAGEMENT)
-              for vlan, name in gateways.items()]
-    return Site("\n".join(lines), kinds, tents, devices, cables, gateways)
-
-
-def read_settings(switch):
+def read_settings(switch, ports):
     """The settings of each port that's switched on."""
     text = Path(f"plan/switches/{switch}.cfg").read_text()
     declared = {int(vlan) for vlan in re.findall(r"^vlan (\d+)$", text, re.M)}
     blocks = re.findall(r"^interface (?!Vlan)(\S+)\n((?: .*\n)+)", text, re.M)
-    assert [port for port, _ in blocks] == list(PORTS)
+    assert [port for port, _ in blocks] == list(ports)
     settings = {}
     for port, body in blocks:
         if "\n shutdown\n" in body:
@@ -83,7 +30,7 @@ def read_settings(switch):
         lists = re.findall(r"(?:access vlan|allowed vlan|allowed vlan add) ([\d,]+)", body)
         vlans = {int(vlan) for each in lists for vlan in each.split(",")}
         power = re.search(r"power inline static max (\d+)", body)
-        assert power or "power inline never" in body or PORTS[port][1] == 0
+        assert power or "power inline never" in body or ports[port].watts == 0
         assert vlans <= declared
         description = re.search(r"description (.*)", body)[1]
         settings[port] = Setting(description, vlans, int(power[1]) / 1000 if power else 0)
@@ -93,28 +40,35 @@ def read_settings(switch):
 def audit_ports(site):
     """Rules 1 to 3. Returns each device's switch and each cable's networks."""
     homes, ends, in_use = {}, defaultdict(dict), {}
-    for switch, tent in site.tents.items():
-        settings = read_settings(switch)
-        assert round(sum(setting.watts for setting in settings.values()), 1) <= BUDGET
+    for switch in site.switches:
+        budget, ports = site.model(switch)
+        settings = read_settings(switch, ports)
+        assert round(sum(setting.watts for setting in settings.values()), 1) <= budget
         for port, setting in settings.items():
             in_use[switch, port] = setting.description.removeprefix("cable ")
-            medium, watts = PORTS[port]
+            medium, watts = ports[port]
             if setting.description.startswith("cable "):
                 _, name, _, far_switch, far_port = setting.description.split()
-                assert medium == "fiber" and switch not in ends[name]
+                assert medium == site.cables[name].medium and switch not in ends[name]
+                assert setting.watts == 0
                 ends[name][switch] = (port, (far_switch, far_port), setting.vlans)
             else:
-                device = site.devices[setting.description]
-                assert setting.description not in homes and device.tent == tent
-                assert Kind(setting.vlans, setting.watts) == site.kinds[device.kind]
-                assert medium == "copper" and setting.watts <= watts
-                homes[setting.description] = switch
+                name = setting.description
+                device, kind = site.devices[name], site.kind(name)
+                assert name not in homes and device.port in (None, port)
+                assert switch in site.allowed_switches(name)
+                assert setting.vlans == vlans_of(kind)
+                assert (medium, setting.watts) == kind.needs and setting.watts <= watts
+                homes[name] = switch
 
     assert homes.keys() == site.devices.keys()
     carried = {}
-    for name, (a, b) in site.cables.items():
-        (a_port, a_far, a_vlans), (b_port, b_far, b_vlans) = ends[name][a], ends[name][b]
-        assert a_vlans == b_vlans and a_far == (b, b_port) and b_far == (a, a_port)
+    for name, (_, (a, b)) in site.cables.items():
+        assert ends[name].keys() == {a.switch, b.switch}
+        a_port, a_far, a_vlans = ends[name][a.switch]
+        b_port, b_far, b_vlans = ends[name][b.switch]
+        assert a_vlans == b_vlans and a_far == (b.switch, b_port) and b_far == (a.switch, a_port)
+        assert a.port in (None, a_port) and b.port in (None, b_port)
         carried[name] = a_vlans
 
     with open("plan/labels.csv", newline="") as labels:
@@ -125,7 +79,7 @@ def audit_ports(site):
 def neighbors(site, cables):
     found = defaultdict(list)
     for name in cables:
-        a, b = site.cables[name]
+        (a, _), (b, _) = site.cables[name].ends
         found[a].append((name, b))
         found[b].append((name, a))
     return found
@@ -146,8 +100,9 @@ def audit_cuts(site, homes, carried, report, try_dropping):
     everything = neighbors(site, site.cables)
     lost = defaultdict(set)
     for vlan, gateway in site.gateways.items():
-        users = [name for name, device in site.devices.items() if vlan in site.kinds[device.kind].vlans]
-        members = set(site.tents) if vlan == MANAGEMENT else {homes[name] for name in users}
+        users = [name for name in site.devices if vlan in vlans_of(site.kind(name))]
+        is_management = site.is_managed and vlan == MANAGEMENT
+        members = set(site.switches) if is_management else {homes[name] for name in users}
         cables = [name for name in site.cables if vlan in carried[name]]
         graph, start = neighbors(site, cables), homes[gateway]
         intact, shortest = distances(graph, start), distances(everything, start)
@@ -169,11 +124,11 @@ def audit_cuts(site, homes, carried, report, try_dropping):
         reported = {(cut, name) for cut, names in re.findall(r"^  (c\d+) \(.*\): (.*)", text, re.M)
                     for name in names.split(", ")}
         assert reported == {(cut, name) for cut, names in lost.items() for name in names
-                            if (site.devices[name].kind == "reader") == is_reader}
+                            if site.kind(name).is_card_reader == is_reader}
 
 
 def audit(site, try_dropping):
-    Path("site").write_text(site.text)
+    Path("site").write_text(site.text())
     report = subprocess.run([os.environ["PROGRAM"], "site", "--out", "plan"], check=True,
                             stdout=subprocess.PIPE, text=True).stdout
     audit_cuts(site, *audit_ports(site), report, try_dropping)
@@ -182,7 +137,8 @@ def audit(site, try_dropping):
 for seed in range(100):
     print("seed", seed)
     rng = random.Random(seed)
-    audit(generate(rng, rng.randint(4, 12), 3, rng.randrange(8)), try_dropping=True)
+    site = branching(rng, rng.randint(4, 12), 3, rng.randrange(8), is_managed=seed % 3 != 0)
+    audit(site, try_dropping=True)
 
 print("a very large festival")
-audit(generate(random.Random(1), 300, 30, 150), try_dropping=False)
+audit(branching(random.Random(1), 360, 30, 180), try_dropping=False)
