@@ -7,138 +7,208 @@ import os
 import random
 import re
 import subprocess
-from collections import defaultdict, namedtuple
+from collections import defaultdict
 from pathlib import Path
 
-from festivals import MANAGEMENT, branching, vlans_of
+import ios
+from festivals import MANAGEMENT, branching, network_name, ring, vlans_of
 
 MAX_HOPS = 39
 
-Setting = namedtuple("Setting", "description vlans watts")
+
+class Installation:
+    """What the settings make of a site. A socket is the names of a switch and a port."""
+
+    def __init__(self, site):
+        self.site = site
+        self.switches = {name: ios.Switch(Path(f"plan/switches/{name}.cfg").read_text())
+                         for name in site.switches}
+        self.in_use = {(name, port): settings for name, switch in self.switches.items()
+                       for port, settings in switch.ports.items() if settings.is_on}
+        self.sockets, self.ends = {}, defaultdict(dict)  # Of each device, and of each cable's ends.
+        for socket, settings in self.in_use.items():
+            match settings.description.split():
+                case ["cable", name, "to", _, _]:
+                    assert self.ends[name].setdefault(socket[0], socket) == socket
+                case [name]: assert self.sockets.setdefault(name, socket) == socket
+                case other: raise ValueError(other)
+        assert self.sockets.keys() == site.devices.keys() and self.ends.keys() == site.cables.keys()
+
+        # These are filled in as each network is audited.
+        self.main = defaultdict(set)  # The networks that use each cable while none is cut.
+        self.lost = defaultdict(set)  # The devices that each cut takes offline.
+
+    def carried(self, cable):
+        return self.in_use[next(iter(self.ends[cable].values()))].vlans()
+
+    def watts(self, switch):
+        return round(sum(port.watts or 0 for port in self.switches[switch].ports.values()), 1)
 
 
-def read_settings(switch, ports):
-    """The settings of each port that's switched on."""
-    text = Path(f"plan/switches/{switch}.cfg").read_text()
-    declared = {int(vlan) for vlan in re.findall(r"^vlan (\d+)$", text, re.M)}
-    blocks = re.findall(r"^interface (?!Vlan)(\S+)\n((?: .*\n)+)", text, re.M)
-    assert [port for port, _ in blocks] == list(ports)
-    settings = {}
-    for port, body in blocks:
-        if "\n shutdown\n" in body:
-            continue
-        lists = re.findall(r"(?:access vlan|allowed vlan|allowed vlan add) ([\d,]+)", body)
-        vlans = {int(vlan) for each in lists for vlan in each.split(",")}
-        power = re.search(r"power inline static max (\d+)", body)
-        assert power or "power inline never" in body or ports[port].watts == 0
-        assert vlans <= declared
-        description = re.search(r"description (.*)", body)[1]
-        settings[port] = Setting(description, vlans, int(power[1]) / 1000 if power else 0)
-    return settings
+def audit_switch(built, name):
+    """Rule 3, and the settings that aren't about one plug."""
+    switch, model = built.switches[name], built.site.model(name)
+    assert switch.general == {f"hostname {name}", "vtp mode transparent", "end",
+                              "spanning-tree mode rapid-pvst", "spanning-tree pathcost method long"}
+    assert list(switch.ports) == list(model.ports)
+    assert built.watts(name) <= model.budget
+    for port, settings in switch.ports.items():
+        assert (settings.watts is None) == (model.ports[port].watts == 0)
+        assert settings.is_on or not settings.watts
+
+    managed = {MANAGEMENT} if built.site.is_managed else set()
+    used = managed.union(*(port.vlans() for port in switch.ports.values() if port.is_on))
+    assert switch.vlan_names == {vlan: network_name(vlan) for vlan in used}
+    assert switch.vlan_interfaces == {vlan: ios.Port(has_dhcp=True) for vlan in managed}
 
 
-def audit_ports(site):
-    """Rules 1 to 3. Returns each device's switch and each cable's networks."""
-    homes, ends, in_use = {}, defaultdict(dict), {}
-    for switch in site.switches:
-        budget, ports = site.model(switch)
-        settings = read_settings(switch, ports)
-        assert round(sum(setting.watts for setting in settings.values()), 1) <= budget
-        for port, setting in settings.items():
-            in_use[switch, port] = setting.description.removeprefix("cable ")
-            medium, watts = ports[port]
-            if setting.description.startswith("cable "):
-                _, name, _, far_switch, far_port = setting.description.split()
-                assert medium == site.cables[name].medium and switch not in ends[name]
-                assert setting.watts == 0
-                ends[name][switch] = (port, (far_switch, far_port), setting.vlans)
-            else:
-                name = setting.description
-                device, kind = site.devices[name], site.kind(name)
-                assert name not in homes and device.port in (None, port)
-                assert switch in site.allowed_switches(name)
-                assert setting.vlans == vlans_of(kind)
-                assert (medium, setting.watts) == kind.needs and setting.watts <= watts
-                homes[name] = switch
-
-    assert homes.keys() == site.devices.keys()
-    carried = {}
-    for name, (_, (a, b)) in site.cables.items():
-        assert ends[name].keys() == {a.switch, b.switch}
-        a_port, a_far, a_vlans = ends[name][a.switch]
-        b_port, b_far, b_vlans = ends[name][b.switch]
-        assert a_vlans == b_vlans and a_far == (b.switch, b_port) and b_far == (a.switch, a_port)
-        assert a.port in (None, a_port) and b.port in (None, b_port)
-        carried[name] = a_vlans
-
-    with open("plan/labels.csv", newline="") as labels:
-        assert {(r["switch"], r["port"]): r["label"] for r in csv.DictReader(labels)} == in_use
-    return homes, carried
+def audit_device(built, name):
+    """Rule 2."""
+    site, (switch, port) = built.site, built.sockets[name]
+    kind, settings = site.kind(name), built.in_use[switch, port]
+    offered = site.model(switch).ports[port]
+    assert switch in site.allowed_switches(name) and site.devices[name].port in (None, port)
+    assert offered.medium == kind.needs.medium and offered.watts >= kind.needs.watts
+    assert (settings.watts or 0) == kind.needs.watts
+    assert settings.vlans() == vlans_of(kind) and settings.untagged() == kind.untagged
+    assert settings.portfast == settings.mode == ("trunk" if kind.tagged else "access")
 
 
-def neighbors(site, cables):
+def audit_cable(built, name):
+    """Rule 1, and rule 2 for its ends."""
+    cable, sockets = built.site.cables[name], built.ends[name]
+    assert sockets.keys() == {end.switch for end in cable.ends}
+    for near, far in cable.ends, reversed(cable.ends):
+        (_, port), settings = sockets[near.switch], built.in_use[sockets[near.switch]]
+        assert built.site.model(near.switch).ports[port].medium == cable.medium
+        assert near.port in (None, port) and not settings.watts
+        assert settings.description == f"cable {name} to {' '.join(sockets[far.switch])}"
+        assert settings.mode == "trunk" and not settings.negotiates
+        assert settings.vlans() == built.carried(name) and settings.untagged() is None
+
+        # Either of these would keep spanning tree from doing its job on this cable.
+        assert not settings.portfast and not settings.has_bpdu_guard
+
+
+def links(built, cables, vlan=None):
+    """Each switch's cables, as ios.spanning_tree takes them."""
     found = defaultdict(list)
     for name in cables:
-        (a, _), (b, _) = site.cables[name].ends
-        found[a].append((name, b))
-        found[b].append((name, a))
+        a, b = built.ends[name].values()
+        for near, far in (a, b), (b, a):
+            settings = built.in_use[far]
+            found[near[0]].append((name, far[0], settings.vlan_costs.get(vlan, settings.cost)))
     return found
 
 
 def distances(graph, start, without=()):
     found, queue = {start: 0}, [start]
     for switch in queue:
-        for cable, other in graph[switch]:
+        for cable, other, _ in graph[switch]:
             if cable not in without and other not in found and found[switch] < MAX_HOPS:
                 found[other] = found[switch] + 1
                 queue.append(other)
     return found
 
 
-def audit_cuts(site, homes, carried, report, try_dropping):
-    """Rules 4 to 6."""
-    everything = neighbors(site, site.cables)
-    lost = defaultdict(set)
-    for vlan, gateway in site.gateways.items():
-        users = [name for name in site.devices if vlan in vlans_of(site.kind(name))]
-        is_management = site.is_managed and vlan == MANAGEMENT
-        members = set(site.switches) if is_management else {homes[name] for name in users}
-        cables = [name for name in site.cables if vlan in carried[name]]
-        graph, start = neighbors(site, cables), homes[gateway]
-        intact, shortest = distances(graph, start), distances(everything, start)
-        assert all(intact[switch] == shortest[switch] for switch in members)
-        survivors = {cut: members & distances(graph, start, [cut]).keys() for cut in cables}
-        for cut, left in survivors.items():
-            if left != members:
-                assert left == members & distances(everything, start, [cut]).keys()
-                lost[cut] |= {name for name in users if homes[name] not in left}
+def audit_root(built, vlan, root):
+    """The gateway's switch wins the election. Returns the max-age that it gives the others."""
+    own = built.switches[root].trees[vlan]
+    for name, switch in built.switches.items():
+        if name != root and vlan in switch.vlan_names:
+            other = switch.trees[vlan]
+            assert other.priority > own.priority
+            assert (other.forward_time, other.max_age) == (own.forward_time, own.max_age)
+    assert own.max_age > MAX_HOPS
+    return own.max_age
 
-        for spare in cables if try_dropping else []:
-            leaner = distances(graph, start, [spare])
-            assert any(leaner.get(switch) != shortest[switch] for switch in members) or any(
-                not left <= distances(graph, start, [cut, spare]).keys()
-                for cut, left in survivors.items())
+
+def audit_network(built, vlan, try_dropping):
+    """Rules 5 and 6, for the paths that spanning tree would choose."""
+    site = built.site
+    users = {name: switch for name, (switch, _) in built.sockets.items()
+             if vlan in vlans_of(site.kind(name))}
+    members = set(site.switches if site.is_managed and vlan == MANAGEMENT else users.values())
+    cables = [name for name in site.cables if vlan in built.carried(name)]
+    graph, everything = links(built, cables, vlan), links(built, site.cables)
+    root = users[site.gateways[vlan]]
+    max_age = audit_root(built, vlan, root)
+
+    # While nothing is cut, the costs leave each member just one path, which is the shortest.
+    uplinks, shortest = ios.spanning_tree(graph, root, max_age), distances(everything, root)
+    for member in members:
+        at, hops = member, 0
+        while at != root:
+            [(cable, at)] = uplinks[at]
+            built.main[cable].add(vlan)
+            hops += 1
+        assert hops == shortest[member]
+
+    survivors = {cut: members & ios.spanning_tree(graph, root, max_age, cut).keys()
+                 for cut in cables}
+    for cut, left in survivors.items():
+        if left != members:
+            assert left == members & distances(everything, root, [cut]).keys()
+            built.lost[cut] |= {name for name, switch in users.items() if switch not in left}
+
+    for spare in cables if try_dropping else []:
+        leaner = distances(graph, root, [spare])
+        assert any(leaner.get(switch) != shortest[switch] for switch in members) or any(
+            not left <= distances(graph, root, [cut, spare]).keys()
+            for cut, left in survivors.items())
+
+
+def cable_networks(built, cable):
+    return ", ".join(f"{network_name(vlan)} {vlan}" + " (backup)" * (vlan not in built.main[cable])
+                     for vlan in sorted(built.carried(cable))) or "none"
+
+
+def audit_labels(built):
+    with open("plan/labels.csv", newline="") as labels:
+        found = {(row["switch"], row["port"]): row["label"] for row in csv.DictReader(labels)}
+    assert found == {socket: settings.description.removeprefix("cable ")
+                     for socket, settings in built.in_use.items()}
+
+
+def audit_report(built, report):
+    """Rule 4, and that the cables marked as backups are those that spanning tree leaves idle."""
+    listed = dict(re.findall(r"^(c\d+) +\S+ \S+ +\S+ \S+ +(.*)", report, re.M))
+    assert listed == {cable: cable_networks(built, cable) for cable in built.site.cables}
 
     above, _, warning = report.partition("WARNING")
     for text, is_reader in (warning, True), (above, False):
         reported = {(cut, name) for cut, names in re.findall(r"^  (c\d+) \(.*\): (.*)", text, re.M)
                     for name in names.split(", ")}
-        assert reported == {(cut, name) for cut, names in lost.items() for name in names
-                            if site.kind(name).is_card_reader == is_reader}
+        assert reported == {(cut, name) for cut, names in built.lost.items() for name in names
+                            if built.site.kind(name).is_card_reader == is_reader}
 
 
-def audit(site, try_dropping):
+def audit(site, try_dropping=True):
     Path("site").write_text(site.text())
     report = subprocess.run([os.environ["PROGRAM"], "site", "--out", "plan"], check=True,
                             stdout=subprocess.PIPE, text=True).stdout
-    audit_cuts(site, *audit_ports(site), report, try_dropping)
+    built = Installation(site)
+    for name in site.switches:
+        audit_switch(built, name)
+    for name in site.devices:
+        audit_device(built, name)
+    for name in site.cables:
+        audit_cable(built, name)
+    for vlan in site.gateways:
+        audit_network(built, vlan, try_dropping)
+    audit_labels(built)
+    audit_report(built, report)
 
 
 for seed in range(100):
     print("seed", seed)
     rng = random.Random(seed)
-    site = branching(rng, rng.randint(4, 12), 3, rng.randrange(8), is_managed=seed % 3 != 0)
-    audit(site, try_dropping=True)
+    audit(branching(rng, rng.randint(4, 12), 3, rng.randrange(8), is_managed=seed % 3 != 0))
+
+# The longest way round a ring of 40 just fits, and so does the shortest way across one of 79.
+for count in 40, 41, 60, 79:
+    print("a ring of", count)
+    audit(ring(random.Random(count), count))
 
 print("a very large festival")
 audit(branching(random.Random(1), 360, 30, 180), try_dropping=False)

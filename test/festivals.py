@@ -170,3 +170,11 @@ def branching(rng, tent_count, crew_count, extra_cables, is_managed=True):
     site.lay_cables(pairs + [rng.sample(range(count), 2) for _ in range(extra_cables)])
     site.add_devices()
     return site
+
+
+def ring(rng, count):
+    """One ring, whose way round may be too long for spanning tree."""
+    site = Festival(rng, [1] * count, crew_count=2)
+    site.lay_cables([(at, (at + 1) % count) for at in range(count)])
+    site.add_devices()
+    return site

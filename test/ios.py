@@ -1,0 +1,119 @@
+"""For audit.py: reads a switch's settings a line at a time as Cisco IOS would, starting from its
+defaults, and works out what spanning tree would make of them. An unknown line is an error."""
+import heapq
+import re
+from collections import defaultdict
+from dataclasses import dataclass, field
+
+ALL_VLANS = frozenset(range(1, 4095))
+
+
+@dataclass
+class Port:
+    description: str = None
+    is_on: bool = True
+    mode: str = "dynamic"
+    negotiates: bool = True
+    access_vlan: int = 1
+    native_vlan: int = 1
+    allowed: frozenset = ALL_VLANS
+    portfast: str = None
+    has_bpdu_guard: bool = False
+    cost: int = None  # By default, it depends on the port's speed.
+    vlan_costs: dict = field(default_factory=dict)
+    watts: float = None  # By default, it's whatever the device asks for.
+    has_dhcp: bool = False
+
+    def vlans(self):
+        return {"access": {self.access_vlan}, "trunk": self.allowed}[self.mode]
+
+    def untagged(self):
+        vlan = self.access_vlan if self.mode == "access" else self.native_vlan
+        return vlan if vlan in self.vlans() else None
+
+    def read(self, line):
+        match line.split():
+            case ["description", *words]: self.description = " ".join(words)
+            case ["shutdown"]: self.is_on = False
+            case ["no", "shutdown"]: self.is_on = True
+            case ["switchport", "mode", "access" | "trunk" as mode]:
+                assert mode == "access" or self.allowed != ALL_VLANS, "it would carry everything"
+                self.mode = mode
+            case ["switchport", "nonegotiate"] if self.mode != "dynamic": self.negotiates = False
+            case ["switchport", "access", "vlan", vlan]: self.access_vlan = int(vlan)
+            case ["switchport", "trunk", "native", "vlan", vlan]: self.native_vlan = int(vlan)
+            case ["switchport", "trunk", "allowed", "vlan", "none"]: self.allowed = frozenset()
+            case ["switchport", "trunk", "allowed", "vlan", vlans]: self.allowed = numbers(vlans)
+            case ["switchport", "trunk", "allowed", "vlan", "add", vlans]:
+                self.allowed |= numbers(vlans)
+            case ["spanning-tree", "portfast"]: self.portfast = "access"
+            case ["spanning-tree", "portfast", "trunk"]: self.portfast = "trunk"
+            case ["spanning-tree", "bpduguard", "enable"]: self.has_bpdu_guard = True
+            case ["spanning-tree", "cost", cost]: self.cost = int(cost)
+            case ["spanning-tree", "vlan", vlan, "cost", cost]:
+                self.vlan_costs[int(vlan)] = int(cost)
+            case ["power", "inline", "never"]: self.watts = 0
+            case ["power", "inline", "static", "max", limit]: self.watts = int(limit) / 1000
+            case ["ip", "address", "dhcp"]: self.has_dhcp = True
+            case _: raise ValueError(line)
+
+
+def numbers(text):
+    return frozenset(map(int, text.split(",")))
+
+
+@dataclass
+class Tree:
+    """One switch's settings for one network's spanning tree."""
+    priority: int = 32768
+    forward_time: int = 15
+    max_age: int = 20
+
+    def set(self, name, value):
+        assert hasattr(self, name)
+        setattr(self, name, value)
+        assert self.priority in range(0, 61441, 4096)
+        assert 4 <= self.forward_time <= 30 and 6 <= self.max_age <= 40
+        assert self.max_age <= 2 * (self.forward_time - 1)
+
+
+class Switch:
+    def __init__(self, text):
+        self.general, self.vlan_names, self.ports = set(), {}, {}
+        self.vlan_interfaces, self.trees = {}, defaultdict(Tree)
+        for line, block in re.findall(r"^([^ !].*)\n((?: .*\n)*)", text, re.M):
+            port = None
+            match line.split():
+                case ["vlan", vlan]:
+                    self.vlan_names[int(vlan)] = re.fullmatch(r" name (\S+)\n", block)[1]
+                    continue
+                case ["spanning-tree", "vlan", vlan, name, value]:
+                    self.trees[int(vlan)].set(name.replace("-", "_"), int(value))
+                case ["default", "interface", name]: self.ports[name] = Port()
+                case ["interface", name] if name.startswith("Vlan"):
+                    port = self.vlan_interfaces[int(name[4:])] = Port(is_on=False)
+                case ["interface", name]: port = self.ports[name]  # It has to be reset first.
+                case _: self.general.add(line)
+            for setting in block.splitlines():
+                port.read(setting)
+
+
+def spanning_tree(links, root, max_age, cut=None):
+    """`links` has (cable, far switch, cost of the far switch's port) for each switch. For each
+    switch that's sure to join the root's tree, returns every (cable, switch) that it might choose
+    as its way there. There are several if their costs tie, since hardware addresses then decide."""
+    costs, uplinks, hops = {root: 0}, {root: []}, {}
+    queue = [(0, root)]
+    while queue:
+        cost, switch = heapq.heappop(queue)
+        if switch in hops:
+            continue
+        hops[switch] = max((hops[parent] + 1 for _, parent in uplinks[switch]), default=0)
+        for cable, far, step in links[switch]:
+            if cable == cut or costs.get(far, cost + step) < cost + step:
+                continue
+            if costs.get(far) != cost + step:
+                costs[far], uplinks[far] = cost + step, []
+                heapq.heappush(queue, (cost + step, far))
+            uplinks[far].append((cable, switch))
+    return {switch: uplinks[switch] for switch in hops if hops[switch] < max_age}
