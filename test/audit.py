@@ -1,16 +1,15 @@
 #!/usr/bin/env python3
 """Plans generated festivals with the built program, $PROGRAM, and checks the rules in NOTES.md
 against nothing but the files that it writes: the settings are read as a switch would read them,
-and then each cable is cut in turn."""
-import csv
+each cable is cut in turn, and the papers for the crews have to agree with what that shows."""
 import os
 import random
-import re
 import subprocess
 from collections import defaultdict
 from pathlib import Path
 
 import ios
+import paperwork
 from festivals import MANAGEMENT, branching, network_name, ring, vlans_of
 
 MAX_HOPS = 39
@@ -158,31 +157,6 @@ def audit_network(built, vlan, try_dropping):
             for cut, left in survivors.items())
 
 
-def cable_networks(built, cable):
-    return ", ".join(f"{network_name(vlan)} {vlan}" + " (backup)" * (vlan not in built.main[cable])
-                     for vlan in sorted(built.carried(cable))) or "none"
-
-
-def audit_labels(built):
-    with open("plan/labels.csv", newline="") as labels:
-        found = {(row["switch"], row["port"]): row["label"] for row in csv.DictReader(labels)}
-    assert found == {socket: settings.description.removeprefix("cable ")
-                     for socket, settings in built.in_use.items()}
-
-
-def audit_report(built, report):
-    """Rule 4, and that the cables marked as backups are those that spanning tree leaves idle."""
-    listed = dict(re.findall(r"^(c\d+) +\S+ \S+ +\S+ \S+ +(.*)", report, re.M))
-    assert listed == {cable: cable_networks(built, cable) for cable in built.site.cables}
-
-    above, _, warning = report.partition("WARNING")
-    for text, is_reader in (warning, True), (above, False):
-        reported = {(cut, name) for cut, names in re.findall(r"^  (c\d+) \(.*\): (.*)", text, re.M)
-                    for name in names.split(", ")}
-        assert reported == {(cut, name) for cut, names in built.lost.items() for name in names
-                            if built.site.kind(name).is_card_reader == is_reader}
-
-
 def audit(site, try_dropping=True):
     Path("site").write_text(site.text())
     report = subprocess.run([os.environ["PROGRAM"], "site", "--out", "plan"], check=True,
@@ -196,8 +170,10 @@ def audit(site, try_dropping=True):
         audit_cable(built, name)
     for vlan in site.gateways:
         audit_network(built, vlan, try_dropping)
-    audit_labels(built)
-    audit_report(built, report)
+    paperwork.audit_report(built, report)
+    paperwork.audit_labels(built)
+    for tent in site.titles:
+        paperwork.audit_sheet(built, tent)
 
 
 for seed in range(100):

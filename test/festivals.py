@@ -84,6 +84,9 @@ class Festival:
     def switches_in(self, tent):
         return [name for name, switch in self.switches.items() if switch.tent == tent]
 
+    def devices_in(self, tent):
+        return [name for name, device in self.devices.items() if device.tent == tent]
+
     def allowed_switches(self, name):
         device = self.devices[name]
         return [device.switch] if device.switch else self.switches_in(device.tent)
