@@ -134,17 +134,20 @@ def audit_network(built, vlan, try_dropping):
     max_age = audit_root(built, vlan, root)
 
     # While nothing is cut, the costs leave each member just one path, which is the shortest.
-    uplinks, shortest = ios.spanning_tree(graph, root, max_age), distances(everything, root)
-    for member in members:
-        at, hops = member, 0
-        while at != root:
-            [(cable, at)] = uplinks[at]
+    (hops, uplinks), shortest = ios.spanning_tree(graph, root, max_age), distances(everything, root)
+    for switch in members:
+        assert hops[switch] == shortest[switch]
+        while switch != root:
+            [(cable, switch)] = uplinks[switch]
             built.main[cable].add(vlan)
-            hops += 1
-        assert hops == shortest[member]
 
-    survivors = {cut: members & ios.spanning_tree(graph, root, max_age, cut).keys()
-                 for cut in cables}
+    # After a cut they still favor the fewest hops, or a way round could end up too long.
+    survivors = {}
+    for cut in cables:
+        hops, _ = ios.spanning_tree(graph, root, max_age, cut)
+        assert hops == distances(graph, root, [cut])
+        survivors[cut] = members & hops.keys()
+
     for cut, left in survivors.items():
         if left != members:
             assert left == members & distances(everything, root, [cut]).keys()

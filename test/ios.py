@@ -99,9 +99,9 @@ class Switch:
 
 
 def spanning_tree(links, root, max_age, cut=None):
-    """`links` has (cable, far switch, cost of the far switch's port) for each switch. For each
-    switch that's sure to join the root's tree, returns every (cable, switch) that it might choose
-    as its way there. There are several if their costs tie, since hardware addresses then decide."""
+    """`links` has (cable, far switch, cost of the far switch's port) for each switch. Returns the
+    hops to each switch that's sure to join the root's tree, and every (cable, switch) that it might
+    choose as its way there. There are several if their costs tie, and then hardware decides."""
     costs, uplinks, hops = {root: 0}, {root: []}, {}
     queue = [(0, root)]
     while queue:
@@ -116,4 +116,4 @@ def spanning_tree(links, root, max_age, cut=None):
                 costs[far], uplinks[far] = cost + step, []
                 heapq.heappush(queue, (cost + step, far))
             uplinks[far].append((cable, switch))
-    return {switch: uplinks[switch] for switch in hops if hops[switch] < max_age}
+    return {switch: count for switch, count in hops.items() if count < max_age}, uplinks
