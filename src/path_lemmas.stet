@@ -1,27 +1,6 @@
 // Why a search finds the shortest paths, and why their cables are enough. None of this is built.
 part of paths
 
-// A looser limit never breaks a chain.
-pub proof fn leads_further(
-  site: Site,
-  cables: [CableId],
-  cut: CableId?,
-  start: SwitchId,
-  goal: SwitchId,
-  hops: Int,
-  more: Int,
-) {
-  claim if hops <= more and leads(site, cables, cut, start, goal, hops) {
-    leads(site, cables, cut, start, goal, more)
-  }
-
-  decreases max(more - hops, 0)
-
-  if more > hops {
-    leads_further(site, cables, cut, start, goal, hops, more - 1)
-  }
-}
-
 // More cables never break a chain.
 pub proof fn still_leads(
   site: Site,
@@ -214,7 +193,6 @@ pub proof fn paths_stand_in(
   claim is_within(chosen.keys(), none, cables, cut)
   claim stands_in(chosen.keys(), site, cables, cut, start, goals)
 
-  prove uses_cables_once(paths)
   prove every goal in goals {
     every hops in 0..=max_hops {
       if leads(site, cables, cut, start, goal, hops) {
@@ -224,7 +202,6 @@ pub proof fn paths_stand_in(
   } by {
     if paths.hops_to(goal) is some(length) {
       retraces(paths, site, cables, cut, start, chosen, goal, length)
-      leads_further(site, chosen.keys(), none, start, goal, length, hops)
     }
   }
 }

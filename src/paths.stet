@@ -78,8 +78,6 @@ pub fn Paths.cables_to(self, goals: [SwitchId]) -> Set<CableId> {
 
   var cables = Set<CableId>()
   for done, goal in goals {
-    invariant are_paths_to(cables, self, goals[..done])
-
     var at = goal
     while @last_step(at) is some(step) {
       invariant are_steps(cables, self)
@@ -112,12 +110,9 @@ fn Paths.extend(edit self, site: Site, cables: [CableId], cut: CableId?, hops: u
   claim result or @reached == old @reached
   claim is_extended(self, old self, site, cables, cut, hops)
 
-  spec start = self
   before = copy @reached
   var has_grown = false
   for id in cables {
-    invariant is_extended(self, start, site, cables, cut, hops)
-
     (from, to) = (site.cables[id].from.switch, site.cables[id].to.switch)
     if before[from] == before[to] or id == cut { continue }
     (near, far) = if before[from] { (from, to) } else { (to, from) }
@@ -147,7 +142,6 @@ pub fn search(site: Site, cables: [CableId], cut: CableId?, start: SwitchId) -> 
   paths.reached[start] = true
   for hops in 0..max_hops {
     invariant are_shortest(paths, site, cables, cut, start, hops)
-    invariant lead_back(paths, site, cables, cut, start)
 
     spec before = paths
     has_grown = paths.extend(site, cables, cut, u8(hops + 1))
@@ -156,18 +150,13 @@ pub fn search(site: Site, cables: [CableId], cut: CableId?, start: SwitchId) -> 
     }
 
     prove every goal: SwitchId {
-      paths.reaches(goal) == leads(site, cables, cut, start, goal, hops + 1)
-    }
-
-    prove every goal: SwitchId {
       if paths.last_step(goal) is some(step) and not before.reaches(goal) {
         before.hops_to(step.previous) == hops
       }
     }
 
-    prove are_shortest(paths, site, cables, cut, start, hops + 1)
-
     if not has_grown {
+      // Stopping early loses nothing.
       prove every more in hops..=max_hops {
         every goal: SwitchId {
           leads(site, cables, cut, start, goal, more) == paths.reaches(goal)

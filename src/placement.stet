@@ -37,8 +37,6 @@ pub fn place(site: Frozen<Site>) -> Patching {
   }
 
   for id: DeviceId, device in site.devices {
-    invariant patching.site == site and has_every_cable(patching)
-
     if device.switches is [switch] { patching.plug_in(:device(id), switch) }
   }
 

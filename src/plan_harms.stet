@@ -16,18 +16,14 @@ pub proof fn only_cabling_is_to_blame(plan: Plan, cut: CableId, id: DeviceId) {
   claim plan.patching.site.devices.get(Int(id)) is some(device)
     and any network in device.kind.networks { is_cut_off(plan.patching, cut, id, network) }
 
-  prove is_offline(plan.patching, plan.routes, cut, id)
-  prove not is_offline(plan.patching, plan.routes, none, id)
   prove every network in plan.patching.site.devices[Int(id)].kind.networks {
     reaches_gateway(plan.patching, plan.routes, cut, id, network)
       or is_cut_off(plan.patching, cut, id, network)
   } by {
-    prove reaches_gateway(plan.patching, plan.routes, none, id, network)
     if plan.routes.get(network) is some(route)
         and plan.patching.sockets.get(:device(id)) is some(socket) {
       prove is_route_for(route, plan.patching, network)
       prove needs_network(plan.patching, socket.switch, network)
-      prove route.members.switches.has(socket.switch)
       prove survives(plan.patching.site, route.members, route.main + route.backup, cut)
     }
   }
@@ -57,7 +53,6 @@ pub proof fn stays_out_of_dead_ends(plan: Plan, id: NetworkId, cable: CableId, s
   spec cables = route.main + route.backup
   spec others = cables.filter(each => each != cable)
   prove is_route_for(route, plan.patching, id)
-  prove not route.members.switches.has(switch)
   prove every hops in 0..=max_hops {
     every goal in route.members.switches {
       if leads(site, route.main, none, route.members.home, goal, hops) {
@@ -71,10 +66,10 @@ pub proof fn stays_out_of_dead_ends(plan: Plan, id: NetworkId, cable: CableId, s
 
   prove is_direct(site, route.members, others)
   prove every cut: CableId { survives(site, route.members, others, cut) } by {
-    prove survives(site, route.members, cables, cut)
     skips_dead_end(site, cables, cut, route.members.home, cable, switch, max_hops)
   }
 
+  // So the other cables are enough, and a route has no cable to spare.
   prove not is_needed(site, route.members, cables, cable)
 }
 

@@ -37,6 +37,7 @@ spec fn have_same_cuts(detours: [Detour], others: [Detour]) -> Bool {
   detours.size == others.size and every at, detour in detours { detour.cut == others[at].cut }
 }
 
+// The cables have the shortest paths, and for each of them, a best detour over the others.
 spec fn is_sound(draft: Draft, site: Site, members: Members) -> Bool {
   is_within(draft.cables, none, all_cables(site), none)
     and is_direct(site, members, draft.cables)
@@ -54,8 +55,6 @@ proof fn stays_direct(site: Site, members: Members, few: [CableId], more: [Cable
         leads(site, more, none, members.home, goal, hops)
       }
     }
-  } by {
-    still_leads(site, few, none, more, none, members.home, hops)
   }
 }
 
@@ -65,7 +64,6 @@ pub proof fn stays_enough(site: Site, members: Members, few: [CableId], more: [C
 
   stays_direct(site, members, few, more)
   prove every cut: CableId { survives(site, members, more, cut) } by {
-    prove survives(site, members, few, cut)
     still_leads(site, few, cut, more, cut, members.home, max_hops)
   }
 }

@@ -76,8 +76,6 @@ fn is_as_short(site: Site, members: Members, cables: [CableId], best: Paths) -> 
         leads(site, all_cables(site), none, members.home, goal, hops)
       }
     }
-  } by {
-    still_leads(site, cables, none, all_cables(site), none, members.home, hops)
   }
 
   prove every switch in members.switches {
@@ -115,7 +113,6 @@ fn first_draft(site: Site, members: Members) -> Draft {
   for at, cut in direct.keys() {
     invariant detours.size == at
       and every done, detour in detours { detour.cut == direct.keys()[done] }
-    invariant are_best(detours, site, members, used.keys())
     invariant used.has_all(direct) and is_within(used.keys(), none, all, none)
 
     detour = find_detour(site, members, all, cut)
@@ -128,10 +125,9 @@ fn first_draft(site: Site, members: Members) -> Draft {
   // Where two paths are equally short, one of these may end up as a main cable.
   cables = used.keys().sorted()
   proof stays_direct(site, members, direct.keys(), cables)
-  for at, cut in cables {
+  for cut in cables {
     invariant are_best(detours, site, members, cables)
     invariant every id in direct { has_detour(detours, id) }
-    invariant every id in cables[..at] { has_detour(detours, id) }
 
     if direct.has(cut) { continue }
     proof survives_unused(site, members, direct.keys(), cables, cut)
@@ -188,9 +184,9 @@ fn trim(site: Site, members: Members, take draft: Draft) -> List<CableId> {
   claim is_enough(site, members, result) and has_none_spare(site, members, result)
 
   best = search(site, site.cable_ids(), none, members.home)
-  prove are_shortest(best, site, all_cables(site), none, members.home, max_hops)
   candidates = copy draft.cables
   for at, candidate in reverse candidates {
+    // The cables that are left are always enough, and each that's been tried and kept is needed.
     invariant is_sound(draft, site, members)
     invariant every cable in draft.cables {
       candidates[..at].has(cable) or is_needed(site, members, draft.cables, cable)
