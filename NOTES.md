@@ -30,7 +30,8 @@
 - A device gets the weakest free port that will do. Among equals, devices start from a switch's
   first port and cables from its last.
 - In a tent with several switches, card readers get first pick of the switches that the fewest cuts
-  would isolate. In a very tight fit that preference is dropped, and the risks are still reported.
+  would isolate. A cut counts once, however many of the reader's networks it takes. In a very tight
+  fit that preference is dropped, and the risks are still reported.
 - If a tent's fit is so tight that the search gives up (seen with 1% or less of its power to spare),
   the message says so, and doesn't call it impossible.
 - A site is refused if a device, or a switch on a management network, can't reach its gateway while

@@ -23,7 +23,7 @@ Without `--out`, it only prints the report. With it, it also writes:
 | `tents/NAME.txt` | A checklist to print for that tent's crew |
 
 Give the plan a folder of its own, inside one that exists. Each run replaces the whole folder, edits
-included, but refuses to if it holds a file that festnet didn't write.
+included, but refuses to if it holds a file, folder or link that festnet didn't write.
 
 The exit code is 0 for a plan, even one with warnings, 1 for a site that's wrong or can't be planned,
 2 for a bad command line or a file that can't be read, and 3 if the output can't be written.
@@ -79,25 +79,45 @@ can run a spanning tree for each of their networks: small ones stop at 64.
 
 ## How far to trust it
 
-**Proved,** of every plan that's made from a site as it was read:
+**Proved,** of every plan that's made from a site as it was read. A path here has at most 39 cables.
 - Both ends of a cable have the same list of networks.
 - Every device and cable end has exactly one port, and no port is given out twice. The port is on an
   allowed switch, is of the right medium, can supply the power, and is the pinned one if there is one.
 - The devices on a switch never need more power than its budget.
 - For each cable, the plan lists exactly the card readers and other devices that, with it cut, would
   have no path to a gateway over cables that carry that gateway's network.
+- A network reaches each switch that needs it in as few cables as the cabling allows. After any one
+  cut, it still reaches each of those that the remaining cables can. So a device only goes offline
+  for want of a cable, and never for want of a setting.
+- A network is on no cable that it could do without. Taking it off any one would lengthen its path
+  to a switch that needs it, or leave such a switch stranded by a cut that's covered now. So it never
+  goes down a dead end to a switch that has no use for it.
 
-**Checked on every run:** every device reaches its gateways while no cable is cut.
+It's also proved that a switch only refuses a plug when it has no free port that suits, or too little
+power left.
+
+The proofs begin after the site file is read, and end before any text is written. They take each
+device's switch as given, and don't say that it was the best choice. They show that a path is open,
+and not that spanning tree will find it.
+
+**Checked on every run:** every device reaches its gateways while no cable is cut, and every switch
+its management network's. Otherwise the site is refused.
 
 **Only tested:**
 - Reading the site file, and turning the plan into settings, labels, sheets and the report.
-  test/audit.py reads the written settings back and cuts each cable in turn, on generated festivals
-  of up to 523 switches and 4,747 devices. That one takes about two seconds to plan.
-- That a backup path is set up wherever the cabling has one, and that no cable carries a network
-  that it could do without.
-- That a site is only refused when it doesn't fit, or when the search says that it gave up.
+  test/audit.py reads the written settings back as a switch would, and checks every line of the
+  labels, the sheets and the report against them. Its generated festivals mix models, media, pinned
+  ports and kinds of device. The largest has 618 switches and 4,912 devices, and takes about two
+  seconds to plan.
+- That the root, timers and costs in the settings make spanning tree use the main cables, and find
+  the backups after each cut. The audit works that out with its own model of spanning tree, which
+  shares the belief that 39 cables is the limit. Which cables are marked "(backup)" is checked there.
+- That a whole site is only refused when it doesn't fit, or when the search says that it gave up, and
+  that card readers get the safest switches. Both are compared with every arrangement of small
+  generated sites, of up to 4 switches and 7 devices.
 - That a crash, a failing disk or a second run leaves one whole plan in the folder, and that your own
-  files there aren't lost.
+  files there aren't lost. The folder is looked through just before it's replaced, so don't save
+  anything into it during a run.
 
 **Not tested:** the settings have never been loaded onto a real switch. Try them on one of yours
 before the festival.
