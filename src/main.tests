@@ -43,6 +43,41 @@ test "a second cable to the gate covers its card reader" with scenarios {
   })
 }
 
+// Two cables join the switches, so only a device's own lead can fail it.
+const doubled = """
+  festival Doubled
+  network pay vlan=20 gateway=router
+  model m
+    ports Gi0/1-8
+  kind router network=pay
+  kind reader network=pay card-reader
+  cable C1 from=core to=bar
+  cable C2 from=core to=bar
+  tent office
+    switch core model=m
+  tent bar
+    switch bar model=m
+    device till kind=reader
+  """
+
+test "a card reader's lead from another tent is a cable that can be cut" with scenarios {
+  booth = "tent booth\ndevice tickets kind=reader switch=bar"
+  with_site("{doubled}\ndevice router kind=router\n{booth}", () => {
+    expect run_command("site").stdout
+      .ends_with("no backup path:\n  the lead of tickets (tent booth to switch bar): tickets\n")
+  })
+}
+
+test "so is a gateway's, and that takes the card readers in every tent" with scenarios {
+  with_site("{doubled}\ntent dish\ndevice router kind=router switch=core", () => {
+    expect run_command("site --out plan").stdout
+      .ends_with("no backup path:\n  the lead of router (tent dish to switch core): till\n")
+    expect read_file("plan/tents/bar.txt")
+        ?.ends_with("  the lead of router: CARD READERS go offline: till\n")
+      == true
+  })
+}
+
 test "a site with no marked card reader isn't called safe" with scenarios {
   with_site(fair.replace("card-reader", ""), () => {
     expect run_command("site").stdout
