@@ -1,7 +1,8 @@
 #!/usr/bin/env python3
 """Plans generated festivals with the built program, $PROGRAM, and checks the rules in NOTES.md
 against nothing but the files that it writes: the settings are read as a switch would read them,
-each cable is cut in turn, and the papers for the crews have to agree with what that shows."""
+each cable and each lead between tents is cut in turn, and the papers for the crews have to agree
+with what that shows."""
 import os
 import random
 import subprocess
@@ -32,6 +33,11 @@ class Installation:
                 case [name]: assert self.sockets.setdefault(name, socket) == socket
                 case other: raise ValueError(other)
         assert self.sockets.keys() == site.devices.keys() and self.ends.keys() == site.cables.keys()
+
+        # What the papers call each device's own lead, if it runs from one tent to another.
+        self.leads = {f"the lead of {name}": name
+                      for tent in site.titles for name in site.devices_in(tent)
+                      if site.switches[self.sockets[name][0]].tent != tent}
 
         # These are filled in as each network is audited.
         self.main = defaultdict(set)  # The networks that use each cable while none is cut.
@@ -152,6 +158,11 @@ def audit_network(built, vlan, try_dropping):
         if left != members:
             assert left == members & distances(everything, root, [cut]).keys()
             built.lost[cut] |= {name for name, switch in users.items() if switch not in left}
+
+    # A device has only one lead, and so has the gateway that they all need.
+    for cut, device in built.leads.items():
+        if device in users:
+            built.lost[cut] |= users.keys() if device == site.gateways[vlan] else {device}
 
     for spare in cables if try_dropping else []:
         leaner = distances(graph, root, [spare])

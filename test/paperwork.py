@@ -62,8 +62,10 @@ def audit_report(built, report):
         expected.append(" ".join([cable, *start, *end, cable_networks(built, cable)]))
 
     devices = [name for tent in site.titles for name in site.devices_in(tent)]
-    others, readers = ([f"{cut} ({a.switch} to {b.switch}): {names}"
-                        for cut, (_, (a, b)) in site.cables.items()
+    spans = {cut: f"{a.switch} to {b.switch}" for cut, (_, (a, b)) in site.cables.items()}
+    for cut, device in built.leads.items():
+        spans[cut] = f"tent {site.devices[device].tent} to switch {built.sockets[device][0]}"
+    others, readers = ([f"{cut} ({span}): {names}" for cut, span in spans.items()
                         if (names := lost_names(built, cut, devices, is_reader))]
                        for is_reader in (False, True))
     expected += section("Cutting one of these cables takes other equipment offline:", others)
@@ -123,6 +125,7 @@ def audit_sheet(built, tent):
         if near[0] in switches:
             cables += [f"{name} ({cable.medium}) from {' '.join(near)} to {whereabouts(far)}",
                        f"networks: {cable_networks(built, name)}"]
+    for name in *site.cables, *built.leads:
         for is_reader, loss in (True, "CARD READERS go"), (False, "other equipment goes"):
             if built.lost[name] and (names := lost_names(built, name, devices, is_reader)):
                 cuts.append(f"{name}: {loss} offline: {names}")
