@@ -7,7 +7,8 @@
 - **What is a "suitable" port?** One on a switch in the device's tent (or the switch that it
   names), of the right medium, that can supply the device's power. Speed isn't considered.
 - **What is a card reader isolated from?** Its network's gateway, a device that the technician names.
-  Only cables between switches count as cuts, and not a device's own lead or the router's uplink.
+  A cut is of a cable between switches, or of a device's own lead if that runs to another tent. A
+  lead inside one tent doesn't count, and nor does the router's uplink.
 - **Does only the card readers' network get backup paths?** No. Every network gets them, wherever
   the cabling has a way round.
 - **Is an uncovered cut an error?** No. It's reported, the settings are still written, and the exit

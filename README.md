@@ -69,6 +69,8 @@ them. Otherwise the order is free. Anything that isn't marked `fiber` is copper.
   for 802.3at.
 - If card readers are wireless, mark the kind of their access points as `card-reader`.
 - A gateway in a tent with several switches needs `switch=`.
+- If `switch=` is in another tent, the device's own lead counts as a cable that may be cut. It has no
+  backup, so it's always reported.
 - The same site file always gives the same plan, but a change to it can move other things to new
   ports. Once something is plugged in and labeled, hold it there with `port=`, `from-port=` or
   `to-port=`.
@@ -85,7 +87,8 @@ can run a spanning tree for each of their networks: small ones stop at 64.
   allowed switch, is of the right medium, can supply the power, and is the pinned one if there is one.
 - The devices on a switch never need more power than its budget.
 - For each cable, the plan lists exactly the card readers and other devices that, with it cut, would
-  have no path to a gateway over cables that carry that gateway's network.
+  have no path to a gateway over cables that carry that gateway's network. For each lead between
+  tents, it lists exactly that lead's device and those whose gateway it is.
 - A network reaches each switch that needs it in as few cables as the cabling allows. After any one
   cut, it still reaches each of those that the remaining cables can. So a device only goes offline
   for want of a cable, and never for want of a setting.

@@ -29,6 +29,7 @@ test "the report lists switches, cables and uncovered cuts" with scenarios {
 
     WARNING: cutting one of these cables takes card readers offline, with no backup path:
       C4 (bar to gate): tickets
+      the lead of tickets (tent booth to switch gate): tickets
 
     """
   with_site(fair, () => {
@@ -37,9 +38,10 @@ test "the report lists switches, cables and uncovered cuts" with scenarios {
 }
 
 test "a second cable to the gate covers its card reader" with scenarios {
-  with_site("{fair}\ncable C5 from=core to=gate", () => {
-    expect run_command("site").stdout
-      .ends_with("(backup)\n\nEvery card reader stays online if any one cable is cut.\n")
+  with_site("{fair.replace("tent booth", "")}\ncable C5 from=core to=gate", () => {
+    expect run_command("site").stdout.ends_with(
+      "(backup)\n\nEvery card reader stays online if any one cable between tents or switches is cut.\n"
+    )
   })
 }
 

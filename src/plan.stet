@@ -9,10 +9,13 @@ import ./site { CableId, DeviceId, NetworkId, Site, SwitchId, Unplannable, all_c
 
 type Routes = SideTable<NetworkId, Route>
 
+// What's been cut: a cable between two switches, or the lead from a device to its switch.
+pub type Cut = cable(CableId) | lead(DeviceId)
+
 pub type Plan {
   pub readonly patching: Patching,
   pub readonly routes: Routes,
-  pub readonly outages: SideTable<CableId, List<DeviceId>>,
+  pub readonly outages: Map<Cut, List<DeviceId>>,
 }
   // Every device, and each end of every cable, has a port.
   claim is_complete(@patching)
@@ -27,11 +30,24 @@ pub type Plan {
     if @routes.get(id) is some(route) { is_route_for(route, @patching, id) }
   }
 
-  // Each cable's outage lists exactly the devices that cutting it would take offline.
-  claim @outages.items.size == @patching.site.cables.size
-  claim every cut: CableId {
+  // Each cut that counts has an outage, which lists exactly the devices that it would take offline.
+  claim every cut: Cut { @outages.has(cut) == counts_as_cut(@patching, cut) }
+  claim every cut: Cut {
     if @outages.get(cut) is some(lost) { lists_offline(lost, @patching, @routes, cut) }
   }
+
+// Any cable may be cut, but a lead only counts if it runs from one tent to another.
+pub spec fn counts_as_cut(patching: Patching, cut: Cut) -> Bool {
+  site = patching.site
+  match cut {
+    :cable(id) => Int(id) < site.cables.size
+    :lead(id) => {
+      device = site.devices.get(Int(id)) else return false
+      socket = patching.sockets.get(:device(id)) else return false
+      site.switches.get(Int(socket.switch))?.tent != device.tent
+    }
+  }
+}
 
 // A switch needs a network that manages it, or that a device in one of its ports is on.
 pub spec fn needs_network(patching: Patching, switch: SwitchId, id: NetworkId) -> Bool {
@@ -78,23 +94,33 @@ pub spec fn reaches_gateway(
   leads(patching.site, route.main + route.backup, cut, start.switch, goal.switch, max_hops)
 }
 
-// A device is offline if it loses any one of its networks.
-pub spec fn is_offline(patching: Patching, routes: Routes, cut: CableId?, id: DeviceId) -> Bool {
-  device = patching.site.devices.get(Int(id)) else return false
-  any network in device.kind.networks { not reaches_gateway(patching, routes, cut, id, network) }
+// A device needs its own lead, and that of each of its gateways.
+pub spec fn hangs_on_lead(site: Site, id: DeviceId, owner: DeviceId) -> Bool {
+  device = site.devices.get(Int(id)) else return false
+  id == owner
+    or any network in device.kind.networks { site.networks.get(Int(network))?.gateway == owner }
 }
 
-pub spec fn lists_offline(
-  lost: [DeviceId],
-  patching: Patching,
-  routes: Routes,
-  cut: CableId?,
-) -> Bool {
+// A device is offline if it loses any one of its networks.
+pub spec fn is_offline(patching: Patching, routes: Routes, cut: Cut?, id: DeviceId) -> Bool {
+  device = patching.site.devices.get(Int(id)) else return false
+  cable: CableId? = if cut is some(:cable(which)) { which } else { none }
+  (cut is some(:lead(owner)) and hangs_on_lead(patching.site, id, owner))
+    or any network in device.kind.networks {
+      not reaches_gateway(patching, routes, cable, id, network)
+    }
+}
+
+pub spec fn lists_offline(lost: [DeviceId], patching: Patching, routes: Routes, cut: Cut?) -> Bool {
   every id: DeviceId { lost.has(id) == is_offline(patching, routes, cut, id) }
 }
 
+spec fn cable_cut(cable: CableId?) -> Cut? {
+  if cable is some(id) { :cable(id) } else { none }
+}
+
 fn offline_devices(patching: Patching, routes: Routes, cut: CableId?) -> List<DeviceId> {
-  claim lists_offline(result, patching, routes, cut)
+  claim lists_offline(result, patching, routes, cable_cut(cut))
 
   site = patching.site
   var reach = SideTable<NetworkId, Paths>()
@@ -110,7 +136,7 @@ fn offline_devices(patching: Patching, routes: Routes, cut: CableId?) -> List<De
   var lost = List<DeviceId>()
   for id: DeviceId, device in site.devices {
     invariant every done: DeviceId {
-      lost.has(done) == (Int(done) < id and is_offline(patching, routes, cut, done))
+      lost.has(done) == (Int(done) < id and is_offline(patching, routes, cable_cut(cut), done))
     }
 
     switch = patching.switch_of(id)
@@ -118,6 +144,15 @@ fn offline_devices(patching: Patching, routes: Routes, cut: CableId?) -> List<De
   }
 
   lost
+}
+
+fn lost_with_lead(site: Site, owner: DeviceId) -> List<DeviceId> {
+  claim every id: DeviceId { result.has(id) == hangs_on_lead(site, id, owner) }
+
+  site.device_ids().filter(id => {
+    id == owner
+      or site.devices[id].kind.networks.any(network => site.networks[network].gateway == owner)
+  })
 }
 
 spec fn agrees(
@@ -132,6 +167,35 @@ spec fn agrees(
       paths.reaches(socket.switch) == reaches_gateway(patching, routes, cut, device, network)
     }
   }
+}
+
+fn find_outages(patching: Patching, routes: Routes) -> Map<Cut, List<DeviceId>> {
+  proved require lists_offline([], patching, routes, none)
+  claim every cut: Cut { result.has(cut) == counts_as_cut(patching, cut) }
+  claim every cut: Cut {
+    if result.get(cut) is some(lost) { lists_offline(lost, patching, routes, cut) }
+  }
+
+  site = patching.site
+  var outages = Map<Cut, List<DeviceId>>()
+  for id: CableId, _ in site.cables {
+    invariant every cut: Cut { outages.has(cut) == (cut is :cable(done) and Int(done) < id) }
+
+    outages[:cable(id)] = offline_devices(patching, routes, id)
+  }
+
+  for id: DeviceId, device in site.devices {
+    invariant every cut: Cut {
+      outages.has(cut)
+        == (counts_as_cut(patching, cut) and (cut is not :lead(done) or Int(done) < id))
+    }
+
+    if site.switches[patching.switch_of(id)].tent != device.tent {
+      outages[:lead(id)] = lost_with_lead(site, id)
+    }
+  }
+
+  outages
 }
 
 fn members_of(patching: Patching, id: NetworkId) -> Members {
@@ -180,8 +244,7 @@ pub fn Plan.new(site: Site) -> Plan {
     panic("a route reaches each switch that the cabling does")
   }
 
-  var outages = SideTable<CableId, List<DeviceId>>()
-  for cut: CableId, _ in site.cables { outages.push(offline_devices(patching, routes, cut)) }
+  outages = find_outages(patching, routes)
   Plan { patching, routes, outages }
 }
 
@@ -220,8 +283,8 @@ pub proof fn ends_agree(plan: Plan, cable: CableId) {
     and plan.networks_at(to) == plan.networks_on(cable)
 }
 
-pub fn Plan.lost_readers(self, cut: CableId) -> List<DeviceId> {
-  // No card reader is left out of a cable's outage.
+pub fn Plan.lost_readers(self, cut: Cut) -> List<DeviceId> {
+  // No card reader is left out of an outage.
   claim every id: DeviceId {
     result.has(id) == (@outages[cut].has(id) and @site().devices[id].kind.is_card_reader)
   }
@@ -229,7 +292,7 @@ pub fn Plan.lost_readers(self, cut: CableId) -> List<DeviceId> {
   @outages[cut].filter(id => @site().devices[id].kind.is_card_reader)
 }
 
-pub fn Plan.lost_others(self, cut: CableId) -> List<DeviceId> {
+pub fn Plan.lost_others(self, cut: Cut) -> List<DeviceId> {
   // This is the rest of the outage, so each device in it is on exactly one of the two lists.
   claim every id: DeviceId {
     result.has(id) == (@outages[cut].has(id) and not @site().devices[id].kind.is_card_reader)

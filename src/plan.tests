@@ -18,11 +18,12 @@ test "each cable carries what the tents beyond it need" {
     == ["admin pay sound", "admin pay sound", "admin pay sound", "admin pay sound", "admin"]
 }
 
-test "only the cable with no way round has an outage" {
+test "only the cable with no way round and the booth's lead have outages" {
   plan = planned(fair)
-  expect plan.outages.items.map(lost => device_names(plan, lost)) == ["", "", "", "speaker tickets"]
-  expect device_names(plan, plan.lost_readers(CableId(3))) == "tickets"
-  expect device_names(plan, plan.lost_others(CableId(3))) == "speaker"
+  expect plan.outages.values().map(lost => device_names(plan, lost))
+    == ["", "", "", "speaker tickets", "tickets"]
+  expect device_names(plan, plan.lost_readers(:cable(CableId(3)))) == "tickets"
+  expect device_names(plan, plan.lost_others(:cable(CableId(3)))) == "speaker"
 }
 
 test "a switch that can't reach a network that it needs is refused" {
@@ -31,7 +32,7 @@ test "a switch that can't reach a network that it needs is refused" {
   }
 
   unmanaged = "{fair.replace(" management", "")}\ntent far\nswitch far model=small"
-  expect planned(unmanaged).outages.items.size == 4
+  expect planned(unmanaged).outages.size == 5
   expect planned("{unmanaged}\ndevice lost kind=reader") fails Unplannable { .. }
 }
 
@@ -48,14 +49,14 @@ fn with_reader(switch_count: Int, links: [(Int, Int)], reader_at: Int) -> Plan {
 }
 
 test "a way round that's too long for spanning tree doesn't count as cover" {
-  expect with_reader(40, ring(40), 1).lost_readers(CableId(0)).is_empty()
-  expect with_reader(41, ring(41), 1).lost_readers(CableId(0)) == [DeviceId(1)]
+  expect with_reader(40, ring(40), 1).lost_readers(:cable(CableId(0))).is_empty()
+  expect with_reader(41, ring(41), 1).lost_readers(:cable(CableId(0))) == [DeviceId(1)]
   expect with_reader(41, chain(41), 40) fails Unplannable { .. }
 }
 
 test "a reader beside its gateway doesn't depend on any cable" {
   plan = with_reader(2, chain(2), 0)
-  expect plan.networks_on(CableId(0)).is_empty() and plan.outages[CableId(0)].is_empty()
+  expect plan.networks_on(CableId(0)).is_empty() and plan.outages[:cable(CableId(0))].is_empty()
 }
 
 // The number of the switch that each device gets.

@@ -12,7 +12,7 @@ spec fn is_cut_off(patching: Patching, cut: CableId, device: DeviceId, id: Netwo
 
 // A till never goes offline for want of a setting, but only for want of a cable.
 pub proof fn only_cabling_is_to_blame(plan: Plan, cut: CableId, id: DeviceId) {
-  require plan.outages.get(cut) is some(lost) and lost.has(id)
+  require plan.outages.get(:cable(cut)) is some(lost) and lost.has(id)
   claim plan.patching.site.devices.get(Int(id)) is some(device)
     and any network in device.kind.networks { is_cut_off(plan.patching, cut, id, network) }
 
@@ -27,6 +27,19 @@ pub proof fn only_cabling_is_to_blame(plan: Plan, cut: CableId, id: DeviceId) {
       prove survives(plan.patching.site, route.members, route.main + route.backup, cut)
     }
   }
+}
+
+// A till is never called safe while it, or a gateway that it needs, hangs on a lead between tents.
+pub proof fn long_leads_are_reported(plan: Plan, id: DeviceId, owner: DeviceId, socket: Socket) {
+  require plan.patching.site.devices.get(Int(id)) is some(till)
+    and (owner == id or any network in till.kind.networks {
+      plan.patching.site.networks.get(Int(network))?.gateway == owner
+    })
+
+  require plan.patching.sockets.get(:device(owner)) == socket
+  require plan.patching.site.devices.get(Int(owner))?.tent
+    != plan.patching.site.switches.get(Int(socket.switch))?.tent
+  claim plan.outages.get(:lead(owner)) is some(lost) and lost.has(id)
 }
 
 // No other cable goes to this switch.

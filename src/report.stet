@@ -2,9 +2,9 @@
 // those stay on the screen.
 import unicode
 import ./patching { Socket }
-import ./plan { Plan }
+import ./plan { Cut, Plan }
 import ./site { CableId, DeviceId, SwitchId }
-import ./wording { cable_end_name, cable_networks, device_names, power_use }
+import ./wording { cable_end_name, cable_networks, cut_name, device_names, power_use }
 
 pub fn write(plan: Plan) -> Text {
   [heading(plan), switch_table(plan), cable_table(plan), other_risks(plan), reader_risks(plan)]
@@ -50,15 +50,28 @@ fn cable_table(plan: Plan) -> Text {
   unicode.format_table(rows, [])
 }
 
-// A line for each cable whose cut loses any of the devices that `lost` picks.
-fn risk_lines(plan: Plan, lost: fn(CableId) -> List<DeviceId>) -> Text {
+// Where a cable or a lead runs.
+fn span(plan: Plan, cut: Cut) -> Text {
   site = plan.site()
+  match cut {
+    :cable(id) => {
+      cable = site.cables[id]
+      "{site.switches[cable.from.switch].name} to {site.switches[cable.to.switch].name}"
+    }
+    :lead(id) => {
+      switch = site.switches[plan.patching.switch_of(id)]
+      "tent {site.tents[site.devices[id].tent].name} to switch {switch.name}"
+    }
+  }
+}
+
+// A line for each cut that loses any of the devices that `lost` picks.
+fn risk_lines(plan: Plan, lost: fn(Cut) -> List<DeviceId>) -> Text {
   var lines = ""
-  for id: CableId, cable in site.cables {
-    devices = lost(id)
+  for cut, _ in plan.outages {
+    devices = lost(cut)
     if devices.is_empty() { continue }
-    (from, to) = (site.switches[cable.from.switch].name, site.switches[cable.to.switch].name)
-    lines += "  {cable.name} ({from} to {to}): {device_names(plan, devices)}\n"
+    lines += "  {cut_name(plan, cut)} ({span(plan, cut)}): {device_names(plan, devices)}\n"
   }
 
   lines
@@ -77,7 +90,7 @@ fn reader_risks(plan: Plan) -> Text {
 
   lines = risk_lines(plan, cut => plan.lost_readers(cut))
   if lines.is_empty() {
-    return "Every card reader stays online if any one cable is cut.\n"
+    return "Every card reader stays online if any one cable between tents or switches is cut.\n"
   }
 
   "WARNING: cutting one of these cables takes card readers offline, with no backup path:\n{lines}"

@@ -3,7 +3,7 @@ import unicode
 import ./patching { Socket }
 import ./plan { Plan }
 import ./site { CableId, DeviceId, Side, SwitchId, TentId, show_watts }
-import ./wording { cable_networks, device_names, network_names, power_use, socket_name }
+import ./wording { cable_networks, cut_name, device_names, network_names, power_use, socket_name }
 
 pub fn write(plan: Plan, tent: TentId) -> Text {
   site = plan.site()
@@ -85,23 +85,22 @@ fn fed_from_elsewhere(plan: Plan, devices: [DeviceId]) -> Text {
 
 fn cut_section(plan: Plan, devices: [DeviceId]) -> Text {
   if devices.is_empty() { return "" }
-  site = plan.site()
   here = Set.of(devices)
   var lines = ""
-  for id: CableId, cable in site.cables {
-    readers = plan.lost_readers(id).filter(device => here.has(device))
-    others = plan.lost_others(id).filter(device => here.has(device))
+  for cut, _ in plan.outages {
+    readers = plan.lost_readers(cut).filter(device => here.has(device))
+    others = plan.lost_others(cut).filter(device => here.has(device))
     if not readers.is_empty() {
-      lines += "  {cable.name}: CARD READERS go offline: {device_names(plan, readers)}\n"
+      lines += "  {cut_name(plan, cut)}: CARD READERS go offline: {device_names(plan, readers)}\n"
     }
 
     if not others.is_empty() {
-      lines += "  {cable.name}: other equipment goes offline: {device_names(plan, others)}\n"
+      lines += "  {cut_name(plan, cut)}: other equipment goes offline: {device_names(plan, others)}\n"
     }
   }
 
   if lines.is_empty() {
-    return "Everything here stays online if any one cable between switches is cut.\n"
+    return "Everything here stays online if any one cable between tents or switches is cut.\n"
   }
 
   "If one of these cables is cut, there's no backup path\n{lines}"

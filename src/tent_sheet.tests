@@ -35,12 +35,14 @@ test "a tent with no switch is told where to plug in" {
 
     If one of these cables is cut, there's no backup path
       C4: CARD READERS go offline: tickets
+      the lead of tickets: CARD READERS go offline: tickets
 
     """
 }
 
 test "a tent on the ring is told that it's covered" {
   expect sheet(2).starts_with("<The> Bar\n")
-  expect sheet(2)
-    .ends_with("\nEverything here stays online if any one cable between switches is cut.\n")
+  expect sheet(2).ends_with(
+    "\nEverything here stays online if any one cable between tents or switches is cut.\n"
+  )
 }

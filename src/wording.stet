@@ -1,6 +1,6 @@
 // How the parts of a plan are put into words, so that every output says them the same way.
 import ./patching { Socket }
-import ./plan { Plan }
+import ./plan { Cut, Plan }
 import ./site { CableId, DeviceId, NetworkId, Side, SwitchId, Watts, show_watts }
 
 // Such as "bar Gi0/4".
@@ -11,6 +11,13 @@ pub fn socket_name(plan: Plan, socket: Socket) -> Text {
 
 pub fn cable_end_name(plan: Plan, cable: CableId, side: Side) -> Text {
   socket_name(plan, plan.patching.socket_of(:cable(cable, side)))
+}
+
+pub fn cut_name(plan: Plan, cut: Cut) -> Text {
+  match cut {
+    :cable(id) => plan.site().cables[id].name
+    :lead(id) => "the lead of {plan.site().devices[id].name}"
+  }
 }
 
 pub fn device_names(plan: Plan, devices: [DeviceId]) -> Text {

@@ -73,7 +73,8 @@ def audit_report(built, report):
         expected += ["WARNING: cutting one of these cables takes card readers offline, "
                      "with no backup path:", *readers]
     elif any(site.kind(name).is_card_reader for name in devices):
-        expected.append("Every card reader stays online if any one cable is cut.")
+        expected.append("Every card reader stays online if any one cable "
+                        "between tents or switches is cut.")
     else:
         expected.append("No device is marked as a card-reader.")
     expect_lines("the report", report, expected)
@@ -138,6 +139,7 @@ def audit_sheet(built, tent):
                          for name in devices if built.sockets[name][0] not in switches])
     expected += section("If one of these cables is cut, there's no backup path", cuts)
     if devices and not cuts:
-        expected.append("Everything here stays online if any one cable between switches is cut.")
+        expected.append("Everything here stays online if any one cable "
+                        "between tents or switches is cut.")
     path = Path(f"plan/tents/{tent}.txt")
     expect_lines(path, path.read_text(), expected)
