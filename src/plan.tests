@@ -129,3 +129,76 @@ test "small sites are often planned, and are refused for every reason" {
     expect outcomes.any(outcome => outcome.contains(reason))
   }
 }
+
+// A tent whose switches each have a cable to the router's, and then `lines`.
+fn fed_tent(models: [Str], lines: Str) -> Plan {
+  var text = """
+    festival Test
+    network n vlan=2 gateway=router
+    model core
+      ports Gi0/1
+      ports Te0/1-24 fiber
+    kind laptop network=n
+    kind phone network=n poe=4
+    kind reader network=n poe=7 card-reader
+    kind camera network=n poe=15.4
+    kind wifi network=n poe=30
+    kind light network=n poe=60
+    kind screen network=n poe=90
+    tent office
+      switch core model=core
+      device router kind=laptop
+    tent hall
+
+    """
+  for at, model in models {
+    text += "model m{at} {model}\nports Te0/1-2 fiber\n"
+    text += "switch s{at} model=m{at}\ncable c{at} from=core to=s{at} fiber\n"
+  }
+
+  planned(text + lines)
+}
+
+fn second_cables(switches: [Int]) -> Text {
+  switches.map(at => "cable again{at} from=core to=s{at} fiber\n").join("")
+}
+
+fn readers_at_risk(plan: Plan) -> Text {
+  device_names(plan, plan.outages.keys().flat_map(cut => plan.lost_readers(cut)))
+}
+
+test "card readers keep their backup path when other devices need the first safe switch" {
+  // Only s2 can power the screens, and the other safe switches have room for every reader.
+  plan = fed_tent(
+    [
+      "budget=124\nports Gi0/1-8 poe=30",
+      "budget=370\nports Gi0/1-24 poe=30",
+      "budget=480\nports Gi0/1-8 poe=90\nports Gi0/9-24 poe=30",
+      "budget=370\nports Gi0/1-48 poe=30",
+      "budget=370\nports Gi0/1-48 poe=30",
+      "budget=370\nports Gi0/1-24 poe=15.4",
+    ],
+    second_cables([2, 3, 4, 5]) + """
+      device till kind=reader count=44
+      device screen kind=screen count=3
+      device wifi kind=wifi count=8
+      device camera kind=camera count=11
+      device phone kind=phone count=13
+      device laptop kind=laptop count=23
+      """,
+  )
+  expect readers_at_risk(plan) == ""
+}
+
+test "one card reader's choice between two safe switches doesn't put another at risk" {
+  // If the first till takes s0, the access point needs all of s1's power.
+  plan = fed_tent(
+    [
+      "budget=30\nports Gi0/1 poe=30",
+      "budget=30\nports Gi0/1-2 poe=30",
+      "budget=30\nports Gi0/1-2 poe=15.4",
+    ],
+    second_cables([0, 1]) + "device till kind=reader count=2\ndevice wifi kind=wifi",
+  )
+  expect readers_at_risk(plan) == ""
+}
