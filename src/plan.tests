@@ -1,3 +1,4 @@
+import random
 import ./samples { chain, fair, ring }
 import ./site_file
 import ./small_sites { SmallSite }
@@ -91,14 +92,13 @@ test "a site is refused exactly when there's no way to plug it in" (seed: u64) {
   }
 }
 
-test "no card reader could be on a safer switch without moving another" (seed: u64) {
+test "no card reader could be safer unless another were less safe" (seed: u64) {
   for small in small_sites_from(seed) {
     chosen = arrangement_for(small) catch _ { continue }
     readers = List.filled_by(chosen.size, at => at).filter(at => small.devices[at].is_card_reader)
     for other in small.arrangements() {
-      if readers.filter(at => other[at] != chosen[at]) is [moved] {
-        expect small.risk(moved, other[moved]) >= small.risk(moved, chosen[moved])
-      }
+      gains = readers.map(at => small.risk(at, chosen[at]) - small.risk(at, other[at]))
+      expect gains.all(gain => gain <= 0) or gains.any(gain => gain < 0)
     }
   }
 }
@@ -201,4 +201,57 @@ test "one card reader's choice between two safe switches doesn't put another at 
     second_cables([0, 1]) + "device till kind=reader count=2\ndevice wifi kind=wifi",
   )
   expect readers_at_risk(plan) == ""
+}
+
+// The kinds of device in `fed_tent`, with their power in tenths of a watt.
+table Gear | power: Int {
+  laptop   | 0
+  phone    | 40
+  reader   | 70
+  camera   | 154
+  wifi     | 300
+  light    | 600
+  screen   | 900
+}
+
+// Common models of switch: their watts, their number of ports, and the most that a port supplies.
+const common_models: List<(Int, Int, Gear)> = [
+  (67, 8, :wifi),
+  (124, 8, :wifi),
+  (195, 24, :wifi),
+  (370, 24, :camera),
+  (370, 24, :wifi),
+  (370, 48, :camera),
+  (370, 48, :wifi),
+  (740, 48, :wifi),
+  (480, 8, :screen),
+  (830, 24, :light),
+]
+
+// Fills each of up to ten switches to at most 90% of its ports and power, with card readers only on
+// those that have two cables. The site file then leaves out which switch each device was on.
+fn roomy_tent(seed: u64) -> Plan {
+  var rng = random.new(seed), models = List<Text>(), safe = List<Int>(), counts = Map<Gear, Int>()
+  for at in 0..3 + rng.below(8) {
+    (budget, port_count, strongest) = common_models[rng.below(common_models.size)]
+    models.push("budget={budget}\nports Gi0/1-{port_count} poe={F64(strongest.power) / 10.0}")
+    is_safe = rng.below(2) == 0
+    if is_safe { safe.push(at) }
+    others = Gear.all.filter(gear => gear != :reader and gear.power <= strongest.power)
+    mix: List<Gear> = [strongest, if is_safe { :reader } else { others[rng.below(others.size)] }]
+    var spare = budget * 9
+    for _ in 0..port_count * 9 / 10 {
+      drawn = mix[rng.below(2)]
+      gear: Gear = if drawn.power <= spare { drawn } else { :laptop }
+      spare -= gear.power
+      counts.increment(gear)
+    }
+  }
+
+  devices = counts.map((gear, count) => "device {gear.name} kind={gear.name} count={count}\n")
+  fed_tent(models.map(model => model[..]), second_cables(safe) + devices.join(""))
+}
+
+test "a large tent with safe room for every card reader puts none at risk" (seed: u64) {
+  expect readers_at_risk(roomy_tent(seed)) == ""
 }
