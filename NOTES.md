@@ -30,10 +30,11 @@
 - Only the first mistake in a site file is reported.
 - A device gets the weakest free port that will do. Among equals, devices start from a switch's
   first port and cables from its last.
-- In a tent with several switches, card readers get first pick of the switches that the fewest cuts
-  would isolate. A cut counts once, however many of the reader's networks it takes. In a very tight
-  fit that preference is dropped, and the risks are still reported.
-- If a tent's fit is so tight that the search gives up (seen with 1% or less of its power to spare),
+- In a tent with several switches, each card reader goes on one that as few cuts as possible would
+  isolate, and other devices make way for it. Among readers, those that need more power come first,
+  and then those earlier in the site file. A cut counts once, however many of the reader's networks
+  it takes. In a very tight fit a safer switch may be missed, and the risks are still reported.
+- If a tent's fit is so tight that the search gives up (seen with under 1% of its power to spare),
   the message says so, and doesn't call it impossible.
 - A site is refused if a device, or a switch on a management network, can't reach its gateway while
   every cable is whole. Other switches needn't be joined to each other.

@@ -116,8 +116,10 @@ its management network's. Otherwise the site is refused.
   the backups after each cut. The audit works that out with its own model of spanning tree, which
   shares the belief that 39 cables is the limit. Which cables are marked "(backup)" is checked there.
 - That a whole site is only refused when it doesn't fit, or when the search says that it gave up, and
-  that card readers get the safest switches. Both are compared with every arrangement of small
-  generated sites, of up to 4 switches and 7 devices.
+  that no card reader could be on a safer switch unless another were on a less safe one. Both are
+  compared with every arrangement of small generated sites, of up to 4 switches and 7 devices. Tents
+  of up to 10 switches, with a tenth of their ports and power to spare and safe room for every
+  reader, have to be planned with none at risk.
 - That a crash, a failing disk or a second run leaves one whole plan in the folder, and that your own
   files there aren't lost. The folder is looked through just before it's replaced, so don't save
   anything into it during a run.

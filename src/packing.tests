@@ -22,12 +22,23 @@ test "an item gets its best room if the rest still fit" {
   expect pack(rooms, [Item { needs: copper(7), rooms: [1, 0] }]) == [1]
 }
 
+test "an item gets the best of its wishes that's left by the items before it" {
+  rooms = List.filled(3, room(30, 1))
+  item = Item { needs: copper(7), rooms: [0, 1, 2] }
+  expect pack(rooms, [item, Item { ..item, wishes: [[0]] }]) == [1, 0]
+  expect pack(rooms, [item] + List.filled(2, Item { ..item, wishes: [[0], [0, 1]] })) == [2, 0, 1]
+}
+
 test "a refusal says what's short" {
   rooms = [room(50, 2), room(50, 2)]
   expect pack(rooms, anywhere(rooms, [0, 0, 0, 0, 4])) fails Shortage.ports(copper(4))
   expect pack(rooms, anywhere(rooms, [30, 30, 30, 30])) fails Shortage.power(120, 100)
   expect pack(rooms, anywhere(rooms, [30, 30, 30])) fails Shortage.no_arrangement
-  expect pack(rooms, anywhere(rooms, [30, 30, 30]), effort: 0) fails Shortage.gave_up
+
+  // The first of these is plain at a glance, but the second takes a search.
+  expect pack(rooms, anywhere(rooms, [30, 30, 30]), effort: 0) fails Shortage.no_arrangement
+  smaller = [room(44, 2), room(44, 2)]
+  expect pack(smaller, anywhere(smaller, [30, 30, 15.4]), effort: 0) fails Shortage.gave_up
 }
 
 table Grade | rating: Rating {

@@ -2,7 +2,9 @@
 import ./packing { Item, Room, Shortage }
 import ./patching { Patching, Socket }
 import ./paths { search }
-import ./site { CableId, Device, DeviceId, Rating, Side, Site, SwitchId, Unplannable, show_watts }
+import ./site {
+  CableId, Device, DeviceId, Kind, Rating, Side, Site, SwitchId, Unplannable, show_watts,
+}
 
 pub spec fn is_complete(patching: Patching) -> Bool {
   has_every_cable(patching) and every id: DeviceId {
@@ -89,13 +91,16 @@ fn exposure_from(site: Site, home: SwitchId) -> Exposure {
   exposure
 }
 
+// A switch, and the number of cuts that would take some device offline there.
+data Candidate { switch: SwitchId, risk: Size }
+
 // The switches from which a device could reach its gateways, with the least exposed first. A cut
 // counts once however many networks it takes, which only settles a tie.
 fn rank_switches(
   site: Site,
   device: Device,
   edit exposures: Map<SwitchId, Exposure>,
-) -> List<SwitchId> {
+) -> List<Candidate> {
   var risks = device.switches.map(switch => (switch, List<CableId>()))
   for network in device.kind.networks {
     home = site.networks[network].home
@@ -109,7 +114,24 @@ fn rank_switches(
     }
   }
 
-  risks.sorted_by(((_, cuts)) => (Set.of(cuts).size, cuts.size)).map(((switch, _)) => switch)
+  risks
+    .sorted_by(((_, cuts)) => (Set.of(cuts).size, cuts.size))
+    .map(((switch, cuts)) => Candidate { switch, risk: Set.of(cuts).size })
+}
+
+// A card reader wishes to be kept to the safest switches, or else to those and the next safest, and
+// so on. It doesn't mind which of them it gets.
+fn item_for(kind: Kind, ranked: [Candidate], switches: [SwitchId]) -> Item {
+  rooms: List<Size> =
+    ranked.map(each => switches.find(each.switch) else panic("a choice is within one tent"))
+  var wishes = List<List<Size>>()
+  for count in 1..ranked.size {
+    if kind.is_card_reader and ranked[count].risk > ranked[count - 1].risk {
+      wishes.push(rooms[..count])
+    }
+  }
+
+  Item { needs: kind.needs, rooms, wishes }
 }
 
 fn room_on(patching: Patching, switch: SwitchId) -> Room {
@@ -147,13 +169,8 @@ fn choose_switches(patching: Patching) -> Map<DeviceId, SwitchId> {
 
     switches = site.switches_in(tent)
     items = devices.map(id => {
-      ranked = rank_switches(site, site.devices[id], edit exposures)
-      Item {
-        needs: site.devices[id].kind.needs,
-        rooms: ranked.map(
-          switch => switches.find(switch) else panic("a choice is within one tent")
-        ),
-      }
+      device = site.devices[id]
+      item_for(device.kind, rank_switches(site, device, edit exposures), switches)
     })
 
     rooms = packing.pack(switches.map(switch => room_on(patching, switch)), items) catch shortage {
