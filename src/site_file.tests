@@ -67,6 +67,11 @@ test "a model's ports and power are checked" {
   expect parse("ports Gi0/1") fails Mistake { line: 1, message: "this line belongs below a model" }
 }
 
+test "a port can't be listed again under a longer name" {
+  expect complaint("ports GigabitEthernet0/11-12 fiber")
+    == "model edge already has a port GigabitEthernet0/11"
+}
+
 test "a switch or a cable refers to things that exist" {
   expect complaint("switch s model=big") == "there's no model \"big\""
   expect complaint("cable c from=core to=bar") == "there's no switch \"bar\""
