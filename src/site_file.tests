@@ -72,6 +72,27 @@ test "a port can't be listed again under a longer name" {
     == "model edge already has a port GigabitEthernet0/11"
 }
 
+// A switch takes the start of a port's type for the whole of it, and reads the rest as numbers.
+fn spellings(port_type: Str, slot: Int) -> List<Text> {
+  [port_type[..2], port_type[..3], port_type].flat_map(start => {
+    spelled: List<Text> = ["{start}{slot}/1", "{start.upper_ascii()}0{slot}/01"]
+    spelled
+  })
+}
+
+test "two names clash exactly when a switch would take them for one port" {
+  ports = [("GigabitEthernet", 1), ("GigabitEthernet", 10), ("FastEthernet", 1), ("FortyGigE", 1)]
+  (one, other) = (ports[each(0..4)], ports[each(0..4)])
+  for first in spellings(one.0, one.1) {
+    for second in spellings(other.0, other.1) {
+      answer = complaint("model m\nports {first}\nports {second}")
+      expect answer.starts_with(
+        if one == other { "model m already has a port" } else { "accepted" }
+      )
+    }
+  }
+}
+
 test "a switch or a cable refers to things that exist" {
   expect complaint("switch s model=big") == "there's no model \"big\""
   expect complaint("cable c from=core to=bar") == "there's no switch \"bar\""
