@@ -27,6 +27,8 @@
 - Names have up to 32 ASCII letters, digits and hyphens, and don't start with a hyphen. Case doesn't
   tell two apart, because they become file names.
 - A VLAN is 2 to 4094, but not 1002 to 1005. Port numbers go up to 999, and `count=` up to 9999.
+- A model can't list a port twice, even as both `Gi0/1` and `GigabitEthernet0/1`. A pin has to spell
+  its port as the model does, apart from case.
 - Only the first mistake in a site file is reported.
 - A device gets the weakest free port that will do. Among equals, devices start from a switch's
   first port and cables from its last.

@@ -98,6 +98,22 @@ fn port_names(range: Str) -> List<Text>? {
   List.filled_by(last - first + 1, offset => "{start[..prefix_size]}{first + offset}")
 }
 
+// The type and the numbers in a port's name, such as "gi" and ["1", "0", "9"] for Gi1/0/9.
+fn port_parts(name: Str) -> (Text, List<Text>) {
+  at = name.bytes.find_where(byte => not byte.is_letter()) else panic("it ends in a number")
+  numbers: List<Text> = name[at..].split('/').map(part => {
+    if part.to_int() is some(number) { "{number}" } else { part.lower_ascii() }
+  })
+
+  (name[..at].lower_ascii(), numbers)
+}
+
+// A switch lets a port's type be cut short, so Gi0/1 is also Gig0/1 and GigabitEthernet0/1.
+fn is_same_port(name: Str, other: Str) -> Bool {
+  ((start, numbers), (other_start, other_numbers)) = (port_parts(name), port_parts(other))
+  numbers == other_numbers and (start.starts_with(other_start) or other_start.starts_with(start))
+}
+
 fn read_budget(model: Statement) -> Budget {
   text = model.option("budget") else return 0
   if Watts.read(text) is not some(watts) or watts < 0 {
@@ -116,7 +132,7 @@ fn read_models(statements: [Statement]) -> List<Model> {
     names = port_names(statement.subject)
       else fail statement.mistake("write ports as in Gi1/0/9 or Gi1/0/1-8, with numbers up to 999")
     for name in names {
-      if model.ports.any(port => port.name.equals_no_case_ascii(name)) {
+      if model.ports.any(port => is_same_port(port.name, name)) {
         fail statement.mistake("model {model.name} already has a port {name}")
       }
 
