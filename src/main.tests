@@ -165,6 +165,20 @@ test "the site file isn't overwritten" with scenarios {
   })
 }
 
+test "nor is one that was saved over a file of the last plan" with scenarios {
+  with_site(fair, () => {
+    own = each("report.txt", "tents/bar.txt", "switches/core.cfg")
+    expect run_command("site --out plan").exit_code == 0
+    write_file("plan/{own}", fair)
+    expect run_command("{each("", "./")}plan/{own} --out plan") == CommandResult {
+      exit_code: 3,
+      stderr: "festnet: the output folder would be replaced, but the site file is in it\n",
+    }
+
+    expect read_file("plan/{own}") == fair
+  })
+}
+
 // Two small plans that differ in every file that they share.
 const tiny = "festival One\nmodel m\ntent a\nswitch a model=m"
 const other_tiny = "festival Two\nmodel n\ntent a\nswitch a model=n"

@@ -36,6 +36,13 @@ for name in labels.csv tents; do
   rm "plan/$name"
 done
 
+# The site file is safe even if it's named through a link, and it may be a pipe.
+cp "$example" plan/report.txt
+ln -s plan/report.txt linked.site
+expect_exit 3 "$PROGRAM" linked.site --out plan
+cmp "$example" plan/report.txt
+cat "$example" | expect_exit 0 "$PROGRAM" /dev/stdin --out plan
+
 echo 'festival Empty' > site
 expect_exit 0 "$PROGRAM" site
 expect_text out 'Empty: 0 switches'
