@@ -23,7 +23,8 @@ Without `--out`, it only prints the report. With it, it also writes:
 | `tents/NAME.txt` | A checklist to print for that tent's crew |
 
 Give the plan a folder of its own, inside one that exists. Each run replaces the whole folder, edits
-included, but refuses to if it holds a file, folder or link that festnet didn't write.
+included, but refuses to if it holds the site file, or a file, folder or link that festnet didn't
+write.
 
 The exit code is 0 for a plan, even one with warnings, 1 for a site that's wrong or can't be planned,
 2 for a bad command line or a file that can't be read, and 3 if the output can't be written.

@@ -33,11 +33,12 @@ fn read_plan(path: Path) -> Plan {
   Plan(site) catch e { fail Failure { trouble: :bad_site, message: e.message } }
 }
 
-fn save_plan(plan: Plan, folder: Path) {
-  output.save(plan, folder) catch e {
+fn save_plan(plan: Plan, site: Path, folder: Path) {
+  output.save(plan, site, folder) catch e {
     message = match e {
       output.ForeignFile(file) =>
         "the output folder would be replaced, but festnet didn't write its \"{file.name}\""
+      output.HoldsSiteFile(_) => "the output folder would be replaced, but the site file is in it"
       else => "can't write the output folder: {e}"
     }
 
@@ -47,7 +48,7 @@ fn save_plan(plan: Plan, folder: Path) {
 
 fn run(options: Options) {
   plan = read_plan(options.site.path())
-  if options.out is some(folder) { save_plan(plan, folder.path()) }
+  if options.out is some(folder) { save_plan(plan, options.site.path(), folder.path()) }
   io.with_stdout(print => print(report.write(plan))) catch e {
     fail Failure { trouble: :cant_write, message: "the report is incomplete: {e.text()}" }
   }

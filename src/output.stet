@@ -20,6 +20,9 @@ data File { name: Text, text: Text }
 // The folder holds something that replacing it would destroy.
 pub data ForeignFile { name: Text }
 
+// The folder holds the site file, which is never just an edit to the last plan.
+pub data HoldsSiteFile {}
+
 fn files_of(plan: Plan) -> List<File> {
   var files: List<File> = [
     File { name: "report.txt", text: report.write(plan) },
@@ -36,10 +39,11 @@ fn files_of(plan: Plan) -> List<File> {
   files + [File { name: manifest, text: files.map(file => "{file.name}\n").join("") }]
 }
 
-fn check_is_ours(path: Path) {
+fn check_is_ours(path: Path, site_file: Path) {
   folder = io.Folder.open_to_read(path) catch io.Error { reason: :missing, .. } { return }
   listed = folder.read_text(manifest) catch io.Error { reason: :missing, .. } { "" }
   our_files = Set<Text>.of(listed.lines().map(line => "{line}") + [manifest])
+  site = io.stat(site_file)
   for entry in folder.walk(enter: name => subfolders.has(name)) {
     is_ours = match entry.stat.kind {
       :file => our_files.has(entry.name)
@@ -48,10 +52,11 @@ fn check_is_ours(path: Path) {
     }
 
     if not is_ours { fail ForeignFile { name: entry.name } }
+    if site?.is_same_file(entry.stat) == true { fail HoldsSiteFile {} }
   }
 }
 
-pub fn save(plan: Plan, path: Path) {
+pub fn save(plan: Plan, site_file: Path, path: Path) {
   files = files_of(plan)
   options = system.TreeOptions {
     max_total_bytes: Size.largest(),
@@ -64,6 +69,6 @@ pub fn save(plan: Plan, path: Path) {
     for file in files { tree.add_file(file.name, add => add(file.text)) }
 
     // This comes here because no other run can replace the folder while this one fills its tree.
-    check_is_ours(path)
+    check_is_ours(path, site_file)
   })
 }

@@ -42,6 +42,7 @@ ln -s plan/report.txt linked.site
 expect_exit 3 "$PROGRAM" linked.site --out plan
 cmp "$example" plan/report.txt
 cat "$example" | expect_exit 0 "$PROGRAM" /dev/stdin --out plan
+cat "$example" | expect_exit 0 "$PROGRAM" /dev/fd/3 --out plan 3<&0 < /dev/null
 
 echo 'festival Empty' > site
 expect_exit 0 "$PROGRAM" site
