@@ -13,6 +13,18 @@
   the cabling has a way round.
 - **Is an uncovered cut an error?** No. It's reported, the settings are still written, and the exit
   code is 0, since most festivals have some tents at the end of a single cable.
+- **May a new plan be loaded over an old one?** The settings assume an erased switch. They reset one
+  port at a time, so over an old plan they can reserve more than the budget partway through, and a
+  switch may then reject a port's power line. Old VLANs and management addresses stay too. Turning
+  off all power first would avoid the first, but would restart every card reader on each load.
+- **Must a file that's saved into the output folder during a run survive?** One that arrives between
+  the last check and the swap, a few milliseconds on a fast disk, goes with the old plan. That's a
+  hole in rule 7. Closing it takes the right to write beside the folder, which festnet hasn't got, or
+  changing the files one at a time, which could leave parts of two plans.
+- **Should `--out` follow a link to a folder?** It's refused, and nothing is changed. Following it
+  would replace a folder that the command line doesn't name.
+- **Should the report list a switch that a cut only leaves unmanaged?** It doesn't, since no device
+  goes offline. The management network still gets its backup paths.
 
 ## Rules that must always hold
 1. Both ends of a cable carry the same list of networks.
@@ -29,7 +41,7 @@
 - A VLAN is 2 to 4094, but not 1002 to 1005. Port numbers go up to 999, and `count=` up to 9999.
 - A model can't list a port twice, even as both `Gi0/1` and `GigabitEthernet0/1`. A pin has to spell
   its port as the model does, apart from case.
-- Only the first mistake in a site file is reported.
+- Only one mistake in a site file is reported, and it isn't always the earliest.
 - A device gets the weakest free port that will do. Among equals, devices start from a switch's
   first port and cables from its last.
 - In a tent with several switches, each card reader goes on one that as few cuts as possible would
@@ -42,7 +54,6 @@
   every cable is whole. Other switches needn't be joined to each other.
 - A network's main paths are those with the fewest cables. Where there's a choice of cables, those
   that are earlier in the site file are kept.
-- A device on several networks counts as offline when it loses any of them. A switch that only loses
-  its management network isn't listed in the report.
+- A device on several networks counts as offline when it loses any of them.
 - A cable that no network needs still gets its ports, and carries nothing.
 - Unused ports are shut down, and only a device that asks for power is given any.

@@ -77,8 +77,9 @@ them. Otherwise the order is free. Anything that isn't marked `fiber` is copper.
   `to-port=`.
 - Spanning tree doesn't work across more than 39 cables, so a longer path doesn't count as a path.
 
-Load the settings through the console port, since they reset every port. Check that your switches
-can run a spanning tree for each of their networks: small ones stop at 64.
+Load the settings through the console port, since they reset every port. Erase a switch that has an
+earlier plan first, or its old networks stay and its old power settings can crowd out the new. Check
+that your switches can run a spanning tree for each of their networks: small ones stop at 64.
 
 ## How far to trust it
 
@@ -102,7 +103,8 @@ power left.
 
 The proofs begin after the site file is read, and end before any text is written. They take each
 device's switch as given, and don't say that it was the best choice. They show that a path is open,
-and not that spanning tree will find it.
+and not that spanning tree will find it. They share the limit on a path's length with the code, so
+that it's 39 is only tested.
 
 **Checked on every run:** every device reaches its gateways while no cable is cut, and every switch
 its management network's. Otherwise the site is refused.

@@ -56,7 +56,7 @@ fn network_lines(plan: Plan, id: NetworkId, switch: SwitchId) -> List<Text> {
   lines
 }
 
-// Each port is reset first, so that nothing is left over from an earlier plan.
+// Each port is reset first, so that none of its earlier settings is left over.
 fn port_lines(plan: Plan, socket: Socket) -> List<Text> {
   site = plan.site()
   port = site.switches[socket.switch].ports[socket.port]
