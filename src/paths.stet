@@ -162,6 +162,7 @@ pub fn search(site: Site, cables: [CableId], cut: CableId?, start: SwitchId) -> 
           leads(site, cables, cut, start, goal, more) == paths.reaches(goal)
         }
       } by {
+        // One more hop reached nothing new, so no number of them does.
         stays_the_same(site, cables, cut, start, hops, more)
       }
 

@@ -77,6 +77,7 @@ pub proof fn stays_out_of_dead_ends(plan: Plan, id: NetworkId, cable: CableId, s
     skips_dead_end(site, cables, none, route.members.home, cable, switch, hops)
   }
 
+  // Without this cable, the paths are as short and the same cuts are covered.
   prove is_direct(site, route.members, others)
   prove every cut: CableId { survives(site, route.members, others, cut) } by {
     skips_dead_end(site, cables, cut, route.members.home, cable, switch, max_hops)
