@@ -1,0 +1,118 @@
+// How one port of a switch is set, and the commands of Cisco IOS that set it.
+import ./site { PortPower, Vlan }
+
+// All cables cost the same whatever their speed, so spanning tree takes the fewest hops, as the
+// plan assumes. A backup cable's extra 1 only breaks ties.
+const main_cost = 20000
+const backup_cost = main_cost + 1
+
+const vlans_per_line = 20  // IOS limits the length of a line.
+
+pub type Mode = access | trunk
+
+// All of a port's settings but its power. The defaults are those of an unused port, and none is
+// whatever an erased switch has.
+pub data Link {
+  description: Text = "unused",
+  is_on: Bool = false,
+  mode: Mode? = none,
+  access_vlan: Vlan? = none,
+  allowed: Set<Vlan>? = none,
+  native_vlan: Vlan? = none,
+  negotiates: Bool = true,
+  portfast: Mode? = none,
+  has_bpdu_guard: Bool = false,
+  has_cost: Bool = false,
+  backups: Set<Vlan> = Set(),
+}
+
+// `power` is what's set aside for the port, or none if it can't supply any.
+pub data PortSettings { name: Text, link: Link, power: PortPower? }
+
+pub type Command =
+  | description(Text)
+  | on(Bool)
+  | mode(Mode)
+  | access_vlan(Vlan)
+  | allow(Set<Vlan>)
+  | native_vlan(Vlan)
+  | nonegotiate
+  | portfast(Mode)
+  | bpdu_guard
+  | cost
+  | backups(Set<Vlan>)
+  | power(PortPower)
+
+fn trunk(description: Str, vlans: [Vlan]) -> Link {
+  Link { description, is_on: true, mode: :trunk, allowed: Set.of(vlans), negotiates: false }
+}
+
+pub fn Link.for_device(name: Str, vlans: [Vlan], untagged: Vlan?) -> Link {
+  if untagged is none or vlans.size != 1 {
+    return Link { ..trunk(name, vlans), native_vlan: untagged, portfast: :trunk }
+  }
+
+  Link {
+    description: name,
+    is_on: true,
+    mode: :access,
+    access_vlan: untagged,
+    portfast: :access,
+    has_bpdu_guard: true,
+  }
+}
+
+pub fn Link.for_cable(name: Str, far_end: Str, vlans: [Vlan], backups: [Vlan]) -> Link {
+  Link { ..trunk("cable {name} to {far_end}", vlans), has_cost: true, backups: Set.of(backups) }
+}
+
+// What sets up a port that has just been reset. The list of networks comes before the mode, because
+// a trunk without one carries every network.
+pub fn PortSettings.commands(self) -> List<Command> {
+  var commands: List<Command> = [:description(@link.description)]
+  if @link.access_vlan is some(vlan) { commands.push(:access_vlan(vlan)) }
+  if @link.allowed is some(vlans) { commands.push(:allow(vlans)) }
+  if @link.mode is some(mode) { commands.push(:mode(mode)) }
+  if not @link.negotiates { commands.push(:nonegotiate) }
+  if @link.native_vlan is some(vlan) { commands.push(:native_vlan(vlan)) }
+  if @link.portfast is some(mode) { commands.push(:portfast(mode)) }
+  if @link.has_bpdu_guard { commands.push(:bpdu_guard) }
+  if @link.has_cost { commands += [:cost, :backups(@link.backups)] }
+  if @power is some(power) { commands.push(:power(power)) }
+  commands + [:on(@link.is_on)]
+}
+
+fn allowed_lines(vlans: Set<Vlan>, first_verb: Str, later_verb: Str) -> List<Text> {
+  var lines = List<Text>()
+  for chunk in vlans.keys().sorted().map(vlan => "{vlan}").chunks(vlans_per_line) {
+    verb = if lines.is_empty() { first_verb } else { later_verb }
+    lines.push("switchport trunk allowed vlan {verb}{chunk.join(",")}")
+  }
+
+  lines
+}
+
+fn Command.lines(self) -> List<Text> {
+  match self {
+    :description(text) => ["description {text}"]
+    :on(true) => ["no shutdown"]
+    :on(false) => ["shutdown"]
+    :mode(mode) => ["switchport mode {mode.name}"]
+    :access_vlan(vlan) => ["switchport access vlan {vlan}"]
+    :allow(vlans) if vlans.is_empty() => ["switchport trunk allowed vlan none"]
+    :allow(vlans) => allowed_lines(vlans, "", "add ")
+    :native_vlan(vlan) => ["switchport trunk native vlan {vlan}"]
+    :nonegotiate => ["switchport nonegotiate"]
+    :portfast(:access) => ["spanning-tree portfast"]
+    :portfast(:trunk) => ["spanning-tree portfast trunk"]
+    :bpdu_guard => ["spanning-tree bpduguard enable"]
+    :cost => ["spanning-tree cost {main_cost}"]
+    :backups(vlans) => vlans.map(vlan => "spanning-tree vlan {vlan} cost {backup_cost}")
+    :power(power) if power == 0 => ["power inline never"]
+    :power(power) => ["power inline static max {power.units * 100}"]
+  }
+}
+
+pub fn interface_lines(port: Str, commands: [Command]) -> List<Text> {
+  ["interface {port}"] + commands.flat_map(command => command.lines()).map(line => " {line}")
+}
