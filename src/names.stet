@@ -18,7 +18,7 @@ pub fn Names.of(statements: [Statement], keyword: Keyword) -> Names {
   names
 }
 
-fn is_name(text: Str) -> Bool {
+pub fn is_name(text: Str) -> Bool {
   1 <= text.size <= max_name_size
     and not text.starts_with("-")
     and text.bytes.all(byte => byte.is_letter() or byte.is_digit() or byte == '-')

@@ -6,11 +6,11 @@ import ./site {
   Rating, Site, Switch, SwitchId, Tent, TentId, Vlan, Watts,
 }
 import ./statements { Keyword, Mistake, Statement, read_all }
+import ./port_names
 
 // A switch sets power aside by a device's PoE class, whatever the device really draws.
-const class_powers: List<PortPower> = [4, 7, 15.4, 30, 45, 60, 75, 90]
+pub const class_powers: List<PortPower> = [4, 7, 15.4, 30, 45, 60, 75, 90]
 
-type PortNumber = Int where 0 <= it <= 999
 type DeviceCount = Int where 1 <= it <= 9999
 
 type Model { name: Text, budget: Budget, ports: List<Port> = [] }
@@ -84,36 +84,6 @@ fn read_rating(statement: Statement) -> Rating {
   Rating { medium, power }
 }
 
-fn port_number(digits: Str) -> PortNumber? { PortNumber.of(try digits.parse_digits(10)) }
-
-// "Gi1/0/1-3" stands for Gi1/0/1, Gi1/0/2 and Gi1/0/3.
-fn port_names(range: Str) -> List<Text>? {
-  (start, end) = range.cut_last('-')
-  if start.get(0)?.is_letter() != true { return none }
-  if not start.bytes.all(byte => byte.is_letter() or byte.is_digit() or byte == '/') { return none }
-  prefix_size = 1 + try start.bytes.find_last_where(byte => not byte.is_digit())
-  first = try port_number(start[prefix_size..])
-  last = if end is some(digits) { try port_number(digits) } else { first }
-  if last < first { return none }
-  List.filled_by(last - first + 1, offset => "{start[..prefix_size]}{first + offset}")
-}
-
-// The type and the numbers in a port's name, such as "gi" and ["1", "0", "9"] for Gi1/0/9.
-fn port_parts(name: Str) -> (Text, List<Text>) {
-  at = name.bytes.find_where(byte => not byte.is_letter()) else panic("it ends in a number")
-  numbers: List<Text> = name[at..].split('/').map(part => {
-    if part.to_int() is some(number) { "{number}" } else { part.lower_ascii() }
-  })
-
-  (name[..at].lower_ascii(), numbers)
-}
-
-// A switch lets a port's type be cut short, so Gi0/1 is also Gig0/1 and GigabitEthernet0/1.
-fn is_same_port(name: Str, other: Str) -> Bool {
-  ((start, numbers), (other_start, other_numbers)) = (port_parts(name), port_parts(other))
-  numbers == other_numbers and (start.starts_with(other_start) or other_start.starts_with(start))
-}
-
 fn read_budget(model: Statement) -> Budget {
   text = model.option("budget") else return 0
   if Watts.read(text) is not some(watts) or watts < 0 {
@@ -129,10 +99,10 @@ fn read_models(statements: [Statement]) -> List<Model> {
   for (position, statement) in children(statements, :model, :ports) {
     edit model = models[position]
     rating = read_rating(statement)
-    names = port_names(statement.subject)
+    names = port_names.expand_range(statement.subject)
       else fail statement.mistake("write ports as in Gi1/0/9 or Gi1/0/1-8, with numbers up to 999")
     for name in names {
-      if model.ports.any(port => is_same_port(port.name, name)) {
+      if model.ports.any(port => port_names.is_same_port(port.name, name)) {
         fail statement.mistake("model {model.name} already has a port {name}")
       }
 
