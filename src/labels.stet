@@ -5,11 +5,13 @@ import ./plan { Plan }
 import ./site { SwitchId }
 import ./wording { cable_end_name, network_names }
 
+pub const columns: List<Text> = ["tent", "switch", "port", "label", "networks"]
+
 // Every cell is made of checked names, so a spreadsheet can't take one for a formula.
 pub fn write(plan: Plan) -> Text {
   site = plan.site()
   var writer = csv.Writer.for_programs(',')
-  writer.write_row(["tent", "switch", "port", "label", "networks"])
+  writer.write_row(columns)
   for id: SwitchId, switch in site.switches {
     for position, port in switch.ports {
       socket = Socket { switch: id, port: position }

@@ -11,7 +11,7 @@ import ./switch_settings
 import ./tent_sheet
 
 // Lists the files that a run wrote, so that the next can tell them from the technician's own.
-const manifest = ".festnet-files"
+pub const manifest = ".festnet-files"
 
 const subfolders: List<Text> = ["switches", "tents"]
 

@@ -66,6 +66,10 @@ pub fn Link.for_cable(name: Str, far_end: Str, vlans: [Vlan], backups: [Vlan]) -
   Link { ..trunk("cable {name} to {far_end}", vlans), has_cost: true, backups: Set.of(backups) }
 }
 
+pub fn Link.vlans(self) -> Set<Vlan> {
+  if @access_vlan is some(vlan) { Set.of([vlan]) } else { @allowed else Set() }
+}
+
 // What sets up a port that has just been reset. The list of networks comes before the mode, because
 // a trunk without one carries every network.
 pub fn PortSettings.commands(self) -> List<Command> {

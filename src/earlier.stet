@@ -1,0 +1,177 @@
+// The plan that's on the switches now, as its labels and settings record it.
+import csv
+import io
+import ./labels
+import ./output { manifest }
+import ./port_settings { Link }
+import ./settings_file
+import ./switch_settings { Settings }
+
+pub type Occupant = device(name: Text) | cable(name: Text, far_switch: Text, far_port: Text)
+
+pub data Label { switch: Text, port: Text, occupant: Occupant }
+
+// What a plug is known by from one plan to the next.
+pub type Identity = device(Text) | cable_end(cable: Text, switch: Text)
+
+// The switches are listed under their names in lower case.
+pub data Earlier { labels: List<Label>, switches: Map<Text, Settings> }
+
+// The message names the folder or the file.
+pub data Unusable { message: Text }
+
+pub fn Identity.of_device(name: Str) -> Identity { :device(name.lower_ascii()) }
+
+pub fn Identity.of_cable_end(cable: Str, switch: Str) -> Identity {
+  :cable_end(cable.lower_ascii(), switch.lower_ascii())
+}
+
+pub fn Label.identity(self) -> Identity {
+  match @occupant {
+    :device(name) => Identity.of_device(name)
+    :cable(name, _, _) => Identity.of_cable_end(name, @switch)
+  }
+}
+
+pub fn Earlier.settings_of(self, switch: Str) -> read Settings? {
+  @switches.get(switch.lower_ascii())
+}
+
+const labels_file = "labels.csv"
+
+fn settings_name(switch: Str) -> Text { "switches/{switch}.cfg" }
+
+fn unusable(folder: io.Folder, file: Str, problem: Str) -> Unusable {
+  Unusable { message: "\"{folder.name_of(file)}\": {problem}" }
+}
+
+fn disagreement(folder: io.Folder, switch: Str, port: Str) -> Unusable {
+  file = folder.name_of(settings_name(switch))
+  unusable(folder, labels_file, "it disagrees with \"{file}\" about port {port}")
+}
+
+// Only the manifest shows that a file is missing for a switch that has nothing plugged in. It's a
+// hidden file, so a copy of the folder may lack it.
+fn settings_files(folder: io.Folder) -> List<Text> {
+  listed = folder.read_text(manifest) catch io.Error { reason: :missing, .. } { "" }
+  found = folder.list_names("switches").map(name => "switches/{name}")
+  Set.of(listed.lines().map(line => "{line}") + found).keys().filter(file => {
+    file.starts_with("switches/") and file.ends_with(".cfg") and not file.contains("/.")
+  })
+}
+
+fn read_switches(folder: io.Folder) -> Map<Text, Settings> {
+  var switches = Map<Text, Settings>()
+  for file in settings_files(folder) {
+    text = folder.read_text(file)
+    settings = settings_file.parse(text) catch e {
+      fail unusable(folder, file, "line {e.line}: {e.message}")
+    }
+
+    key = settings.name.lower_ascii()
+    if file != settings_name(settings.name) or switches.has(key) {
+      fail unusable(folder, file, "the settings of switch {settings.name} don't belong here")
+    }
+
+    switches[key] = settings
+  }
+
+  switches
+}
+
+fn read_occupant(text: Str) -> Occupant? {
+  match text.split(' ').list() {
+    [name] => :device(name)
+    [name, "to", switch, port] => :cable(name, switch, port)
+    else => none
+  }
+}
+
+fn Occupant.description(self) -> Text {
+  match self {
+    :device(name) => name
+    :cable(name, switch, port) => "cable {name} to {switch} {port}"
+  }
+}
+
+// Whether a label's list of networks, such as "pay 20, sound 30", is what this port is set up for.
+fn lists_networks(listed: Str, link: Link, settings: Settings) -> Bool {
+  vlans = link.vlans()
+  if vlans.is_empty() { return listed == "none" and link.portfast is none }
+  known = settings.networks.filter(network => vlans.has(network.vlan))
+  expected = known.map(network => "{network.name} {network.vlan}")
+  known.size == vlans.size
+    and listed.split_text(", ").map(each => "{each}").sorted() == expected.sorted()
+}
+
+// Each port that's switched on, under the names of its switch and itself.
+type Links = Map<(Text, Text), Link>
+
+fn links_in_use(switches: Map<Text, Settings>) -> Links {
+  var links = Links()
+  for _, settings in switches {
+    for port in settings.ports {
+      if port.link.is_on { links[(settings.name, port.name)] = port.link }
+    }
+  }
+
+  links
+}
+
+// Every port that's on has one label, which says what its settings do.
+fn read_labels(folder: io.Folder, switches: Map<Text, Settings>, links: Links) -> List<Label> {
+  text = folder.read_text(labels_file)
+  rows = csv.rows(text, ',') catch e { fail unusable(folder, labels_file, "{e}") }
+  if rows.first() != labels.columns { fail unusable(folder, labels_file, "its first row is wrong") }
+  var found = List<Label>(), unlabeled = copy links
+  for index, row in rows[1..] {
+    if row is not [tent, switch, port, label, networks]
+        or read_occupant(label) is not some(occupant) {
+      fail unusable(folder, labels_file, "row {index + 2} isn't a label")
+    }
+
+    settings = switches.get(switch.lower_ascii())
+      else fail unusable(folder, settings_name(switch), "{labels_file} needs it, but it's missing")
+    link = unlabeled.swap_remove((switch, port)) else fail disagreement(folder, switch, port)
+    if tent != settings.tent
+        or link.description != occupant.description()
+        or not lists_networks(networks, link, settings) {
+      fail disagreement(folder, switch, port)
+    }
+
+    found.push(Label { switch, port, occupant })
+  }
+
+  if unlabeled.keys().first() is some((switch, port)) { fail disagreement(folder, switch, port) }
+  found
+}
+
+// Nothing is in two ports, and the two ends of a cable agree.
+fn check_plugs(folder: io.Folder, found: [Label], links: Links) {
+  var seen = Set<Identity>()
+  for label in found {
+    if not seen.add(label.identity()) {
+      fail unusable(folder, labels_file, "{label.occupant.description()} is in two ports")
+    }
+
+    :cable(name, switch, port) = label.occupant else continue
+    if links.get((switch, port)) is not some(far)
+        or far.description != Occupant.cable(name, label.switch, label.port).description()
+        or far.vlans() != links[(label.switch, label.port)].vlans() {
+      fail disagreement(folder, switch, port)
+    }
+  }
+}
+
+pub fn load(path: Path) -> Earlier {
+  {
+    folder = io.Folder.open_to_read(path)
+    switches = read_switches(folder)
+    links = links_in_use(switches)
+    found = read_labels(folder, switches, links)
+    check_plugs(folder, found, links)
+    Earlier { labels: found, switches }
+  } catch io.Error(e) {
+    fail Unusable { message: "{e}" }
+  }
+}
