@@ -1,20 +1,26 @@
-// festnet SITE [--out FOLDER]
+// festnet SITE [--from EARLIER] [--out FOLDER]
 import cli
 import io
 import system
+import ./earlier { Earlier }
 import ./output
 import ./plan { Plan }
+import ./replanning { replan }
 import ./report
+import ./site { Site, Unplannable }
 import ./site_file
 
 // Works out ports, power and networks for a festival's switches, and reports which cut cables would
 // take card readers offline.
 data Options {
-  site: cli.File,  // the switches, cables and devices
-  out: cli.File?,  // write the plan's files here, in place of an earlier plan's
+  site: cli.File,   // the switches, cables and devices
+  from: cli.File?,  // the folder of the plan that's on the switches now, whose plugs stay put
+  out: cli.File?,   // write the plan's files here, in place of an earlier plan's
 }
 
-Options is cli.Cli { site as "SITE", out as "-o --out FOLDER" }
+Options is cli.Cli {
+  site as "SITE", from as "--from EARLIER", out as "-o --out FOLDER"
+}
 
 table Trouble | exit_code: u8 {
   bad_site    | 1
@@ -24,13 +30,35 @@ table Trouble | exit_code: u8 {
 
 data Failure { trouble: Trouble, message: Text }
 
-fn read_plan(path: Path) -> Plan {
+fn read_site(path: Path) -> Site {
   text = io.read_text(path) catch e { fail Failure { trouble: :cant_read, message: "{e}" } }
-  site = site_file.parse(text) catch e {
+  site_file.parse(text) catch e {
     fail Failure { trouble: :bad_site, message: "line {e.line}: {e.message}" }
   }
+}
 
-  Plan(site) catch e { fail Failure { trouble: :bad_site, message: e.message } }
+fn read_earlier(path: Path) -> Earlier {
+  earlier.load(path) catch e { fail Failure { trouble: :cant_read, message: e.message } }
+}
+
+// The earlier plan is the technician's only record of what's on the switches.
+fn check_apart(out: Path, from: Path) {
+  overlaps = (io.is_within(out, from) or io.is_same_file(out, from)) catch e {
+    fail Failure { trouble: :cant_write, message: "can't write the output folder: {e}" }
+  }
+
+  if overlaps {
+    message = "the output folder can't be the earlier plan's folder, or inside it"
+    fail Failure { trouble: :cant_write, message }
+  }
+}
+
+fn make_plan(options: Options) -> Plan {
+  site = read_site(options.site.path())
+  from = options.from else return Plan(site)
+  previous = read_earlier(from.path())
+  if options.out is some(out) { check_apart(out.path(), from.path()) }
+  replan(site, previous)
 }
 
 fn save_plan(plan: Plan, site: Path, folder: Path) {
@@ -47,7 +75,10 @@ fn save_plan(plan: Plan, site: Path, folder: Path) {
 }
 
 fn run(options: Options) {
-  plan = read_plan(options.site.path())
+  plan = make_plan(options) catch Unplannable(e) {
+    fail Failure { trouble: :bad_site, message: e.message }
+  }
+
   if options.out is some(folder) { save_plan(plan, options.site.path(), folder.path()) }
   io.with_stdout(print => print(report.write(plan))) catch e {
     fail Failure { trouble: :cant_write, message: "the report is incomplete: {e.text()}" }

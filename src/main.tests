@@ -2,7 +2,7 @@
 import server/scenarios {
   CommandResult, check_all_or_nothing, check_concurrent, read_file, run_command, write_file,
 }
-import ./samples { fair }
+import ./samples { fair, friday, saturday }
 
 fn with_site(text: Str, scene: fn()) {
   scenarios.run(main, autostart: false, files: [("site", text)], scene)
@@ -196,5 +196,51 @@ test "two runs at once don't mix their plans" with scenarios {
     write_file("other", other_tiny)
     if each(true, false) { expect run_command("site --out plan").exit_code == 0 }
     check_concurrent("site --out plan", "other --out plan", busy: ["busy"])
+  })
+}
+
+// Friday's plan is in fri, and the site file has since been changed.
+fn after_friday(text: Str, scene: fn()) {
+  with_site(friday, () => {
+    expect run_command("site --out fri").exit_code == 0
+    write_file("site", text)
+    scene()
+  })
+}
+
+test "with --from, a new device doesn't move the others" with scenarios {
+  after_friday(saturday(), () => {
+    expect run_command("site --out fresh").exit_code == 0
+    expect read_file("fresh/labels.csv")?.contains("Gi0/2,entry") == true
+    expect run_command("site --from fri --out sat").exit_code == 0
+    expect read_file("sat/labels.csv")?.contains("Gi0/1,entry") == true
+  })
+}
+
+test "the earlier plan's folder is never written" with scenarios {
+  after_friday(saturday(), () => {
+    labels = read_file("fri/labels.csv")
+    out = each("fri", "./fri", "fri/", "fri/sat", "fri/tents", "fri/tents/../sat")
+    expect run_command("site --from {each("fri", "./fri/")} --out {out}") == CommandResult {
+      exit_code: 3,
+      stderr: "festnet: the output folder can't be the earlier plan's folder, or inside it\n",
+    }
+
+    expect read_file("fri/labels.csv") == labels and read_file("fri/sat/labels.csv") is none
+    expect run_command("site --from fri --out friday").exit_code == 0
+  })
+}
+
+test "an earlier plan that's missing or damaged is named, and nothing is written" with scenarios {
+  after_friday(saturday(), () => {
+    expect run_command("site --from thu --out sat")
+      == CommandResult { exit_code: 2, stderr: "festnet: \"thu\": no such file or folder\n" }
+    write_file("fri/switches/gate.cfg", "ip routing\n")
+    expect run_command("site --from fri --out sat") == CommandResult {
+      exit_code: 2,
+      stderr: "festnet: \"fri/switches/gate.cfg\": line 1: festnet wouldn't write this here\n",
+    }
+
+    expect read_file("sat/report.txt") is none
   })
 }

@@ -105,6 +105,14 @@ fn Plug.may_use(self, site: Site, switch: SwitchId) -> Bool {
   }
 }
 
+// Whether the site lets it use this port, if that's free and the switch has the power.
+fn Plug.fits(self, site: Site, socket: Socket) -> Bool {
+  pinned = @pinned_port(site)
+  @may_use(site, socket.switch)
+    and (pinned is none or pinned == socket.port)
+    and site.switches[socket.switch].ports[socket.port].rating.serves(@needs(site))
+}
+
 pub fn Patching.new(take site: Frozen<Site>) -> Patching {
   claim result.site == old site and result.sockets.is_empty()
 
@@ -189,6 +197,21 @@ pub fn Patching.plug_in(edit self, plug: Plug, switch: SwitchId) {
     fail @refusal(plug, switch, "{offered.name} is taken by {other.describe(@site)}")
   }
 
+  @connect(plug, socket)
+}
+
+// Leaves a plug in the port that an earlier plan gave it, unless that's taken or it no longer fits.
+// Too little power is no reason to move it, so that's a failure.
+pub fn Patching.keep(edit self, plug: Plug, socket: Socket) {
+  if not @sockets.has(plug) and @is_free(socket) and plug.fits(@site, socket) {
+    @connect(plug, socket)
+  }
+}
+
+fn Patching.connect(edit self, plug: Plug, socket: Socket) {
+  proved require suits(@site, plug, socket) and @is_free(socket) and not @sockets.has(plug)
+
+  (needs, switch) = (plug.needs(@site), socket.switch)
   spare = @spare_power[switch]
   if needs.power > spare {
     fail @refusal(

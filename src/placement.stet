@@ -1,6 +1,6 @@
 // Decides which switch each device goes on, and plugs everything in.
 import ./packing { Item, Room, Shortage }
-import ./patching { Patching, Socket }
+import ./patching { Patching, Plug, Socket }
 import ./paths { search }
 import ./site {
   CableId, Device, DeviceId, Kind, Rating, Side, Site, SwitchId, Unplannable, show_watts,
@@ -20,13 +20,15 @@ pub spec fn has_every_cable(patching: Patching) -> Bool {
   }
 }
 
-// Whatever has the least choice is plugged in first.
-pub fn place(site: Frozen<Site>) -> Patching {
+// Whatever has the least choice is plugged in first. `held` has the ports that an earlier plan gave
+// out, which only a pin outranks.
+pub fn place(site: Frozen<Site>, held: Map<Plug, Socket> = Map()) -> Patching {
   // Every device, and each end of every cable, gets a port.
   claim if succeeds { result.site == site and is_complete(result) }
 
   var patching = Patching(site)
   plug_in_pinned(edit patching)
+  for plug, socket in held { patching.keep(plug, socket) }
   for id: CableId, cable in site.cables {
     invariant every done: CableId {
       if Int(done) < id {

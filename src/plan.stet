@@ -1,7 +1,7 @@
 // The whole plan for a site: ports, the networks on each cable, and what each cut would cost.
 part plan_harms
 
-import ./patching { Patching, Socket }
+import ./patching { Patching, Plug, Socket }
 import ./paths { Paths, leads, max_hops, search, still_leads }
 import ./placement { is_complete, place }
 import ./routes { Members, Route, has_none_spare, is_direct, is_enough, is_needed, route, survives }
@@ -234,10 +234,11 @@ fn route_network(patching: Patching, id: NetworkId) -> Route {
   route(site, members)
 }
 
-pub fn Plan.new(site: Site) -> Plan {
+// `held` has the ports that an earlier plan gave out.
+pub fn Plan.new(site: Site, held: Map<Plug, Socket> = Map()) -> Plan {
   claim if succeeds { result.patching.site == site }
 
-  patching = place(Frozen.of(site))
+  patching = place(Frozen.of(site), held)
   var routes = Routes()
   for id: NetworkId, _ in site.networks { routes.push(route_network(patching, id)) }
   if not offline_devices(patching, routes, none).is_empty() {

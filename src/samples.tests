@@ -1,6 +1,10 @@
 // Sites for tests, and a plain way to tell what's connected in them.
+import ./earlier { Earlier, Label, Occupant }
+import ./patching { Socket }
+import ./plan { Plan }
 import ./site { CableId, Site, SwitchId }
 import ./site_file
+import ./switch_settings { Settings }
 
 // With so few switches, generated cables often form rings and run side by side.
 pub type Spot = Int where 0 <= it < 7
@@ -79,3 +83,68 @@ pub const fair = """
   cable F3 from=bar to=core fiber
   cable C4 from=bar to=gate
   """
+
+// A fair as it opens. Later days are written as changes to it.
+pub const friday = """
+  festival "Fair"
+  network pay vlan=20 gateway=router
+  network office vlan=40 gateway=router
+  model edge budget=37
+    ports Gi0/1-4 poe=30
+    ports Gi0/5-8 fiber
+  kind router tagged=pay,office
+  kind reader network=pay poe=7 card-reader
+  kind phone network=office poe=7
+  kind laptop network=office
+  kind wifi network=office poe=30
+  tent hq
+    switch core model=edge
+    device router kind=router
+    device desk kind=laptop
+  tent bar
+    switch bar-1 model=edge
+    switch bar-2 model=edge
+    device till kind=reader count=2
+    device stock kind=laptop count=2
+    device phone kind=phone count=2
+  tent gate
+    switch gate model=edge
+    device entry kind=reader
+  cable F1 from=core to=bar-1 fiber
+  cable F2 from=core to=bar-1 fiber
+  cable F3 from=bar-1 to=bar-2 fiber
+  cable F4 from=core to=gate fiber
+  """
+
+pub fn saturday() -> Text {
+  friday
+    .replace("  device desk", "  device hq-phone kind=phone\n  device desk")
+    .replace("  device entry", "  device gate-phone kind=phone\n  device entry")
+}
+
+// What a plan's folder would be read as.
+pub fn record_of(plan: Plan) -> Earlier {
+  site = plan.site()
+  var labels = List<Label>()
+  for id: SwitchId, switch in site.switches {
+    for position, port in switch.ports {
+      plug = plan.patching.plugs.get(Socket { switch: id, port: position }) else continue
+      occupant: Occupant = match plug {
+        :device(device) => :device(site.devices[device].name)
+        :cable(cable, side) => {
+          far = plan.patching.socket_of(:cable(cable, side.opposite()))
+          far_switch = site.switches[far.switch]
+          :cable(site.cables[cable].name, far_switch.name, far_switch.ports[far.port].name)
+        }
+      }
+
+      labels.push(Label { switch: switch.name, port: port.name, occupant })
+    }
+  }
+
+  switches =
+    Map.of(site.switch_ids(), id => (site.switches[id].name.lower_ascii(), Settings(plan, id)))
+  Earlier { labels, switches }
+}
+
+pub fn recorded(text: Str) -> Earlier { record_of(Plan(site_file.parse(text))) }

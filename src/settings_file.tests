@@ -1,6 +1,5 @@
 import ./plan { Plan }
 import ./samples { fair }
-import ./site { SwitchId }
 import ./site_file
 import ./small_sites { SmallSite }
 
