@@ -244,3 +244,14 @@ test "an earlier plan that's missing or damaged is named, and nothing is written
     expect read_file("sat/report.txt") is none
   })
 }
+
+test "a site that doesn't fit round what stays exits with 1, and nothing is written"
+    with scenarios {
+  after_friday(friday.replace("office poe=7", "office poe=15.4"), () => {
+    refused = run_command("site --from fri --out sat")
+    expect refused.exit_code == 1 and refused.stdout == ""
+    expect refused.stderr.contains("without moving") and refused.stderr.contains("phone-2")
+    expect read_file("sat/report.txt") is none
+    expect run_command("site").exit_code == 0
+  })
+}

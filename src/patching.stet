@@ -76,6 +76,8 @@ pub spec fn has_room(patching: Patching, plug: Plug, id: SwitchId) -> Bool {
   }
 }
 
+pub fn Socket.rating(self, site: Site) -> Rating { site.switches[@switch].ports[@port].rating }
+
 pub fn Plug.describe(self, site: Site) -> Text {
   match self {
     :device(id) => "device {site.devices[id].name}"
@@ -91,7 +93,7 @@ fn Plug.needs(self, site: Site) -> Rating {
 }
 
 // The port that the technician chose, if any.
-fn Plug.pinned_port(self, site: Site) -> Size? {
+pub fn Plug.pinned_port(self, site: Site) -> Size? {
   match self {
     :device(id) => site.devices[id].port
     :cable(id, side) => site.cables[id].end(side).port
@@ -106,11 +108,11 @@ fn Plug.may_use(self, site: Site, switch: SwitchId) -> Bool {
 }
 
 // Whether the site lets it use this port, if that's free and the switch has the power.
-fn Plug.fits(self, site: Site, socket: Socket) -> Bool {
+pub fn Plug.fits(self, site: Site, socket: Socket) -> Bool {
   pinned = @pinned_port(site)
   @may_use(site, socket.switch)
     and (pinned is none or pinned == socket.port)
-    and site.switches[socket.switch].ports[socket.port].rating.serves(@needs(site))
+    and socket.rating(site).serves(@needs(site))
 }
 
 pub fn Patching.new(take site: Frozen<Site>) -> Patching {
@@ -166,7 +168,10 @@ fn Patching.best_port(self, plug: Plug, switch: SwitchId) -> Size? {
 
 fn Patching.refusal(self, plug: Plug, switch: SwitchId, reason: Str) -> Unplannable {
   name = @site.switches[switch].name
-  Unplannable { message: "{plug.describe(@site)} doesn't fit on switch {name}: {reason}" }
+  Unplannable {
+    message: "{plug.describe(@site)} doesn't fit on switch {name}: {reason}",
+    switches: [switch],
+  }
 }
 
 // Does nothing if it's plugged in already. Plug in everything that has a pinned port first, or

@@ -113,6 +113,7 @@ fn rank_switches(
   if risks.is_empty() {
     fail Unplannable {
       message: "device {device.name} can't reach its gateway from any switch in its tent",
+      switches: device.switches,
     }
   }
 
@@ -176,7 +177,7 @@ fn choose_switches(patching: Patching) -> Map<DeviceId, SwitchId> {
     })
 
     rooms = packing.pack(switches.map(switch => room_on(patching, switch)), items) catch shortage {
-      fail Unplannable { message: "tent {site.tents[tent].name}: {explain(shortage)}" }
+      fail Unplannable { message: "tent {site.tents[tent].name}: {explain(shortage)}", switches }
     }
 
     for at, id in devices { chosen[id] = switches[rooms[at]] }

@@ -228,7 +228,10 @@ fn route_network(patching: Patching, id: NetworkId) -> Route {
   if members.switches.first_where(switch => not paths.reaches(switch)) is some(stranded) {
     need = "switch {site.switches[stranded].name} needs network {site.networks[id].name}"
     goal = "its gateway on switch {site.switches[members.home].name}"
-    fail Unplannable { message: "{need}, but no chain of up to {max_hops} cables leads to {goal}" }
+    fail Unplannable {
+      message: "{need}, but no chain of up to {max_hops} cables leads to {goal}",
+      switches: [stranded],
+    }
   }
 
   route(site, members)

@@ -30,6 +30,7 @@ test "only the cable with no way round and the booth's lead have outages" {
 test "a switch that can't reach a network that it needs is refused" {
   expect planned("{fair}\ntent far\nswitch far model=small") fails Unplannable {
     message: "switch far needs network admin, but no chain of up to 39 cables leads to its gateway on switch core",
+    ..,
   }
 
   unmanaged = "{fair.replace(" management", "")}\ntent far\nswitch far model=small"

@@ -3,7 +3,8 @@ import ./earlier { Earlier, Identity, Label }
 import ./patching { Plug, Socket }
 import ./plan { Plan }
 import ./port_names { is_same_port }
-import ./site { CableId, DeviceId, Side, Site, SwitchId }
+import ./site { CableId, DeviceId, Side, Site, SwitchId, Unplannable }
+import ./wording { socket_name }
 
 // An earlier label, with what it stands for in the site as it is now. Either part may be gone.
 pub data Former { label: Label, plug: Plug?, socket: Socket? }
@@ -41,11 +42,40 @@ pub fn locate(site: Site, labels: [Label]) -> List<Former> {
   })
 }
 
+// Whether a plug that has to stay in this port has a different sort of place in a fresh plan. A
+// port that's just like it on the same switch would make no room for anything.
+fn makes_way(fresh: Plan, plug: Plug, socket: Socket) -> Bool {
+  (site, afresh) = (fresh.site(), fresh.patching.socket_of(plug))
+  is_pinned =
+    fresh.patching.plugs.get(socket) is some(other) and other.pinned_port(site) is not none
+  plug.fits(site, socket)
+    and not is_pinned
+    and (afresh.switch != socket.switch or afresh.rating(site) != socket.rating(site))
+}
+
+fn blame_what_stays(obstacle: Unplannable, held: Map<Plug, Socket>, fresh: Plan) -> Unplannable {
+  in_the_way = held.filter_map((plug, socket) => {
+    if not obstacle.switches.has(socket.switch) or not makes_way(fresh, plug, socket) {
+      return none
+    }
+
+    "{plug.describe(fresh.site())} from {socket_name(fresh, socket)}"
+  })
+
+  var message = "no plan was found without moving what's plugged in: {obstacle.message}"
+  if not in_the_way.is_empty() {
+    message += ". A fresh plan would move {in_the_way.join(", ")}"
+  }
+
+  Unplannable { ..obstacle, message }
+}
+
+// If the site can't be planned afresh either, it fails as that does.
 pub fn replan(site: Site, earlier: Earlier) -> Plan {
   var held = Map<Plug, Socket>()
   for former in locate(site, earlier.labels) {
     if former.plug is some(plug) and former.socket is some(socket) { held[plug] = socket }
   }
 
-  Plan(site, held)
+  Plan(site, held) catch obstacle { fail blame_what_stays(obstacle, held, Plan(site)) }
 }

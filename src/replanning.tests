@@ -1,6 +1,6 @@
-import ./samples { friday, recorded, saturday }
+import ./samples { friday, record_of, recorded, saturday }
 import ./site_file
-import ./wording { socket_name }
+import ./small_sites { Places, SmallSite }
 
 // Where Friday's plugs have gone that aren't where they were.
 fn moves(text: Str) -> Text {
@@ -66,4 +66,97 @@ test "or if its own tent, switch or pin rules it out" {
 test "staying outranks a card reader's safer switch" {
   // With these cables, bar-2 is the one that has a backup path.
   expect moves(friday.replace("from=core to=bar-1", "from=core to=bar-2")) == ""
+}
+
+const stuck = "no plan was found without moving what's plugged in: "
+
+test "a site that only fits if something moves is refused, with what's in the way" {
+  expect moves(friday.replace("office poe=7", "office poe=15.4"))
+    == "{stuck}device phone-2 doesn't fit on switch bar-1: it needs 15.4 W, and only 7.6 W of the power budget is left. A fresh plan would move device phone-2 from bar-1 Gi0/4"
+  expect moves(
+    friday.replace("cable F3", "# cable F3").replace("4 poe=30", "4 poe=30\nports Gi1/1-2")
+  )
+    == "{stuck}switch bar-2 needs network office, but no chain of up to 39 cables leads to its gateway on switch core. A fresh plan would move device stock-1 from bar-2 Gi0/1, device stock-2 from bar-2 Gi0/2"
+  expect moves(
+    friday.replace("1-4 poe=30", "1-2 poe=30\nports Gi0/3-4 poe=7")
+      + "\ndevice ap kind=wifi switch=core"
+  )
+    == "{stuck}device ap doesn't fit on switch core: it has no free copper port with 30 W. A fresh plan would move device router from core Gi0/1, device desk from core Gi0/2"
+}
+
+test "one that doesn't fit at all is refused as it would be afresh" {
+  expect moves(friday.replace("office poe=7", "office poe=30").replace("budget=37", "budget=30"))
+    == "tent bar: its devices need 74 W, and its switches have 60 W for them"
+}
+
+fn number_in(name: Str) -> Int {
+  name.trim_prefix("s").trim_prefix("Gi0/").to_int() else panic("switches and ports are numbered")
+}
+
+fn places_in(plan: Plan) -> Places {
+  Map.of(record_of(plan).labels, label => {
+    name: Text = match label.occupant {
+      :device(device) => device
+      :cable(cable, _, _) => "{cable} {label.switch}"
+    }
+
+    (name, (number_in(label.switch), number_in(label.port)))
+  })
+}
+
+fn site_of(small: SmallSite) -> Site {
+  site_file.parse(small.text()) catch e { panic("a small site has no mistakes: {e.message}") }
+}
+
+// Compares a change to a small site with every way of plugging it in, and says how it ended.
+fn try_change(seed: u64) -> Text {
+  small = SmallSite(seed)
+  before = Plan(site_of(small)) catch _ { return "no earlier plan" }
+  next = small.changed(~seed)
+  pinned = next.pinned_to(places_in(before))
+  possible = pinned.arrangements()
+  after = replan(site_of(next), record_of(before)) catch e {
+    expect possible.is_empty()
+    fits_afresh = not next.arrangements().is_empty()
+    expect e.message.contains("without moving") == fits_afresh
+    expect e.message.contains("would move") == fits_afresh
+    return if fits_afresh { "stuck" } else { "refused" }
+  }
+
+  places = places_in(after)
+  chosen = List.filled_by(next.devices.size, at => places["d{at}"].0)
+  expect possible.has(chosen)
+  for at, device in pinned.devices {
+    expect device.lead.port is none or device.lead.port == places["d{at}"].1
+  }
+
+  for at, cable in pinned.cables {
+    for side, lead in cable.leads {
+      expect lead.port is none or lead.port == places["c{at} s{cable.ends[side]}"].1
+    }
+  }
+
+  // Of the card readers that are free to go, none could be safer unless another were less safe.
+  readers = List.filled_by(chosen.size, at => at).filter(at => next.devices[at].is_card_reader)
+  for other in possible {
+    gains = readers.map(at => next.risk(at, chosen[at]) - next.risk(at, other[at]))
+    expect gains.all(gain => gain <= 0) or gains.any(gain => gain < 0)
+  }
+
+  if places_in(before).any((name, place) => places.get(name) is some(now) and now != place) {
+    "moved"
+  } else {
+    "stayed"
+  }
+}
+
+test "a changed site is refused exactly when it doesn't fit round what stays" (seed: u64) {
+  for at in 0..25 { _ = try_change(seed *% 25 +% u64(at)) }
+}
+
+test "changes to small sites end in every way" {
+  outcomes = List.filled_by(3000, seed => try_change(u64(seed)))
+  for outcome in ["stayed", "moved", "stuck", "refused"] {
+    expect outcomes.count(each => each == outcome) >= 10
+  }
 }

@@ -62,8 +62,8 @@ pub data Site {
   devices: List<Device>,
 }
 
-// The site is described well, but its equipment can't do what's asked.
-pub data Unplannable { message: Text }
+// The site is described well, but its equipment can't do what's asked on these switches.
+pub data Unplannable { message: Text, switches: List<SwitchId> }
 
 pub fn Rating.serves(self, needs: Rating) -> Bool {
   @medium == needs.medium and @power >= needs.power

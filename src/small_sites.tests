@@ -77,6 +77,67 @@ pub fn SmallSite.new(seed: u64) -> SmallSite {
   SmallSite { switches, cables, devices, is_managed: rng.below(3) == 0 }
 }
 
+// The same site a day later: something has been added, replaced or taken away.
+pub fn SmallSite.changed(self, seed: u64) -> SmallSite {
+  var rng = random.new(seed), next = copy self
+  for _ in 0..1 + rng.below(2) {
+    (switch, device) = (rng.below(@switches.size), rng.below(next.devices.size))
+    port = rng.below(@switches[switch].ports.size)
+    match rng.below(8) {
+      0 => next.switches[switch].ports[port] = draw_socket(edit rng)
+      1 => next.switches[switch].budget = [7, 30, 90][rng.below(3)]
+      2 => next.devices[device] = draw_device(edit rng, @switches, device)
+      3 => _ = next.cables.pop()
+      4 => next.cables.push(draw_cable(edit rng, @switches, switch, (switch + 1) % @switches.size))
+      else => next.devices.push(draw_device(edit rng, @switches, next.devices.size))
+    }
+  }
+
+  next
+}
+
+// The positions of a switch and a port, under a name such as "d3", or "c0 s1" for a cable's end.
+pub type Places = Map<Text, (Int, Int)>
+
+fn SmallSite.can_stay(self, lead: Lead, switch: Int, port: Int) -> Bool {
+  offered = @switches[switch].ports[port]
+  is_pinned = @devices.any(device => device.switch == switch and device.lead.port == port)
+    or @cables.any(
+      cable => cable.ends.find(switch) is some(side) and cable.leads[side].port == port
+    )
+  lead.port is none
+    and not is_pinned
+    and offered.is_fiber == lead.needs.is_fiber
+    and offered.watts >= lead.needs.watts
+}
+
+// The site with a pin on everything that has to stay where it was.
+pub fn SmallSite.pinned_to(self, places: Places) -> SmallSite {
+  var pinned = copy self
+  for at, device in @devices {
+    (switch, port) = places.get("d{at}") else continue
+    is_allowed = if device.switch is some(named) {
+      named == switch
+    } else {
+      @switches[switch].tent == device.tent
+    }
+
+    if is_allowed and @can_stay(device.lead, switch, port) {
+      pinned.devices[at].switch = switch
+      pinned.devices[at].lead.port = port
+    }
+  }
+
+  for at, cable in @cables {
+    for side, switch in cable.ends {
+      (_, port) = places.get("c{at} s{switch}") else continue
+      if @can_stay(cable.leads[side], switch, port) { pinned.cables[at].leads[side].port = port }
+    }
+  }
+
+  pinned
+}
+
 fn Socket.options(self) -> Text {
   if @is_fiber { " fiber" } else if @watts > 0 { " poe={@watts}" } else { "" }
 }
