@@ -29,19 +29,23 @@ pub data Link {
 // `power` is what's set aside for the port, or none if it can't supply any.
 pub data PortSettings { name: Text, link: Link, power: PortPower? }
 
+// None puts a setting back as an erased switch has it.
 pub type Command =
   | description(Text)
   | on(Bool)
-  | mode(Mode)
-  | access_vlan(Vlan)
-  | allow(Set<Vlan>)
-  | native_vlan(Vlan)
-  | nonegotiate
-  | portfast(Mode)
-  | bpdu_guard
-  | cost
-  | backups(Set<Vlan>)
-  | power(PortPower)
+  | mode(Mode?)
+  | access_vlan(Vlan?)
+  | allow(Set<Vlan>?)
+  | add_vlans(Set<Vlan>)
+  | remove_vlans(Set<Vlan>)
+  | native_vlan(Vlan?)
+  | negotiates(Bool)
+  | portfast(Mode?)
+  | bpdu_guard(Bool)
+  | cost(Bool)
+  | add_backups(Set<Vlan>)
+  | remove_backups(Set<Vlan>)
+  | power(PortPower?)
 
 fn trunk(description: Str, vlans: [Vlan]) -> Link {
   Link { description, is_on: true, mode: :trunk, allowed: Set.of(vlans), negotiates: false }
@@ -77,11 +81,11 @@ pub fn PortSettings.commands(self) -> List<Command> {
   if @link.access_vlan is some(vlan) { commands.push(:access_vlan(vlan)) }
   if @link.allowed is some(vlans) { commands.push(:allow(vlans)) }
   if @link.mode is some(mode) { commands.push(:mode(mode)) }
-  if not @link.negotiates { commands.push(:nonegotiate) }
+  if not @link.negotiates { commands.push(:negotiates(false)) }
   if @link.native_vlan is some(vlan) { commands.push(:native_vlan(vlan)) }
   if @link.portfast is some(mode) { commands.push(:portfast(mode)) }
-  if @link.has_bpdu_guard { commands.push(:bpdu_guard) }
-  if @link.has_cost { commands += [:cost, :backups(@link.backups)] }
+  if @link.has_bpdu_guard { commands.push(:bpdu_guard(true)) }
+  if @link.has_cost { commands += [:cost(true), :add_backups(@link.backups)] }
   if @power is some(power) { commands.push(:power(power)) }
   commands + [:on(@link.is_on)]
 }
@@ -101,19 +105,31 @@ fn Command.lines(self) -> List<Text> {
     :description(text) => ["description {text}"]
     :on(true) => ["no shutdown"]
     :on(false) => ["shutdown"]
-    :mode(mode) => ["switchport mode {mode.name}"]
-    :access_vlan(vlan) => ["switchport access vlan {vlan}"]
-    :allow(vlans) if vlans.is_empty() => ["switchport trunk allowed vlan none"]
-    :allow(vlans) => allowed_lines(vlans, "", "add ")
-    :native_vlan(vlan) => ["switchport trunk native vlan {vlan}"]
-    :nonegotiate => ["switchport nonegotiate"]
-    :portfast(:access) => ["spanning-tree portfast"]
-    :portfast(:trunk) => ["spanning-tree portfast trunk"]
-    :bpdu_guard => ["spanning-tree bpduguard enable"]
-    :cost => ["spanning-tree cost {main_cost}"]
-    :backups(vlans) => vlans.map(vlan => "spanning-tree vlan {vlan} cost {backup_cost}")
-    :power(power) if power == 0 => ["power inline never"]
-    :power(power) => ["power inline static max {power.units * 100}"]
+    :mode(some(mode)) => ["switchport mode {mode.name}"]
+    :mode(none) => ["no switchport mode"]
+    :access_vlan(some(vlan)) => ["switchport access vlan {vlan}"]
+    :access_vlan(none) => ["no switchport access vlan"]
+    :allow(some(vlans)) if vlans.is_empty() => ["switchport trunk allowed vlan none"]
+    :allow(some(vlans)) => allowed_lines(vlans, "", "add ")
+    :allow(none) => ["no switchport trunk allowed vlan"]
+    :add_vlans(vlans) => allowed_lines(vlans, "add ", "add ")
+    :remove_vlans(vlans) => allowed_lines(vlans, "remove ", "remove ")
+    :native_vlan(some(vlan)) => ["switchport trunk native vlan {vlan}"]
+    :native_vlan(none) => ["no switchport trunk native vlan"]
+    :negotiates(false) => ["switchport nonegotiate"]
+    :negotiates(true) => ["no switchport nonegotiate"]
+    :portfast(some(:access)) => ["spanning-tree portfast"]
+    :portfast(some(:trunk)) => ["spanning-tree portfast trunk"]
+    :portfast(none) => ["no spanning-tree portfast"]
+    :bpdu_guard(true) => ["spanning-tree bpduguard enable"]
+    :bpdu_guard(false) => ["no spanning-tree bpduguard"]
+    :cost(true) => ["spanning-tree cost {main_cost}"]
+    :cost(false) => ["no spanning-tree cost"]
+    :add_backups(vlans) => vlans.map(vlan => "spanning-tree vlan {vlan} cost {backup_cost}")
+    :remove_backups(vlans) => vlans.map(vlan => "no spanning-tree vlan {vlan} cost")
+    :power(some(power)) if power == 0 => ["power inline never"]
+    :power(some(power)) => ["power inline static max {power.units * 100}"]
+    :power(none) => ["power inline auto"]
   }
 }
 
