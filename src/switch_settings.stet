@@ -101,18 +101,23 @@ pub fn Settings.text(self) -> Text {
   "{lines.join("\n")}\n!\nend\n"
 }
 
-fn NetworkSettings.lines(self) -> List<Text> {
+pub fn NetworkSettings.name_lines(self) -> List<Text> { ["vlan {@vlan}", " name {@name}"] }
+
+pub fn NetworkSettings.priority_line(self) -> Text {
+  "spanning-tree vlan {@vlan} priority {if @is_root { 4096 } else { 32768 }}"
+}
+
+pub fn NetworkSettings.address_lines(self) -> List<Text> {
+  ["interface Vlan{@vlan}", " ip address dhcp", " no shutdown"]
+}
+
+pub fn NetworkSettings.lines(self) -> List<Text> {
   // `paths.max_hops` relies on these timers.
-  var lines: List<Text> = [
-    "vlan {@vlan}",
-    " name {@name}",
-    "spanning-tree vlan {@vlan} priority {if @is_root { 4096 } else { 32768 }}",
+  var lines = @name_lines() + [
+    @priority_line(),
     "spanning-tree vlan {@vlan} forward-time 21",
     "spanning-tree vlan {@vlan} max-age 40",
   ]
-  if @is_management {
-    lines += ["interface Vlan{@vlan}", " ip address dhcp", " no shutdown"]
-  }
-
+  if @is_management { lines += @address_lines() }
   lines
 }
