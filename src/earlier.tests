@@ -6,7 +6,9 @@ import ./site_file
 
 with Fs, Disk, FileInfo, FileControl = FakeDisk.new(), Process = unix.FakeProcess.new()
 
-fn save(text: Str) { output.save(Plan(site_file.parse(text)), "site", "fri") }
+fn save(text: Str) {
+  output.save(Plan(site_file.parse(text)), none, "site", "fri")
+}
 
 fn change(file: Str, before: Str, after: Str) {
   text = Fs.files["fri/{file}"].utf8_lossy()

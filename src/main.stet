@@ -2,6 +2,7 @@
 import cli
 import io
 import system
+import ./changes { Changes }
 import ./earlier { Earlier }
 import ./output
 import ./plan { Plan }
@@ -53,16 +54,18 @@ fn check_apart(out: Path, from: Path) {
   }
 }
 
-fn make_plan(options: Options) -> Plan {
+fn make_plan(options: Options) -> (Plan, Changes?) {
   site = read_site(options.site.path())
-  from = options.from else return Plan(site)
+  from = options.from else return (Plan(site), none)
   previous = read_earlier(from.path())
   if options.out is some(out) { check_apart(out.path(), from.path()) }
-  replan(site, previous)
+  plan = replan(site, previous)
+  changes = Changes(previous, plan)
+  (plan, changes)
 }
 
-fn save_plan(plan: Plan, site: Path, folder: Path) {
-  output.save(plan, site, folder) catch e {
+fn save_plan(plan: Plan, changes: Changes?, site: Path, folder: Path) {
+  output.save(plan, changes, site, folder) catch e {
     message = match e {
       output.ForeignFile(file) =>
         "the output folder would be replaced, but festnet didn't write its \"{file.name}\""
@@ -75,12 +78,12 @@ fn save_plan(plan: Plan, site: Path, folder: Path) {
 }
 
 fn run(options: Options) {
-  plan = make_plan(options) catch Unplannable(e) {
+  (plan, changes) = make_plan(options) catch Unplannable(e) {
     fail Failure { trouble: :bad_site, message: e.message }
   }
 
-  if options.out is some(folder) { save_plan(plan, options.site.path(), folder.path()) }
-  io.with_stdout(print => print(report.write(plan))) catch e {
+  if options.out is some(folder) { save_plan(plan, changes, options.site.path(), folder.path()) }
+  io.with_stdout(print => print(report.write(plan, changes))) catch e {
     fail Failure { trouble: :cant_write, message: "the report is incomplete: {e.text()}" }
   }
 }

@@ -2,7 +2,7 @@
 import server/scenarios {
   CommandResult, check_all_or_nothing, check_concurrent, read_file, run_command, write_file,
 }
-import ./samples { fair, friday, saturday }
+import ./samples { fair, friday, saturday, sunday }
 
 fn with_site(text: Str, scene: fn()) {
   scenarios.run(main, autostart: false, files: [("site", text)], scene)
@@ -253,5 +253,117 @@ test "a site that doesn't fit round what stays exits with 1, and nothing is writ
     expect refused.stderr.contains("without moving") and refused.stderr.contains("phone-2")
     expect read_file("sat/report.txt") is none
     expect run_command("site").exit_code == 0
+  })
+}
+
+test "the report lists the changes after its tables, day after day" with scenarios {
+  on_saturday = """
+    Fair: 4 switches, 4 cables, 11 devices
+
+    Switch  Tent  Ports used  Power used
+    core    hq    6 of 8      7 W of 37 W
+    bar-1   bar   7 of 8      28 W of 37 W
+    bar-2   bar   3 of 8      0 W of 37 W
+    gate    gate  3 of 8      14 W of 37 W
+
+    Cable  From         To           Networks
+    F1     core Gi0/8   bar-1 Gi0/8  pay 20, office 40
+    F2     core Gi0/7   bar-1 Gi0/7  pay 20 (backup), office 40 (backup)
+    F3     bar-1 Gi0/6  bar-2 Gi0/8  office 40
+    F4     core Gi0/6   gate Gi0/8   pay 20, office 40
+
+    Changes:
+      plug hq-phone into core Gi0/3
+      plug gate-phone into gate Gi0/2
+      update core
+      update gate
+
+    Cutting one of these cables takes other equipment offline:
+      F3 (bar-1 to bar-2): stock-1, stock-2
+      F4 (core to gate): gate-phone
+
+    WARNING: cutting one of these cables takes card readers offline, with no backup path:
+      F4 (core to gate): entry
+
+    """
+  on_sunday = """
+    Fair: 5 switches, 5 cables, 12 devices
+
+    Switch  Tent   Ports used  Power used
+    core    hq     6 of 8      7 W of 37 W
+    bar-1   bar    7 of 8      28 W of 37 W
+    bar-2   bar    3 of 8      0 W of 37 W
+    gate    gate   4 of 8      14 W of 37 W
+    stage   stage  2 of 8      0 W of 37 W
+
+    Cable  From         To           Networks
+    F0     core Gi0/5   stage Gi0/8  office 40
+    F1     core Gi0/8   bar-1 Gi0/8  pay 20, office 40
+    F2     core Gi0/7   bar-1 Gi0/7  pay 20 (backup), office 40 (backup)
+    F3     bar-1 Gi0/6  bar-2 Gi0/8  office 40
+    F4     core Gi0/6   gate Gi0/8   pay 20, office 40
+
+    Changes:
+      unplug desk from core Gi0/2
+      move entry from gate Gi0/1 to gate Gi0/3
+      plug cable F0 into core Gi0/5
+      plug printer into gate Gi0/1
+      plug mixer into stage Gi0/1
+      plug cable F0 into stage Gi0/8
+      load stage
+      update core
+      update gate
+
+    Cutting one of these cables takes other equipment offline:
+      F0 (core to stage): mixer
+      F3 (bar-1 to bar-2): stock-1, stock-2
+      F4 (core to gate): gate-phone, printer
+
+    WARNING: cutting one of these cables takes card readers offline, with no backup path:
+      F4 (core to gate): entry
+
+    """
+  after_friday(saturday(), () => {
+    expect run_command("site --from fri --out sat") == CommandResult { stdout: on_saturday }
+    expect read_file("sat/report.txt") == on_saturday
+    changes = "Changes:\n  plug hq-phone into core Gi0/3\n  plug gate-phone into gate Gi0/2\n  update core\n  update gate"
+    expect run_command("site --from sat")
+      == CommandResult { stdout: on_saturday.replace(changes, "No changes.") }
+    write_file("site", sunday())
+    expect run_command("site --from sat --out sun") == CommandResult { stdout: on_sunday }
+  })
+}
+
+test "a new card reader that has to go on a less safe switch is reported" with scenarios {
+  expected = """
+    Fair: 4 switches, 4 cables, 10 devices
+
+    Switch  Tent  Ports used  Power used
+    core    hq    5 of 8      0 W of 37 W
+    bar-1   bar   7 of 8      28 W of 37 W
+    bar-2   bar   4 of 8      7 W of 37 W
+    gate    gate  2 of 8      7 W of 37 W
+
+    Cable  From         To           Networks
+    F1     core Gi0/8   bar-1 Gi0/8  pay 20, office 40
+    F2     core Gi0/7   bar-1 Gi0/7  pay 20 (backup), office 40 (backup)
+    F3     bar-1 Gi0/6  bar-2 Gi0/8  pay 20, office 40
+    F4     core Gi0/6   gate Gi0/8   pay 20
+
+    Changes:
+      plug till-3 into bar-2 Gi0/3
+      update bar-1
+      update bar-2
+
+    Cutting one of these cables takes other equipment offline:
+      F3 (bar-1 to bar-2): stock-1, stock-2
+
+    WARNING: cutting one of these cables takes card readers offline, with no backup path:
+      F3 (bar-1 to bar-2): till-3
+      F4 (core to gate): entry
+
+    """
+  after_friday(friday.replace("reader count=2", "reader count=3"), () => {
+    expect run_command("site --from fri") == CommandResult { stdout: expected }
   })
 }

@@ -3,6 +3,7 @@
 import file_trees
 import io
 import system
+import ./changes { Changes }
 import ./labels
 import ./plan { Plan }
 import ./report
@@ -23,9 +24,9 @@ pub data ForeignFile { name: Text }
 // The folder holds the site file, which is never just an edit to the last plan.
 pub data HoldsSiteFile {}
 
-fn files_of(plan: Plan) -> List<File> {
+fn files_of(plan: Plan, changes: Changes?) -> List<File> {
   var files: List<File> = [
-    File { name: "report.txt", text: report.write(plan) },
+    File { name: "report.txt", text: report.write(plan, changes) },
     File { name: "labels.csv", text: labels.write(plan) },
   ]
   for id: SwitchId, switch in plan.site().switches {
@@ -56,8 +57,8 @@ fn check_is_ours(path: Path, site_file: Path) {
   }
 }
 
-pub fn save(plan: Plan, site_file: Path, path: Path) {
-  files = files_of(plan)
+pub fn save(plan: Plan, changes: Changes?, site_file: Path, path: Path) {
+  files = files_of(plan, changes)
   options = system.TreeOptions {
     max_total_bytes: Size.largest(),
     mode: 0o666,

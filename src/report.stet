@@ -1,13 +1,21 @@
 // The technician's summary of a plan. It ends with the cuts that no backup path covers, so that
 // those stay on the screen.
 import unicode
+import ./changes { Changes }
 import ./patching { Socket }
 import ./plan { Cut, Plan }
 import ./site { CableId, DeviceId, SwitchId }
 import ./wording { cable_end_name, cable_networks, cut_name, device_names, power_use }
 
-pub fn write(plan: Plan) -> Text {
-  [heading(plan), switch_table(plan), cable_table(plan), other_risks(plan), reader_risks(plan)]
+pub fn write(plan: Plan, changes: Changes?) -> Text {
+  [
+    heading(plan),
+    switch_table(plan),
+    cable_table(plan),
+    changes?.report_section(plan) else "",
+    other_risks(plan),
+    reader_risks(plan),
+  ]
     .filter(section => not section.is_empty())
     .join("\n")
 }

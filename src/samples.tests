@@ -122,6 +122,13 @@ pub fn saturday() -> Text {
     .replace("  device entry", "  device gate-phone kind=phone\n  device entry")
 }
 
+pub fn sunday() -> Text {
+  added = "device printer kind=laptop port=Gi0/1\ntent stage\nswitch stage model=edge\ndevice mixer kind=laptop"
+  saturday()
+    .replace("  device desk kind=laptop\n", "")
+    .replace("cable F1", "{added}\ncable F0 from=core to=stage fiber\ncable F1")
+}
+
 // What a plan's folder would be read as.
 pub fn record_of(plan: Plan) -> Earlier {
   site = plan.site()

@@ -1,0 +1,101 @@
+// What has to be done on the ground to get from an earlier plan to this one.
+import ./earlier { Earlier, Label }
+import ./patching { Patching, Plug }
+import ./plan { Plan }
+import ./replanning { Former, locate }
+import ./site { SwitchId }
+import ./switch_settings { Settings }
+import ./switch_update { action_for }
+import ./wording { socket_name }
+
+pub data Move { plug: Plug, from: Label }
+
+// Each of these is in the order that it's listed in.
+pub data Changes {
+  unplugs: List<Label>,
+  moves: List<Move>,
+  plugs: List<Plug>,
+  loads: List<SwitchId>,
+  updates: Map<SwitchId, Text>,
+}
+
+fn label_order(patching: Patching, plug: Plug) -> (Int, Int) {
+  socket = patching.socket_of(plug)
+  (Int(socket.switch), socket.port)
+}
+
+fn unplugs_of(formers: [Former]) -> List<Label> {
+  formers.filter(former => former.plug is none).map(former => former.label)
+}
+
+fn moves_of(patching: Patching, formers: [Former]) -> List<Move> {
+  var moves = List<Move>()
+  for former in formers {
+    if former.plug is some(plug) and patching.sockets.get(plug) != former.socket {
+      moves.push(Move { plug, from: former.label })
+    }
+  }
+
+  moves.sorted_by(move => label_order(patching, move.plug))
+}
+
+fn plugs_of(patching: Patching, formers: [Former]) -> List<Plug> {
+  known = Set.of(formers.filter_map(former => former.plug))
+  patching.sockets.keys()
+    .filter(plug => not known.has(plug))
+    .sorted_by(plug => label_order(patching, plug))
+}
+
+pub fn Changes.new(earlier: Earlier, plan: Plan) -> Changes {
+  var loads = List<SwitchId>(), updates = Map<SwitchId, Text>()
+  for id: SwitchId, switch in plan.site().switches {
+    match earlier.settings_of(switch.name).map(before => action_for(before, Settings(plan, id))) {
+      none | some(:load) => loads.push(id)
+      some(:update(script)) => updates[id] = script
+      some(:leave) => {}
+    }
+  }
+
+  formers = locate(plan.site(), earlier.labels)
+  Changes {
+    unplugs: unplugs_of(formers),
+    moves: moves_of(plan.patching, formers),
+    plugs: plugs_of(plan.patching, formers),
+    loads,
+    updates,
+  }
+}
+
+fn plug_name(plan: Plan, plug: Plug) -> Text {
+  if plug is :device(id) { plan.site().devices[id].name } else { plug.describe(plan.site()) }
+}
+
+fn unplug_line(label: Label) -> Text {
+  name: Text = match label.occupant {
+    :device(device) => device
+    :cable(cable, _, _) => "cable {cable}"
+  }
+
+  "unplug {name} from {label.switch} {label.port}"
+}
+
+fn move_line(plan: Plan, move: Move) -> Text {
+  goal = socket_name(plan, plan.patching.socket_of(move.plug))
+  "move {plug_name(plan, move.plug)} from {move.from.switch} {move.from.port} to {goal}"
+}
+
+fn plug_line(plan: Plan, plug: Plug) -> Text {
+  "plug {plug_name(plan, plug)} into {socket_name(plan, plan.patching.socket_of(plug))}"
+}
+
+fn section(lines: [Text]) -> Text { "Changes:\n{lines.map(line => "  {line}\n").join("")}" }
+
+pub fn Changes.report_section(self, plan: Plan) -> Text {
+  site = plan.site()
+  lines = @unplugs.map(label => unplug_line(label))
+    + @moves.map(move => move_line(plan, move))
+    + @plugs.map(plug => plug_line(plan, plug))
+    + @loads.map(id => "load {site.switches[id].name}")
+    + @updates.keys().map(id => "update {site.switches[id].name}")
+  if lines.is_empty() { "No changes.\n" } else { section(lines) }
+}
