@@ -3,20 +3,21 @@ import ./earlier { Earlier, Label }
 import ./patching { Patching, Plug }
 import ./plan { Plan }
 import ./replanning { Former, locate }
-import ./site { SwitchId }
+import ./site { Site, SwitchId, TentId }
 import ./switch_settings { Settings }
 import ./switch_update { action_for }
 import ./wording { socket_name }
 
 pub data Move { plug: Plug, from: Label }
 
-// Each of these is in the order that it's listed in.
+// Each kind of change is in the order that it's listed in.
 pub data Changes {
   unplugs: List<Label>,
   moves: List<Move>,
   plugs: List<Plug>,
   loads: List<SwitchId>,
   updates: Map<SwitchId, Text>,
+  tents: Map<Text, TentId>,  // Whose crew sees to each switch, under its name in lower case.
 }
 
 fn label_order(patching: Patching, plug: Plug) -> (Int, Int) {
@@ -46,6 +47,20 @@ fn plugs_of(patching: Patching, formers: [Former]) -> List<Plug> {
     .sorted_by(plug => label_order(patching, plug))
 }
 
+// A switch that's gone is left to the tent that it was in, if that's still there.
+fn tents_of(earlier: Earlier, site: Site) -> Map<Text, TentId> {
+  var tents = Map.of(site.switches, switch => (switch.name.lower_ascii(), switch.tent))
+  for name, settings in earlier.switches {
+    if not tents.has(name)
+        and site.tents.find_where(tent => tent.name.equals_no_case_ascii(settings.tent))
+          is some(at) {
+      tents[name] = TentId(at)
+    }
+  }
+
+  tents
+}
+
 pub fn Changes.new(earlier: Earlier, plan: Plan) -> Changes {
   var loads = List<SwitchId>(), updates = Map<SwitchId, Text>()
   for id: SwitchId, switch in plan.site().switches {
@@ -63,6 +78,7 @@ pub fn Changes.new(earlier: Earlier, plan: Plan) -> Changes {
     plugs: plugs_of(plan.patching, formers),
     loads,
     updates,
+    tents: tents_of(earlier, plan.site()),
   }
 }
 
@@ -98,4 +114,23 @@ pub fn Changes.report_section(self, plan: Plan) -> Text {
     + @loads.map(id => "load {site.switches[id].name}")
     + @updates.keys().map(id => "update {site.switches[id].name}")
   if lines.is_empty() { "No changes.\n" } else { section(lines) }
+}
+
+fn ends_up_in(plan: Plan, plug: Plug, tent: TentId) -> Bool {
+  site = plan.site()
+  site.switches[plan.patching.socket_of(plug).switch].tent == tent
+    or (plug is :device(id) and site.devices[id].tent == tent)
+}
+
+fn Changes.was_in(self, label: Label, tent: TentId) -> Bool {
+  @tents.get(label.switch.lower_ascii()) == tent
+}
+
+// The lines that touch this tent's switches or devices, or nothing if there are none.
+pub fn Changes.sheet_section(self, plan: Plan, tent: TentId) -> Text {
+  moves = @moves.filter(move => @was_in(move.from, tent) or ends_up_in(plan, move.plug, tent))
+  lines = @unplugs.filter(label => @was_in(label, tent)).map(label => unplug_line(label))
+    + moves.map(move => move_line(plan, move))
+    + @plugs.filter(plug => ends_up_in(plan, plug, tent)).map(plug => plug_line(plan, plug))
+  if lines.is_empty() { "" } else { section(lines) }
 }

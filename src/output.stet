@@ -34,7 +34,7 @@ fn files_of(plan: Plan, changes: Changes?) -> List<File> {
   }
 
   for id: TentId, tent in plan.site().tents {
-    files.push(File { name: "tents/{tent.name}.txt", text: tent_sheet.write(plan, id) })
+    files.push(File { name: "tents/{tent.name}.txt", text: tent_sheet.write(plan, changes, id) })
   }
 
   files + [File { name: manifest, text: files.map(file => "{file.name}\n").join("") }]

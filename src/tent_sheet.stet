@@ -1,14 +1,16 @@
 // The sheet that's printed for one tent's crew: what to plug in where, and what a cut would cost.
 import unicode
+import ./changes { Changes }
 import ./patching { Socket }
 import ./plan { Plan }
 import ./site { CableId, DeviceId, Side, SwitchId, TentId, show_watts }
 import ./wording { cable_networks, cut_name, device_names, network_names, power_use, socket_name }
 
-pub fn write(plan: Plan, tent: TentId) -> Text {
+pub fn write(plan: Plan, changes: Changes?, tent: TentId) -> Text {
   site = plan.site()
   devices = site.device_ids().filter(id => site.devices[id].tent == tent)
   var sections: List<Text> = ["{site.tents[tent].title}\n{site.title}\n"]
+  if changes is some(listed) { sections.push(listed.sheet_section(plan, tent)) }
   for switch in site.switches_in(tent) { sections.push(switch_section(plan, switch)) }
   sections += [
     cable_section(plan, tent),

@@ -1,7 +1,8 @@
-import ./samples { fair }
+import ./replanning { replan }
+import ./samples { fair, recorded }
 import ./site_file
 
-fn sheet(tent: Int) -> Text { write(Plan(site_file.parse(fair)), TentId(tent)) }
+fn sheet(tent: Int) -> Text { write(Plan(site_file.parse(fair)), none, TentId(tent)) }
 
 test "a sheet has the tent's ports, its cables and its risks" {
   expect sheet(3) == """
@@ -45,4 +46,47 @@ test "a tent on the ring is told that it's covered" {
   expect sheet(2).ends_with(
     "\nEverything here stays online if any one cable between tents or switches is cut.\n"
   )
+}
+
+// What each tent's sheet has under "Changes:", after a change to the fair.
+fn changes_by_tent(text: Str) -> List<Text> {
+  earlier = recorded(fair)
+  plan = replan(site_file.parse(text), earlier)
+  changes = Changes(earlier, plan)
+  List.filled_by(plan.site().tents.size, tent => {
+    page = write(plan, changes, TentId(tent))
+    (_, some(rest)) = page.cut_text("\n\nChanges:\n  ") else return "no section"
+    rest.cut_text("\n\n").0.trim_end().replace("\n ", " /")
+  })
+}
+
+test "a move is on the sheets of both its switches' tents, and of its device's" {
+  move = "move tickets from gate Gi0/2 to stage Gi0/1"
+  expect changes_by_tent(fair.replace("switch=gate", "switch=stage").replace("count=2", "count=1"))
+    == ["no section", move, "unplug till-2 from bar Gi0/2", move, move]
+}
+
+test "a plug is on the sheets of its switch's tent and its device's" {
+  plug = "plug raffle into core Gi0/1"
+  expect changes_by_tent("{fair}\ndevice raffle kind=reader switch=core")
+    == [plug, "no section", "no section", "no section", plug]
+}
+
+test "a switch that's gone is unplugged by the tent that it was in" {
+  text = fair
+    .replace("switch gate model=small", "")
+    .replace("device speaker kind=mixer", "")
+    .replace("switch=gate", "switch=bar")
+    .replace("cable C4 from=bar to=gate", "")
+  move = "move tickets from gate Gi0/2 to bar Gi0/3"
+  expect changes_by_tent(text)[2..] == [
+    "unplug cable C4 from bar Gi0/4 / {move}",
+    "unplug speaker from gate Gi0/1 / unplug cable C4 from gate Gi0/4 / {move}",
+    move,
+  ]
+}
+
+test "a tent that's renamed is still told about its switch" {
+  expect changes_by_tent(fair.replace("tent bar", "tent pub").replace("count=2", "count=1"))[2]
+    == "unplug till-2 from bar Gi0/2"
 }
