@@ -367,3 +367,68 @@ test "a new card reader that has to go on a less safe switch is reported" with s
     expect run_command("site --from fri") == CommandResult { stdout: expected }
   })
 }
+
+test "only the switches to update get a file for it, which goes with its plan" with scenarios {
+  after_friday(saturday(), () => {
+    expect run_command("site --from fri --out sat").exit_code == 0
+    for switch in ["core", "bar-1", "bar-2", "gate"] {
+      expect read_file("sat/switches/{switch}.cfg") is not none
+      expect (read_file("sat/updates/{switch}.cfg") is none) == switch.starts_with("bar")
+    }
+
+    for (switch, ports) in [("core", [3, 6]), ("gate", [2, 8])] {
+      update = read_file("sat/updates/{switch}.cfg") else ""
+      for port in 1..=8 { expect update.contains("Gi0/{port}") == ports.has(port) }
+    }
+
+    write_file("site", friday)
+    expect run_command("site {each("", "--from fri")} --out sat").exit_code == 0
+    expect read_file("sat/updates/core.cfg") is none
+  })
+}
+
+test "the technician's own file among the updates isn't lost" with scenarios {
+  after_friday(saturday(), () => {
+    from = each("", "--from fri")
+    expect run_command("site {from} --out sat").exit_code == 0
+    write_file("sat/updates/mine.cfg", "mine")
+    expect run_command("site --from fri --out sat").exit_code == 3
+    expect read_file("sat/updates/mine.cfg") == "mine"
+  })
+}
+
+test "nor is an earlier plan that's kept inside the output folder" with scenarios {
+  after_friday(friday, () => {
+    expect run_command("site --out fri/old").exit_code == 0
+    expect run_command("site --from fri/old --out fri").exit_code == 3
+    expect read_file("fri/old/labels.csv") is not none
+  })
+}
+
+// This is an update away from `tiny`.
+const renamed_tiny = "festival Two\nmodel m\ntent a\nswitch A model=m"
+
+test "whatever fails, the updates go with their own plan" with scenarios {
+  with_site(tiny, () => {
+    for folder in ["old", "plan"] { expect run_command("site --out {folder}").exit_code == 0 }
+    write_file("site", renamed_tiny)
+    check_all_or_nothing("site --from old --out plan")
+  })
+}
+
+test "two runs at once don't mix one's updates with the other's plan" with scenarios {
+  with_site(tiny, () => {
+    expect run_command("site --out old").exit_code == 0
+    write_file("other", renamed_tiny)
+    check_concurrent("other --from old --out plan", "site --from old --out plan", busy: ["busy"])
+  })
+}
+
+test "an earlier plan that's replaced as it's read isn't taken for a mix of the two"
+    with scenarios {
+  with_site("{tiny}\nswitch b model=m", () => {
+    expect run_command("site --out old").exit_code == 0
+    write_file("other", "{renamed_tiny}\nswitch B model=m")
+    check_concurrent("site --from old", "other --out old", busy: ["no such file"])
+  })
+}

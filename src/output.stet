@@ -14,8 +14,6 @@ import ./tent_sheet
 // Lists the files that a run wrote, so that the next can tell them from the technician's own.
 pub const manifest = ".festnet-files"
 
-const subfolders: List<Text> = ["switches", "tents"]
-
 data File { name: Text, text: Text }
 
 // The folder holds something that replacing it would destroy.
@@ -23,6 +21,12 @@ pub data ForeignFile { name: Text }
 
 // The folder holds the site file, which is never just an edit to the last plan.
 pub data HoldsSiteFile {}
+
+// Only a plan that has updates has a folder for them.
+fn subfolders_for(files: [Text]) -> List<Text> {
+  has_updates = files.any(name => name.starts_with("updates/"))
+  if has_updates { ["switches", "tents", "updates"] } else { ["switches", "tents"] }
+}
 
 fn files_of(plan: Plan, changes: Changes?) -> List<File> {
   var files: List<File> = [
@@ -37,6 +41,12 @@ fn files_of(plan: Plan, changes: Changes?) -> List<File> {
     files.push(File { name: "tents/{tent.name}.txt", text: tent_sheet.write(plan, changes, id) })
   }
 
+  if changes is some(listed) {
+    for id, text in listed.updates {
+      files.push(File { name: "updates/{plan.site().switches[id].name}.cfg", text })
+    }
+  }
+
   files + [File { name: manifest, text: files.map(file => "{file.name}\n").join("") }]
 }
 
@@ -44,6 +54,7 @@ fn check_is_ours(path: Path, site_file: Path) {
   folder = io.Folder.open_to_read(path) catch io.Error { reason: :missing, .. } { return }
   listed = folder.read_text(manifest) catch io.Error { reason: :missing, .. } { "" }
   our_files = Set<Text>.of(listed.lines().map(line => "{line}") + [manifest])
+  subfolders = subfolders_for(our_files.keys())
   site = io.stat(site_file)
   for entry in folder.walk(enter: name => subfolders.has(name)) {
     is_ours = match entry.stat.kind {
@@ -66,7 +77,7 @@ pub fn save(plan: Plan, changes: Changes?, site_file: Path, path: Path) {
   }
 
   file_trees.save_tree_with(path, options, tree => {
-    for name in subfolders { tree.add_folder(name) }
+    for name in subfolders_for(files.map(file => file.name)) { tree.add_folder(name) }
     for file in files { tree.add_file(file.name, add => add(file.text)) }
 
     // This comes here because no other run can replace the folder while this one fills its tree.

@@ -27,6 +27,19 @@ expect_text plan/switches/foh.cfg 'switchport trunk allowed vlan 30,99'
 expect_text plan/labels.csv 'gate,gate,Gi1/0/1,gate-reader-1,payments 20'
 expect_text plan/tents/gate.txt 'F7: CARD READERS go offline'
 
+# A plan made without --from has no folder for updates.
+test ! -e plan/updates
+
+# The earlier plan may be named through a link, and is safe however the output folder is named.
+ln -s plan current
+expect_exit 0 "$PROGRAM" "$example" --from current --out next
+expect_text out 'No changes.'
+for name in plan "$PWD/plan" current current/ current/sat next/../plan/sat; do
+  expect_exit 3 "$PROGRAM" "$example" --from current --out "$name"
+  expect_text err "can't be the earlier plan's folder"
+done
+diff -r plan/switches next/switches
+
 # A link is the technician's own, even where the last plan had a file or a folder of that name.
 for name in labels.csv tents; do
   mv "plan/$name" "moved-$name"
