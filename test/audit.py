@@ -2,16 +2,19 @@
 """Plans generated festivals with the built program, $PROGRAM, and checks the rules in NOTES.md
 against nothing but the files that it writes: the settings are read as a switch would read them,
 each cable and each lead between tents is cut in turn, and the papers for the crews have to agree
-with what that shows."""
+with what that shows. Some are then changed, and planned again with --from."""
 import os
 import random
+import shutil
 import subprocess
 from collections import defaultdict
 from pathlib import Path
 
+import changes
 import ios
 import paperwork
 from festivals import MANAGEMENT, branching, network_name, ring, vlans_of
+from next_day import next_day
 
 MAX_HOPS = 39
 
@@ -38,6 +41,8 @@ class Installation:
         self.leads = {f"the lead of {name}": name
                       for tent in site.titles for name in site.devices_in(tent)
                       if site.switches[self.sockets[name][0]].tent != tent}
+
+        self.changes = None  # With --from, each line that's due, and the tents that it touches.
 
         # These are filled in as each network is audited.
         self.main = defaultdict(set)  # The networks that use each cable while none is cut.
@@ -171,11 +176,18 @@ def audit_network(built, vlan, try_dropping):
             for cut, left in survivors.items())
 
 
-def audit(site, try_dropping=True):
+def audit(site, try_dropping=True, earlier=None):
+    """`earlier` is what the last audit returned, if this plan is to be a change to that one."""
     Path("site").write_text(site.text())
-    report = subprocess.run([os.environ["PROGRAM"], "site", "--out", "plan"], check=True,
-                            stdout=subprocess.PIPE, text=True).stdout
+    command = [os.environ["PROGRAM"], "site", "--out", "plan"]
+    if earlier:
+        shutil.rmtree("earlier", ignore_errors=True)
+        shutil.copytree("plan", "earlier")
+        command += ["--from", "earlier"]
+    report = subprocess.run(command, check=True, stdout=subprocess.PIPE, text=True).stdout
     built = Installation(site)
+    if earlier:
+        built.changes = changes.audit(earlier, built)
     for name in site.switches:
         audit_switch(built, name)
     for name in site.devices:
@@ -188,6 +200,7 @@ def audit(site, try_dropping=True):
     paperwork.audit_labels(built)
     for tent in site.titles:
         paperwork.audit_sheet(built, tent)
+    return built
 
 
 for seed in range(100):
@@ -200,5 +213,14 @@ for count in 40, 41, 60, 79:
     print("a ring of", count)
     audit(ring(random.Random(count), count))
 
-print("a very large festival")
-audit(branching(random.Random(1), 360, 30, 180), try_dropping=False)
+for seed in range(25):
+    print("changes, seed", seed)
+    rng = random.Random(seed)
+    site = branching(rng, rng.randint(4, 8), rng.choice([3, 3, 25]), rng.randrange(6))
+    built = audit(site, try_dropping=False)
+    for count in 0, 2, 10, 40:
+        built = audit(next_day(built, rng, count), try_dropping=count == 10, earlier=built)
+
+print("a very large festival, and a change to it")
+built = audit(branching(random.Random(1), 360, 30, 180), try_dropping=False)
+audit(next_day(built, random.Random(1), 500), try_dropping=False, earlier=built)

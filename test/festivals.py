@@ -63,7 +63,7 @@ class Festival:
         """Starts with a tent for each count of switches, and a booth that has none."""
         self.rng, self.is_managed = rng, is_managed
         crews = range(10, 10 + crew_count)
-        self.kinds = make_kinds(crews)
+        self.kinds, self.models = make_kinds(crews), dict(MODELS)
         self.titles = {f"t{at}": f"Tent {at}" for at in range(len(switch_counts))}
         self.switches = {f"s{at}-{n}": Switch(f"t{at}", rng.choice(["large", *MODELS]))
                          for at, count in enumerate(switch_counts) for n in range(count)}
@@ -76,7 +76,7 @@ class Festival:
             self.add_device(name, name, rng.choice(list(self.switches)))
 
     def model(self, switch):
-        return MODELS[self.switches[switch].model]
+        return self.models[self.switches[switch].model]
 
     def kind(self, device):
         return self.kinds[self.devices[device].kind]
@@ -135,7 +135,7 @@ class Festival:
 
     def text(self):
         lines = ["festival Generated"]
-        for name, model in MODELS.items():
+        for name, model in self.models.items():
             lines.append(line("model", name, budget=model.budget))
             lines += [line("ports", port, poe=rating.watts, fiber=rating == FIBER)
                       for port, rating in model.ports.items()]

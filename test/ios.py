@@ -37,7 +37,6 @@ class Port:
             case ["shutdown"]: self.is_on = False
             case ["no", "shutdown"]: self.is_on = True
             case ["switchport", "mode", "access" | "trunk" as mode]:
-                assert mode == "access" or self.allowed != ALL_VLANS, "it would carry everything"
                 self.mode = mode
             case ["switchport", "nonegotiate"] if self.mode != "dynamic": self.negotiates = False
             case ["switchport", "access", "vlan", vlan]: self.access_vlan = int(vlan)
@@ -55,7 +54,20 @@ class Port:
             case ["power", "inline", "never"]: self.watts = 0
             case ["power", "inline", "static", "max", limit]: self.watts = int(limit) / 1000
             case ["ip", "address", "dhcp"]: self.has_dhcp = True
+            case ["switchport", "trunk", "allowed", "vlan", "remove", vlans]:
+                self.allowed -= numbers(vlans)
+            case ["no", "switchport", "mode"] if self.negotiates: self.mode = "dynamic"
+            case ["no", "switchport", "nonegotiate"]: self.negotiates = True
+            case ["no", "switchport", "access", "vlan"]: self.access_vlan = 1
+            case ["no", "switchport", "trunk", "native", "vlan"]: self.native_vlan = 1
+            case ["no", "switchport", "trunk", "allowed", "vlan"]: self.allowed = ALL_VLANS
+            case ["no", "spanning-tree", "portfast"]: self.portfast = None
+            case ["no", "spanning-tree", "bpduguard"]: self.has_bpdu_guard = False
+            case ["no", "spanning-tree", "cost"]: self.cost = None
+            case ["no", "spanning-tree", "vlan", vlan, "cost"]: del self.vlan_costs[int(vlan)]
+            case ["power", "inline", "auto"]: self.watts = None
             case _: raise ValueError(line)
+        assert self.mode != "trunk" or self.allowed != ALL_VLANS, "it would carry everything"
 
 
 def numbers(text):
@@ -96,6 +108,40 @@ class Switch:
                 case _: self.general.add(line)
             for setting in block.splitlines():
                 port.read(setting)
+
+    def paste(self, text):
+        """Reads an update while it's running. After each line, yields the port that the line is
+        about, if any. There's no resetting of ports here, since an update has no need of it."""
+        port = vlan = None
+        for line in text.splitlines():
+            if not line.startswith((" ", "!")):
+                port = vlan = None
+            match line.split():
+                case ["!", *_] | ["end"]: pass
+                case ["name", name] if vlan:
+                    assert name not in self.vlan_names.values()
+                    self.vlan_names[vlan] = name
+                case ["no", "name"] if vlan: self.vlan_names[vlan] = None
+                case _ if port: (self.ports.get(port) or self.vlan_interfaces[port]).read(line)
+                case ["hostname", _]:
+                    self.general = {line if "hostname" in each else each for each in self.general}
+                case ["vlan", number]: self.vlan_names.setdefault(vlan := int(number))
+                case ["no", "vlan", number]: del self.vlan_names[int(number)]
+                case ["spanning-tree", "vlan", number, name, value]:
+                    self.trees[int(number)].set(name.replace("-", "_"), int(value))
+                case ["no", "spanning-tree", "vlan", number, name]:
+                    name = name.replace("-", "_")
+                    self.trees[int(number)].set(name, getattr(Tree, name))
+                case ["interface", name] if name in self.ports: port = name
+                case ["interface", name] if name.startswith("Vlan"):
+                    self.vlan_interfaces.setdefault(port := int(name[4:]), Port(is_on=False))
+                case ["no", "interface", name]: del self.vlan_interfaces[int(name[4:])]
+                case _: raise ValueError(line)
+            yield port if port in self.ports else None
+
+    def state(self):
+        trees = {vlan: tree for vlan, tree in self.trees.items() if tree != Tree()}
+        return self.general, self.vlan_names, self.ports, self.vlan_interfaces, trees
 
 
 def spanning_tree(links, root, max_age, cut=None):

@@ -61,6 +61,9 @@ def audit_report(built, report):
         start, end = ends_of(built, cable)
         expected.append(" ".join([cable, *start, *end, cable_networks(built, cable)]))
 
+    if built.changes is not None:
+        expected += section("Changes:", list(built.changes)) or ["No changes."]
+
     devices = [name for tent in site.titles for name in site.devices_in(tent)]
     spans = {cut: f"{a.switch} to {b.switch}" for cut, (_, (a, b)) in site.cables.items()}
     for cut, device in built.leads.items():
@@ -132,6 +135,8 @@ def audit_sheet(built, tent):
                 cuts.append(f"{name}: {loss} offline: {names}")
 
     expected = [site.titles[tent], "Generated"]
+    changes = built.changes or {}
+    expected += section("Changes:", [line for line, tents in changes.items() if tent in tents])
     expected += [line for switch in switches for line in checklist(built, switch)]
     expected += section("Cables", cables)
     expected += section("Devices that plug into another tent's switch",

@@ -1,0 +1,97 @@
+"""For audit.py: checks rules 8 and 9 on two Installations, one planned with --from the other."""
+import re
+from copy import deepcopy
+from pathlib import Path
+
+
+def plugs_of(built):
+    """Each socket that's in use, in the labels' order, under what its plug is known by."""
+    found = {}
+    for (switch, port), settings in built.in_use.items():
+        words = settings.description.split()
+        found[" ".join(words[:2]), switch if words[1:] else None] = switch, port
+    return found
+
+
+def must_stay(site, name, socket, pins):
+    switch, port = socket
+    if name in site.devices:
+        pin = site.devices[name].port
+        needs, switches = site.kind(name).needs, site.allowed_switches(name)
+    else:
+        cable = site.cables[name.split()[1]]
+        [pin] = [end.port for end in cable.ends if end.switch == switch]
+        needs, switches = (cable.medium, 0), [switch]
+    medium, watts = site.model(switch).ports[port]
+    return (switch in switches and medium == needs[0] and watts >= needs[1]
+            and (pin == port or (pin is None and socket not in pins)))
+
+
+def plug_lines(earlier, built):
+    """Rule 8. Returns the lines that are due, each with the tents that it touches."""
+    site, before, after = built.site, plugs_of(earlier), plugs_of(built)
+    pins = {(device.switch, device.port) for device in site.devices.values()}
+    pins |= {end for cable in site.cables.values() for end in cable.ends}
+
+    def tents(name, *sockets):
+        own = {site.devices[name].tent} if name in site.devices else set()
+        return own | {site.switches[switch].tent for switch, _ in sockets}
+
+    unplugs = {f"unplug {key[0]} from {' '.join(socket)}": tents(None, socket)
+               for key, socket in before.items() if key not in after}
+    moves, plugs = {}, {}
+    for key, socket in after.items():
+        name, was = key[0], before.get(key)
+        if not was:
+            plugs[f"plug {name} into {' '.join(socket)}"] = tents(name, socket)
+        elif was != socket:
+            assert not must_stay(site, name, was, pins), f"{name} needn't have moved"
+            line = f"move {name} from {' '.join(was)} to {' '.join(socket)}"
+            moves[line] = tents(name, was, socket)
+    return unplugs | moves | plugs
+
+
+def audit_update(text, before, after):
+    """Rule 9, after every line."""
+    changed = {name for name, port in after.ports.items() if port != before.ports[name]}
+    assert set(re.findall(r"interface (\S+/\d+)", text)) == changed
+    live = [(name, port.vlans() & after.ports[name].vlans())
+            for name, port in before.ports.items() if port.is_on and after.ports[name].is_on]
+    needed = set().union(*(vlans for _, vlans in live))
+    addresses = before.vlan_interfaces.keys() & after.vlan_interfaces.keys()
+
+    def reserved(switch):
+        return round(sum(port.watts or 0 for port in switch.ports.values()), 1)
+
+    running, level, has_given = deepcopy(before), reserved(before), False
+    for name in running.paste(text):
+        assert needed <= running.vlan_names.keys()
+        assert all(running.vlan_interfaces[vlan].is_on for vlan in addresses)
+        if name is None:
+            continue
+        port, old, new = running.ports[name], before.ports[name], after.ports[name]
+        if old.is_on and new.is_on:
+            assert port.is_on and port.vlans() >= old.vlans() & new.vlans()
+            assert old.untagged() != new.untagged() or old.untagged() in (None, port.untagged())
+        assert not port.is_on or port.vlans() <= running.vlan_names.keys()
+        assert port.watts in (old.watts, new.watts)
+        previous, level = level, reserved(running)
+        has_given |= level > previous
+        assert level >= previous or not has_given
+        assert level <= reserved(after) or not has_given
+    assert running.state() == after.state()
+
+
+def audit(earlier, built):
+    """Returns the lines that are due in the report, each with the tents whose sheets repeat it."""
+    loads, updates = [], []
+    for name, switch in built.site.switches.items():
+        if name not in earlier.switches or earlier.site.switches[name].model != switch.model:
+            loads.append(name)
+        elif earlier.switches[name].state() != built.switches[name].state():
+            updates.append(name)
+            text = Path(f"plan/updates/{name}.cfg").read_text()
+            audit_update(text, earlier.switches[name], built.switches[name])
+    assert {path.stem for path in Path("plan").glob("updates/*")} == set(updates)
+    lines = [f"load {name}" for name in loads] + [f"update {name}" for name in updates]
+    return plug_lines(earlier, built) | dict.fromkeys(lines, ())
