@@ -26,10 +26,22 @@ fn label_order(patching: Patching, plug: Plug) -> (Int, Int) {
 }
 
 fn unplugs_of(formers: [Former]) -> List<Label> {
+  claim every label: Label {
+    result.has(label) == any former in formers { former.label == label and former.plug is none }
+  }
+
   formers.filter(former => former.plug is none).map(former => former.label)
 }
 
 fn moves_of(patching: Patching, formers: [Former]) -> List<Move> {
+  claim every move: Move {
+    result.has(move) == any former in formers {
+      former.label == move.from
+        and former.plug == move.plug
+        and patching.sockets.get(move.plug) != former.socket
+    }
+  }
+
   var moves = List<Move>()
   for former in formers {
     if former.plug is some(plug) and patching.sockets.get(plug) != former.socket {
@@ -41,6 +53,11 @@ fn moves_of(patching: Patching, formers: [Former]) -> List<Move> {
 }
 
 fn plugs_of(patching: Patching, formers: [Former]) -> List<Plug> {
+  claim every plug: Plug {
+    result.has(plug)
+      == (patching.sockets.has(plug) and every former in formers { former.plug != plug })
+  }
+
   known = Set.of(formers.filter_map(former => former.plug))
   patching.sockets.keys()
     .filter(plug => not known.has(plug))
@@ -62,6 +79,20 @@ fn tents_of(earlier: Earlier, site: Site) -> Map<Text, TentId> {
 }
 
 pub fn Changes.new(earlier: Earlier, plan: Plan) -> Changes {
+  // A crew that does just what's listed leaves nothing in a port that isn't set up for it,
+  claim every former in locate(plan.site(), earlier.labels) {
+    result.unplugs.has(former.label)
+      or (former.plug is some(plug)
+        and (plan.patching.sockets.get(plug) == former.socket
+          or result.moves.has(Move { plug, from: former.label })))
+  }
+
+  // and forgets nothing that's new.
+  claim every plug, _ in plan.patching.sockets {
+    result.plugs.has(plug)
+      or any former in locate(plan.site(), earlier.labels) { former.plug == plug }
+  }
+
   var loads = List<SwitchId>(), updates = Map<SwitchId, Text>()
   for id: SwitchId, switch in plan.site().switches {
     match earlier.settings_of(switch.name).map(before => action_for(before, Settings(plan, id))) {

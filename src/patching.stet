@@ -47,6 +47,17 @@ pub spec fn suits(site: Site, plug: Plug, socket: Socket) -> Bool {
   }
 }
 
+// The site file chose this plug's port.
+pub spec fn is_pinned(site: Site, plug: Plug) -> Bool {
+  match plug {
+    :device(id) => site.devices.get(Int(id)) is some(device) and device.port is not none
+    :cable(id, side) => {
+      cable = site.cables.get(Int(id)) else return false
+      (if side == :from { cable.from } else { cable.to }).port is not none
+    }
+  }
+}
+
 // The power that the devices on a switch need, in tenths of a watt.
 pub spec fn load(site: Site, plugs: Map<Socket, Plug>, switch: Int) -> Int {
   plugs.entry_list().sum(entry => {
@@ -109,6 +120,8 @@ fn Plug.may_use(self, site: Site, switch: SwitchId) -> Bool {
 
 // Whether the site lets it use this port, if that's free and the switch has the power.
 pub fn Plug.fits(self, site: Site, socket: Socket) -> Bool {
+  claim result == suits(site, self, socket)
+
   pinned = @pinned_port(site)
   @may_use(site, socket.switch)
     and (pinned is none or pinned == socket.port)
@@ -208,6 +221,20 @@ pub fn Patching.plug_in(edit self, plug: Plug, switch: SwitchId) {
 // Leaves a plug in the port that an earlier plan gave it, unless that's taken or it no longer fits.
 // Too little power is no reason to move it, so that's a failure.
 pub fn Patching.keep(edit self, plug: Plug, socket: Socket) {
+  claim @site == old @site
+  claim every other: Plug {
+    other == plug or @sockets.get(other) == (old @sockets).get(other)
+  }
+
+  claim if succeeds {
+    @sockets.get(plug)
+      == if (old @sockets).has(plug) or (old @plugs).has(socket) or not suits(@site, plug, socket) {
+        (old @sockets).get(plug)
+      } else {
+        socket
+      }
+  }
+
   if not @sockets.has(plug) and @is_free(socket) and plug.fits(@site, socket) {
     @connect(plug, socket)
   }

@@ -1,6 +1,6 @@
 // Decides which switch each device goes on, and plugs everything in.
 import ./packing { Item, Room, Shortage }
-import ./patching { Patching, Plug, Socket }
+import ./patching { Patching, Plug, Socket, is_pinned, suits }
 import ./paths { search }
 import ./site {
   CableId, Device, DeviceId, Kind, Rating, Side, Site, SwitchId, Unplannable, show_watts,
@@ -20,16 +20,36 @@ pub spec fn has_every_cable(patching: Patching) -> Bool {
   }
 }
 
+// A plug with no pin of its own only leaves a port that still suits it for something that's pinned
+// there, or for another that held the same port, as when a new spelling makes two ports one.
+pub spec fn keeps_in_place(patching: Patching, held: Map<Plug, Socket>) -> Bool {
+  every plug, socket in held { stays_if_it_can(patching, held, plug, socket) }
+}
+
+spec fn stays_if_it_can(
+  patching: Patching,
+  held: Map<Plug, Socket>,
+  plug: Plug,
+  socket: Socket,
+) -> Bool {
+  is_pinned(patching.site, plug)
+    or not suits(patching.site, plug, socket)
+    or (patching.plugs.get(socket) is some(holder)
+      and (is_pinned(patching.site, holder) or held.get(holder) == socket))
+}
+
 // Whatever has the least choice is plugged in first. `held` has the ports that an earlier plan gave
 // out, which only a pin outranks.
 pub fn place(site: Frozen<Site>, held: Map<Plug, Socket> = Map()) -> Patching {
   // Every device, and each end of every cable, gets a port.
   claim if succeeds { result.site == site and is_complete(result) }
+  claim if succeeds { keeps_in_place(result, held) }
 
   var patching = Patching(site)
   plug_in_pinned(edit patching)
-  for plug, socket in held { patching.keep(plug, socket) }
+  keep_held(edit patching, held)
   for id: CableId, cable in site.cables {
+    invariant keeps_in_place(patching, held)
     invariant every done: CableId {
       if Int(done) < id {
         patching.sockets.has(:cable(done, :from)) and patching.sockets.has(:cable(done, :to))
@@ -41,12 +61,14 @@ pub fn place(site: Frozen<Site>, held: Map<Plug, Socket> = Map()) -> Patching {
   }
 
   for id: DeviceId, device in site.devices {
+    invariant keeps_in_place(patching, held)
+
     if device.switches is [switch] { patching.plug_in(:device(id), switch) }
   }
 
   chosen = choose_switches(patching)
   for id: DeviceId, _ in site.devices {
-    invariant patching.site == site and has_every_cable(patching)
+    invariant patching.site == site and has_every_cable(patching) and keeps_in_place(patching, held)
     invariant every done: DeviceId {
       if Int(done) < id { patching.sockets.has(:device(done)) }
     }
@@ -59,6 +81,9 @@ pub fn place(site: Frozen<Site>, held: Map<Plug, Socket> = Map()) -> Patching {
 
 fn plug_in_pinned(edit patching: Patching) {
   claim patching.site == old patching.site
+  claim every plug, _ in patching.sockets {
+    (old patching.sockets).has(plug) or is_pinned(patching.site, plug)
+  }
 
   site = patching.site
   for id: CableId, cable in site.cables {
@@ -70,6 +95,25 @@ fn plug_in_pinned(edit patching: Patching) {
 
   for id: DeviceId, device in site.devices {
     if device.port is not none { patching.plug_in(:device(id), device.switches[0]) }
+  }
+}
+
+fn keep_held(edit patching: Patching, held: Map<Plug, Socket>) {
+  proved require every plug, _ in patching.sockets { is_pinned(patching.site, plug) }
+  claim patching.site == old patching.site
+  claim if succeeds { keeps_in_place(patching, held) }
+
+  for plug, socket in held {
+    invariant patching.site == old patching.site
+    invariant every done, place in patching.sockets {
+      is_pinned(patching.site, done) or held.get(done) == place
+    }
+
+    invariant every done, place in held {
+      _rest.has(done) or stays_if_it_can(patching, held, done, place)
+    }
+
+    patching.keep(plug, socket)
   }
 }
 

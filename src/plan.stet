@@ -3,7 +3,7 @@ part plan_harms
 
 import ./patching { Patching, Plug, Socket }
 import ./paths { Paths, leads, max_hops, search, still_leads }
-import ./placement { is_complete, place }
+import ./placement { is_complete, keeps_in_place, place }
 import ./routes { Members, Route, has_none_spare, is_direct, is_enough, is_needed, route, survives }
 import ./site { CableId, DeviceId, NetworkId, Site, SwitchId, Unplannable, all_cables }
 
@@ -239,7 +239,9 @@ fn route_network(patching: Patching, id: NetworkId) -> Route {
 
 // `held` has the ports that an earlier plan gave out.
 pub fn Plan.new(site: Site, held: Map<Plug, Socket> = Map()) -> Plan {
-  claim if succeeds { result.patching.site == site }
+  claim if succeeds {
+    result.patching.site == site and keeps_in_place(result.patching, held)
+  }
 
   patching = place(Frozen.of(site), held)
   var routes = Routes()
