@@ -38,6 +38,14 @@ test "nor when a name's case or a port's spelling changes" {
   expect moves(saturday().replace(before, after)) == ""
 }
 
+test "if a new spelling makes two ports one, the first of their plugs keeps it" {
+  two = friday.replace("Gi0/1-4 poe=30", "Te0/1 poe=30\nports Tw0/1 poe=30\nports Gi0/3-4 poe=30")
+  site = site_file.parse(friday.replace("Gi0/1-4 poe=30", "Gi0/2-4 poe=30\nports T0/1 poe=30"))
+  plan = replan(site, recorded(two))
+  expect [0, 1].map(at => socket_name(plan, plan.patching.socket_of(:device(DeviceId(at)))))
+    == ["core T0/1", "core Gi0/2"]
+}
+
 test "a plug moves if its port is gone, or no longer suits it" {
   expect moves(friday.replace("Gi0/5-8 fiber", "Gi0/5-7 fiber\nports Gi0/9 fiber"))
     == "cable F1 to core Gi0/9, cable F1 to bar-1 Gi0/9, cable F3 to bar-2 Gi0/9, cable F4 to gate Gi0/9"
