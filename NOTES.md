@@ -77,5 +77,7 @@ They all hold with `--from` too.
 - A cable that now goes to another switch is unplugged and plugged, and not moved.
 - A change of case never moves anything or calls for a `load`, though it may update a description.
 - A switch that's gone has `unplug` and `move` lines for what was in it, and no line of its own.
-- An update mentions only the ports whose settings change, and takes back power before giving any.
+- An update mentions only the ports whose settings change, and takes back power before giving any. It
+  resets no port, and only shuts one that becomes unused.
+- If a switch has changed tents, the lines about it go on its new tent's sheet.
 - Only the earlier `labels.csv` and `switches/*.cfg` are needed. The labels may be in any order.

@@ -21,13 +21,61 @@ Without `--out`, it only prints the report. With it, it also writes:
 | `switches/NAME.cfg` | One switch's settings, for Cisco IOS with Rapid PVST+ |
 | `labels.csv` | A label for each port that's in use |
 | `tents/NAME.txt` | A checklist to print for that tent's crew |
+| `updates/NAME.cfg` | With `--from`, what to paste into a running switch whose settings change |
 
 Give the plan a folder of its own, inside one that exists. Each run replaces the whole folder, edits
 included, but refuses to if it holds the site file, or a file, folder or link that festnet didn't
 write.
 
 The exit code is 0 for a plan, even one with warnings, 1 for a site that's wrong or can't be planned,
-2 for a bad command line or a file that can't be read, and 3 if the output can't be written.
+2 for a bad command line, a file that can't be read or an earlier plan that's damaged, and 3 if the
+output can't be written.
+
+## Changing a plan that's plugged in
+
+`--from` names the folder of the plan that's on the switches now. Whatever is plugged in then stays
+where it is, and the rest is placed round it.
+
+1. Plan the site, load `friday/switches/` and plug everything in.
+
+       cp examples/green-fields.site my.site
+       tmp/main my.site --out friday
+
+2. A trader turns up. In my.site, raise `office-phone` to `count=4` and `gate-reader` to `count=3`,
+   and plan it into a new folder.
+
+       tmp/main my.site --from friday --out saturday
+
+   After its tables, the report says what to do. Each tent's sheet repeats the lines about its plugs.
+
+       Changes:
+         plug office-phone-4 into core Gi1/0/7
+         plug gate-reader-3 into gate Gi1/0/3
+         update core
+         update gate
+
+3. Pull out anything that has an `unplug` or a `move` line, since its port may be set up for
+   something else. Here there's nothing.
+4. For each `update`, enter `configure terminal` on that switch's console, paste in its file, such as
+   `saturday/updates/gate.cfg`, and save with `write memory`. For each `load`, which is a switch
+   that's new or has another model or port names, erase it and load its file from
+   `saturday/switches/`. Everything on that switch is offline meanwhile.
+5. Plug in whatever has a `move` or a `plug` line, and label it from `saturday/labels.csv`.
+6. Keep `saturday`. It's now the record of what's on the switches, so the next change is
+   `--from saturday`.
+
+**A network that's rerouted may drop between one switch's update and the next,** because a cable only
+carries it while both ends list it. That can follow from a new or removed cable, a moved gateway or a
+new VLAN number, and from a new or removed device too. Compare the two reports' cable tables, and if a
+network leaves a cable or changes its VLAN, paste the updates in quick succession, at a quiet time.
+
+A device is known by its name, and a cable's end by its cable's and switch's names, ignoring case. So
+renaming one unplugs it, and plugs in a new one. Each keeps its port unless that port is gone, no
+longer suits it or is pinned for something else, or its own tent, `switch=` or pin rules it out. A
+card reader stays even if a safer switch has room.
+
+If the site only fits when something else moves, festnet exits with 1 and says what's in the way. To
+move that, give it a `switch=` or a `port=`. `--out` can't be the earlier folder or lie inside it.
 
 ## The site file
 
@@ -73,17 +121,17 @@ them. Otherwise the order is free. Anything that isn't marked `fiber` is copper.
 - If `switch=` is in another tent, the device's own lead counts as a cable that may be cut. It has no
   backup, so it's always reported.
 - The same site file always gives the same plan, but a change to it can move other things to new
-  ports. Once something is plugged in and labeled, hold it there with `port=`, `from-port=` or
-  `to-port=`.
+  ports. Once things are plugged in and labeled, use `--from`.
 - Spanning tree doesn't work across more than 39 cables, so a longer path doesn't count as a path.
 
-Load the settings through the console port, since they reset every port. Erase a switch that has an
+Load full settings through the console port, since they reset every port. Erase a switch that has an
 earlier plan first, or its old networks stay and its old power settings can crowd out the new. Check
 that your switches can run a spanning tree for each of their networks: small ones stop at 64.
 
 ## How far to trust it
 
-**Proved,** of every plan that's made from a site as it was read. A path here has at most 39 cables.
+**Proved,** of every plan that's made from a site as it was read, with or without `--from`. A path
+here has at most 39 cables.
 - Both ends of a cable have the same list of networks.
 - Every device and cable end has exactly one port, and no port is given out twice. The port is on an
   allowed switch, is of the right medium, can supply the power, and is the pinned one if there is one.
@@ -100,6 +148,17 @@ that your switches can run a spanning tree for each of their networks: small one
 
 It's also proved that a switch only refuses a plug when it has no free port that suits, or too little
 power left.
+
+**Proved of a change,** once the earlier labels have been matched to the site's names and ports:
+- Something with no pin of its own stays in its port if that's still allowed and suits it, unless the
+  port goes to something that's pinned there, or a new spelling has made two ports one.
+- The unplugs are exactly what's gone, the moves exactly what's in another port, and the plugs
+  exactly what's new.
+- A port's commands, apart from power, end in its new settings, and there are none if those haven't
+  changed. After each of them, a port that's on in both plans is still on, has every network that
+  both give it, and has it untagged if both do. That's on festnet's own model of a port.
+- Power changes on just the ports where the plans differ, and all that's taken back comes before any
+  that's given. At no point is more set aside than the greater of the two plans' totals.
 
 The proofs begin after the site file is read, and end before any text is written. They take each
 device's switch as given, and don't say that it was the best choice. They show that a path is open,
@@ -123,9 +182,15 @@ its management network's. Otherwise the site is refused.
   compared with every arrangement of small generated sites, of up to 4 switches and 7 devices. Tents
   of up to 10 switches, with a tenth of their ports and power to spare and safe room for every
   reader, have to be planned with none at risk.
+- Reading the earlier folder, matching its names, choosing `load` or `update`, and putting an update
+  together as text, with its networks and management addresses. The audit changes its festivals day
+  after day, pastes each update into its model of a running switch, and checks the ports, networks
+  and power after every line. The result has to equal a fresh load. It checks the listed changes too.
+- That "without moving" is only said when nothing fits round what stays, or the search says that it
+  gave up. That's compared with every arrangement of small changed sites.
 - That a crash, a failing disk or a second run leaves one whole plan in the folder, and that your own
-  files there aren't lost. The folder is looked through just before it's replaced, so don't save
-  anything into it during a run.
+  files there aren't lost, nor is the earlier plan. The folder is looked through just before it's
+  replaced, so don't save anything into it during a run.
 
-**Not tested:** the settings have never been loaded onto a real switch. Try them on one of yours
-before the festival.
+**Not tested:** neither the settings nor the updates have ever been on a real switch. Try both on one
+of yours before the festival.

@@ -40,6 +40,20 @@ for name in plan "$PWD/plan" current current/ current/sat next/../plan/sat; do
 done
 diff -r plan/switches next/switches
 
+# README.md's change.
+sed -e '/office-phone/s/count=3/count=4/' -e '/gate-reader/s/count=2/count=3/' "$example" > my.site
+expect_exit 0 "$PROGRAM" my.site --from plan --out saturday
+sed -n '/^Changes:/,/^$/p' out > changes
+diff changes - <<'END'
+Changes:
+  plug office-phone-4 into core Gi1/0/7
+  plug gate-reader-3 into gate Gi1/0/3
+  update core
+  update gate
+
+END
+expect_text saturday/updates/gate.cfg 'description gate-reader-3'
+
 # A link is the technician's own, even where the last plan had a file or a folder of that name.
 for name in labels.csv tents; do
   mv "plan/$name" "moved-$name"
