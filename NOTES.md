@@ -1,16 +1,17 @@
 # Notes
 
 ## Open questions about the spec
-- **Is a port gone if its model now spells it another way,** as `GigabitEthernet0/1` for `Gi0/1`? No.
-  It's the same port, so what's in it stays. The port names differ, so the switch gets `load`.
-- **Is a comment that I add to the earlier settings a line that the program doesn't write?** It's let
-  through, as is a blank line, since neither reaches a switch. The first line has to stay, because it
-  names the model.
-- **Whose sheet lists the unplugging of something that's gone?** That of its switch's tent, or of the
-  tent that the switch was in if that's gone too. Labels and settings don't say which tent a device
-  stood in, so a booth isn't told of a removed device that was fed from another tent.
-- **Is a network with a new VLAN number one that "both plans give" a port?** No. A switch knows a
-  network by its number, so its devices are apart until every switch on their path is updated.
+- **Does a `was=` that I leave in act again, once another device has the old name?** No, because that
+  would move a live device though my site file hasn't changed (rule 8). It happens after a swap, or if
+  I add a new `spare` beside `cider was=spare`. Labels can't tell that from a new rename, so such a
+  plan lists those lines in `renames-done.csv`, even without `--from`. No other plan has the file. To
+  use the same `was=` a second time, take its row out.
+- **What if two devices have a `was=` for the same earlier device?** With `--from`, the site is refused
+  with exit code 1, and the message names both. A guess could set a live port up for the wrong one.
+- **What if one device's `was=` is another's own name?** The `was=` wins, and the other is a new device.
+  If the earlier plan also has a device of the new name, that one is unplugged, unless it's renamed too.
+- **Does `gateway=` follow a rename?** No. It needs the new name, since `was=` has no effect without
+  `--from`. Until it has, the site is refused.
 
 ## Rules that must always hold
 They all hold with `--from` too.
@@ -27,6 +28,8 @@ They all hold with `--from` too.
 9. An update never interrupts a port that stays or overdraws the switch, and ends in the same
    settings as a fresh load.
 10. The earlier plan's folder is my record of what's on the switches, and `--from` never changes it.
+11. Renaming a device with `was=`, and changing nothing else, never interrupts it.
+12. A site file without `was=` gives the same answers as it did before there was one.
 
 ## Other rules
 
@@ -44,6 +47,14 @@ They all hold with `--from` too.
 - A file that's saved into the output folder during a run needn't survive.
 - `--out` refuses a link to a folder, and changes nothing.
 - The report doesn't list a switch that a cut only leaves unmanaged.
+- A port that its model now spells another way, as `GigabitEthernet0/1` for `Gi0/1`, is the same port.
+  What's in it stays, and the switch gets `load`.
+- Comments and blank lines that I add to the earlier settings are let through. The first line has to
+  stay, because it names the model.
+- The unplugging of something that's gone is on the sheet of its switch's tent, or of the tent that
+  the switch was in if that's gone too. A booth isn't told of a removed device that another tent fed.
+- A network with a new VLAN number is a different network, so its devices are apart until every
+  switch on their path is updated.
 
 ### Planning
 - Names have up to 32 ASCII letters, digits and hyphens, and don't start with a hyphen. Case doesn't
@@ -80,4 +91,16 @@ They all hold with `--from` too.
 - An update mentions only the ports whose settings change, and takes back power before giving any. It
   resets no port, and only shuts one that becomes unused.
 - If a switch has changed tents, the lines about it go on its new tent's sheet.
-- Only the earlier `labels.csv` and `switches/*.cfg` are needed. The labels may be in any order.
+- Only the earlier `labels.csv` and `switches/*.cfg` are needed, and `renames-done.csv` if the plan
+  had one. The labels may be in any order.
+
+### Renaming a device
+- With `--from`, a device with `was=OLD` is the earlier plan's OLD, ignoring case, and keeps its port
+  by the usual rules. If the earlier plan has no such device, it goes by its own name.
+- With `count=`, NAME-2 was OLD-2, and so on. NAME-1 was OLD-1, or plain OLD if there's no OLD-1.
+  Without `count=`, OLD never stands for OLD-1.
+- An OLD that isn't a valid name is a mistake in the site file, with or without `--from`.
+- A renamed device that keeps its port gets a `relabel` line, unless only its case has changed. One
+  that moves gets only a `move` line, under its new name.
+- A `was=` that's listed in `renames-done.csv` only still applies to a device that's new, as when its
+  `count=` has gone up, and only if no device has kept the old name.
