@@ -24,13 +24,16 @@ pub fn is_name(text: Str) -> Bool {
     and text.bytes.all(byte => byte.is_letter() or byte.is_digit() or byte == '-')
 }
 
-pub fn Names.declare(edit self, statement: Statement, name: Str) {
+pub fn check_name(statement: Statement, name: Str) {
   if not is_name(name) {
     fail statement.mistake(
       "\"{name}\" isn't a name: use up to {max_name_size} letters, digits and inner hyphens"
     )
   }
+}
 
+pub fn Names.declare(edit self, statement: Statement, name: Str) {
+  check_name(statement, name)
   key = name.lower_ascii()
   if @positions.has(key) {
     fail statement.mistake("there's already a {@keyword.name} {name}")

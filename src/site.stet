@@ -45,8 +45,12 @@ pub data Kind {
   is_card_reader: Bool,
 }
 
+// A `device` line's name and its `was=`, in lower case. Neither has the number that `count=` adds.
+pub data Rename { name: Text, was: Text }
+
 pub data Device {
   name: Text,
+  rename: Rename?,
   kind: Kind,
   tent: TentId,
   switches: List<SwitchId>,  // Those that it may be plugged into.

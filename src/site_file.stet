@@ -1,9 +1,9 @@
 // Reads a site file, whose format is in README.md. A name may be used above the line that declares
 // it.
-import ./names { Names }
+import ./names { Names, check_name }
 import ./site {
   Budget, Cable, CableEnd, Device, DeviceId, Kind, Medium, Network, NetworkId, Port, PortPower,
-  Rating, Site, Switch, SwitchId, Tent, TentId, Vlan, Watts,
+  Rating, Rename, Site, Switch, SwitchId, Tent, TentId, Vlan, Watts,
 }
 import ./statements { Keyword, Mistake, Statement, read_all }
 import ./port_names
@@ -180,6 +180,12 @@ fn counted_names(device: Statement) -> List<Text> {
   List.filled_by(count, index => "{device.subject}-{index + 1}")
 }
 
+fn read_rename(device: Statement) -> Rename? {
+  was = try device.option("was")
+  check_name(device, was)
+  Rename { name: device.subject.lower_ascii(), was: was.lower_ascii() }
+}
+
 fn allowed_switches(
   device: Statement,
   tent: TentId,
@@ -214,9 +220,10 @@ fn read_devices(statements: [Statement], switches: [Switch]) -> (List<Device>, N
     kind = kinds[kind_names.find(device, device.required("kind"))]
     allowed = allowed_switches(device, tent, switches, switch_names)
     port = read_port(device, "port", switches[Int(allowed[0])])
+    rename = read_rename(device)
     for name in counted_names(device) {
       names.declare(device, name)
-      devices.push(Device { name, kind, tent, switches: allowed, port })
+      devices.push(Device { name, rename, kind, tent, switches: allowed, port })
     }
   }
 

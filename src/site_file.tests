@@ -138,6 +138,17 @@ test "kinds and devices are checked" {
     == "count= is a number from 1 to 9999"
 }
 
+test "was= is a name, and only a device has it" {
+  site = parse(base.replace("till kind=reader", "Till was=Reader kind=reader"))
+  rename = Rename { name: "till", was: "reader" }
+  expect site.devices.map(device => device.rename) == [none, rename, rename]
+  bad = each("old_till", "-a", "café", "a,b", "a".repeat(33)[..])
+  expect complaint("device a kind=reader was={bad}").starts_with("\"{bad}\" isn't a name")
+  expect complaint("device a kind=reader count=2 was={"a".repeat(32)}") == "accepted"
+  expect complaint("{each("switch s model=edge", "cable c from=core to=bar-1")} was=x")
+    .contains("has no option \"was\"")
+}
+
 test "a network has a VLAN of its own, and a gateway whose switch is known" {
   expect complaint("network n gateway=router vlan={each("1", "1002", "1005", "4095", "x")}")
     .starts_with("vlan= is a number")

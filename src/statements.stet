@@ -7,16 +7,16 @@ import shlex
 pub data Mistake { line: Int, message: Text }
 
 // `options` are written as name=value, and `flags` stand alone.
-pub table Keyword | options: Str                | flags: Str {
-  festival        | ""                          | ""
-  network         | "vlan gateway"              | "management"
-  model           | "budget"                    | ""
-  ports           | "poe"                       | "fiber"
-  kind            | "network tagged poe"        | "fiber card-reader"
-  tent            | "title"                     | ""
-  switch          | "model"                     | ""
-  device          | "kind count switch port"    | ""
-  cable           | "from to from-port to-port" | "fiber"
+pub table Keyword | options: Str                 | flags: Str {
+  festival        | ""                           | ""
+  network         | "vlan gateway"               | "management"
+  model           | "budget"                     | ""
+  ports           | "poe"                        | "fiber"
+  kind            | "network tagged poe"         | "fiber card-reader"
+  tent            | "title"                      | ""
+  switch          | "model"                      | ""
+  device          | "kind count switch port was" | ""
+  cable           | "from to from-port to-port"  | "fiber"
 }
 
 pub type Statement {
