@@ -80,7 +80,7 @@ fn tents_of(earlier: Earlier, site: Site) -> Map<Text, TentId> {
 
 pub fn Changes.new(earlier: Earlier, plan: Plan) -> Changes {
   // A crew that does just what's listed leaves nothing in a port that isn't set up for it,
-  claim every former in locate(plan.site(), earlier.labels) {
+  claim every former in locate(plan.site(), earlier) {
     result.unplugs.has(former.label)
       or (former.plug is some(plug)
         and (plan.patching.sockets.get(plug) == former.socket
@@ -89,8 +89,7 @@ pub fn Changes.new(earlier: Earlier, plan: Plan) -> Changes {
 
   // and forgets nothing that's new.
   claim every plug, _ in plan.patching.sockets {
-    result.plugs.has(plug)
-      or any former in locate(plan.site(), earlier.labels) { former.plug == plug }
+    result.plugs.has(plug) or any former in locate(plan.site(), earlier) { former.plug == plug }
   }
 
   var loads = List<SwitchId>(), updates = Map<SwitchId, Text>()
@@ -102,7 +101,7 @@ pub fn Changes.new(earlier: Earlier, plan: Plan) -> Changes {
     }
   }
 
-  formers = locate(plan.site(), earlier.labels)
+  formers = locate(plan.site(), earlier)
   Changes {
     unplugs: unplugs_of(formers),
     moves: moves_of(plan.patching, formers),

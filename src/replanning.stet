@@ -3,15 +3,16 @@ import ./earlier { Earlier, Identity, Label }
 import ./patching { Plug, Socket }
 import ./plan { Plan }
 import ./port_names { is_same_port }
-import ./site { CableId, DeviceId, Side, Site, SwitchId, Unplannable }
+import ./renames { devices_by_earlier_name }
+import ./site { CableId, Side, Site, SwitchId, Unplannable }
 import ./wording { socket_name }
 
 // An earlier label, with what it stands for in the site as it is now. Either part may be gone.
 pub data Former { label: Label, plug: Plug?, socket: Socket? }
 
-fn plugs_by_identity(site: Site) -> Map<Identity, Plug> {
+fn plugs_by_identity(site: Site, earlier: Earlier) -> Map<Identity, Plug> {
   var plugs = Map<Identity, Plug>()
-  for id: DeviceId, device in site.devices { plugs[Identity.of_device(device.name)] = :device(id) }
+  for name, id in devices_by_earlier_name(site, earlier) { plugs[:device(name)] = :device(id) }
   for id: CableId, cable in site.cables {
     for side in Side.all {
       switch = site.switches[cable.end(side).switch]
@@ -32,10 +33,10 @@ fn find_socket(site: Site, switches: Map<Text, SwitchId>, label: Label) -> Socke
   Socket { switch, port }
 }
 
-pub fn locate(site: Site, labels: [Label]) -> List<Former> {
-  plugs = plugs_by_identity(site)
+pub fn locate(site: Site, earlier: Earlier) -> List<Former> {
+  plugs = plugs_by_identity(site, earlier)
   switches = Map.of(site.switch_ids(), id => (site.switches[id].name.lower_ascii(), id))
-  labels.map(label => Former {
+  earlier.labels.map(label => Former {
     label,
     plug: plugs.get(label.identity()),
     socket: find_socket(site, switches, label),
@@ -73,7 +74,7 @@ fn blame_what_stays(obstacle: Unplannable, held: Map<Plug, Socket>, fresh: Plan)
 // If the site can't be planned afresh either, it fails as that does.
 pub fn replan(site: Site, earlier: Earlier) -> Plan {
   var held = Map<Plug, Socket>()
-  for former in locate(site, earlier.labels) {
+  for former in locate(site, earlier) {
     if former.plug is some(plug) and former.socket is some(socket) { held[plug] = socket }
   }
 

@@ -1,4 +1,5 @@
 import ./samples { friday, record_of, recorded, saturday }
+import ./site { DeviceId }
 import ./site_file
 import ./small_sites { Places, SmallSite }
 
@@ -6,7 +7,7 @@ import ./small_sites { Places, SmallSite }
 fn moves(text: Str) -> Text {
   (site, before) = (site_file.parse(text), recorded(friday))
   plan = replan(site, before) catch e { return e.message }
-  locate(site, before.labels)
+  locate(site, before)
     .filter_map(former => {
       plug = try former.plug
       socket = plan.patching.socket_of(plug)
@@ -33,9 +34,17 @@ test "nor when a name's case or a port's spelling changes" {
     ("Gi0", "GigabitEthernet0"),
   )
   site = site_file.parse(saturday().replace(before, after))
-  expect locate(site, recorded(friday).labels)
+  expect locate(site, recorded(friday))
     .all(former => former.plug is not none and former.socket is not none)
   expect moves(saturday().replace(before, after)) == ""
+}
+
+test "a renamed device stays, or moves, by the usual rules" {
+  renamed = saturday().replace("device entry", "device door was=entry")
+  expect moves(renamed) == ""
+  expect replan(site_file.parse(renamed), recorded(friday)).patching.sockets
+    == replan(site_file.parse(saturday()), recorded(friday)).patching.sockets
+  expect moves(renamed.replace("was=entry", "was=entry port=Gi0/4")) == "device door to gate Gi0/4"
 }
 
 test "if a new spelling makes two ports one, the first of their plugs keeps it" {

@@ -1,0 +1,69 @@
+import ./samples { recorded }
+import ./site_file
+
+// A site with these `device` lines, as in "till count=2 was=reader, spare".
+fn stall(devices: Str) -> Text {
+  start = """
+    festival Stall
+    network pay vlan=20 gateway=router
+    model m
+      ports Gi0/1-24
+    kind k network=pay
+    tent t
+      switch s model=m
+      device router kind=k
+    """
+  start + devices.split_text(", ").map(device => "\ndevice {device} kind=k").join("")
+}
+
+// What each device after the router was called in a plan of `before`, or "new".
+fn origins(before: Str, after: Str) -> Text {
+  site = site_file.parse(stall(after))
+  matched = devices_by_earlier_name(site, recorded(stall(before)))
+  known = site_file.parse(stall(before)).devices.map(device => device.name)
+  site.device_ids()[1..]
+    .map(id => known.first_where(name => matched.get(name.lower_ascii()) == id) else "new")
+    .join(" ")
+}
+
+test "a device is the one that its was= names, ignoring case" {
+  expect origins("Spare, b", "cider was=sPARE, b") == "Spare b"
+  expect origins("reader count=3", "box was=reader-2, reader-3") == "reader-2 reader-3"
+}
+
+test "a counted set is renamed number by number" {
+  expect origins("reader count=2", "till count=3 was=reader") == "reader-1 reader-2 new"
+  expect origins("reader count=2", "till count=1 was=reader") == "reader-1"
+  expect origins("reader-11, reader", "till count=11 was=reader")
+    == "reader {"new ".repeat(9)}reader-11"
+}
+
+test "its first was the plain name, but only if there's no other first" {
+  expect origins("desk", "desk count=2 was=desk") == "desk new"
+  expect origins("desk, desk-2", "phone count=2 was=desk") == "desk desk-2"
+  expect origins("desk, desk-1", "phone count=2 was=desk") == "desk-1 new"
+  expect origins("desk, desk-1", "desk count=2 was=desk, desk") == "desk-1 new desk"
+}
+
+test "without count=, a number is just part of a name" {
+  expect origins("reader count=1", "till was=reader") == "new"
+  expect origins("reader, reader-1", "till-1 was=reader") == "reader"
+  expect origins("reader", "till was=reader-1") == "new"
+}
+
+test "a device goes by its own name if the earlier plan lacks the old one" {
+  expect origins("desk", "desk was=hotline, crepes was=waffles") == "desk new"
+  expect origins("reader-1, till-2", "till count=3 was=reader") == "reader-1 till-2 new"
+}
+
+test "a was= outranks an own name, in either order" {
+  expect origins("spare", "cider was=spare, spare") == "spare new"
+  expect origins("spare", "spare{each("", " was=spare")}, cider was=spare") == "new spare"
+  expect origins("cider, spare", "cider was=spare") == "spare"
+}
+
+test "names may be swapped, or passed along" {
+  expect origins("a, b", "a was=b, b was=a") == "b a"
+  expect origins("a, b", "b was=a, c was=b") == "a b"
+  expect origins("a, b", "c was=b, b was=a") == "b a"
+}
