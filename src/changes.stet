@@ -3,18 +3,20 @@ import ./earlier { Earlier, Label }
 import ./patching { Patching, Plug }
 import ./plan { Plan }
 import ./replanning { Former, locate }
-import ./site { Site, SwitchId, TentId }
+import ./site { DeviceId, Site, SwitchId, TentId }
 import ./switch_settings { Settings }
 import ./switch_update { action_for }
 import ./wording { socket_name }
 
 pub data Move { plug: Plug, from: Label }
+pub data Relabel { device: DeviceId, old_name: Text }
 
 // Each kind of change is in the order that it's listed in.
 pub data Changes {
   unplugs: List<Label>,
   moves: List<Move>,
   plugs: List<Plug>,
+  relabels: List<Relabel>,
   loads: List<SwitchId>,
   updates: Map<SwitchId, Text>,
   tents: Map<Text, TentId>,  // Whose crew sees to each switch, under its name in lower case.
@@ -64,6 +66,20 @@ fn plugs_of(patching: Patching, formers: [Former]) -> List<Plug> {
     .sorted_by(plug => label_order(patching, plug))
 }
 
+fn relabels_of(patching: Patching, formers: [Former]) -> List<Relabel> {
+  var relabels = List<Relabel>()
+  for former in formers {
+    if former.plug is some(:device(device))
+        and former.label.occupant is :device(old_name)
+        and patching.sockets.get(:device(device)) == former.socket
+        and not old_name.equals_no_case_ascii(patching.site.devices[device].name) {
+      relabels.push(Relabel { device, old_name })
+    }
+  }
+
+  relabels.sorted_by(relabel => label_order(patching, :device(relabel.device)))
+}
+
 // A switch that's gone is left to the tent that it was in, if that's still there.
 fn tents_of(earlier: Earlier, site: Site) -> Map<Text, TentId> {
   var tents = Map.of(site.switches, switch => (switch.name.lower_ascii(), switch.tent))
@@ -106,6 +122,7 @@ pub fn Changes.new(earlier: Earlier, plan: Plan) -> Changes {
     unplugs: unplugs_of(formers),
     moves: moves_of(plan.patching, formers),
     plugs: plugs_of(plan.patching, formers),
+    relabels: relabels_of(plan.patching, formers),
     loads,
     updates,
     tents: tents_of(earlier, plan.site()),
@@ -134,6 +151,12 @@ fn plug_line(plan: Plan, plug: Plug) -> Text {
   "plug {plug_name(plan, plug)} into {socket_name(plan, plan.patching.socket_of(plug))}"
 }
 
+fn relabel_line(plan: Plan, relabel: Relabel) -> Text {
+  plug = Plug.device(relabel.device)
+  place = socket_name(plan, plan.patching.socket_of(plug))
+  "relabel {relabel.old_name} as {plug_name(plan, plug)} at {place}"
+}
+
 fn section(lines: [Text]) -> Text { "Changes:\n{lines.map(line => "  {line}\n").join("")}" }
 
 pub fn Changes.report_section(self, plan: Plan) -> Text {
@@ -141,6 +164,7 @@ pub fn Changes.report_section(self, plan: Plan) -> Text {
   lines = @unplugs.map(label => unplug_line(label))
     + @moves.map(move => move_line(plan, move))
     + @plugs.map(plug => plug_line(plan, plug))
+    + @relabels.map(relabel => relabel_line(plan, relabel))
     + @loads.map(id => "load {site.switches[id].name}")
     + @updates.keys().map(id => "update {site.switches[id].name}")
   if lines.is_empty() { "No changes.\n" } else { section(lines) }
@@ -159,8 +183,10 @@ fn Changes.was_in(self, label: Label, tent: TentId) -> Bool {
 // The lines that touch this tent's switches or devices, or nothing if there are none.
 pub fn Changes.sheet_section(self, plan: Plan, tent: TentId) -> Text {
   moves = @moves.filter(move => @was_in(move.from, tent) or ends_up_in(plan, move.plug, tent))
+  relabels = @relabels.filter(relabel => ends_up_in(plan, :device(relabel.device), tent))
   lines = @unplugs.filter(label => @was_in(label, tent)).map(label => unplug_line(label))
     + moves.map(move => move_line(plan, move))
     + @plugs.filter(plug => ends_up_in(plan, plug, tent)).map(plug => plug_line(plan, plug))
+    + relabels.map(relabel => relabel_line(plan, relabel))
   if lines.is_empty() { "" } else { section(lines) }
 }

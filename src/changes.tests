@@ -44,3 +44,42 @@ test "a change of case only updates descriptions" {
   expect listed(friday.replace("entry", "Entry")) == "Changes: / update gate"
   expect listed(friday.replace("tent gate", "tent GATE")) == "No changes."
 }
+
+test "nor does it get a relabel line with was=" {
+  expect listed(friday.replace("entry", "Entry was=entry")) == "Changes: / update gate"
+}
+
+test "relabels come between plugs and loads, in the new labels' order and spelling" {
+  text = friday
+    .replace("device stock", "device Shelf was=STOCK")
+    .replace(
+      "device phone kind=phone count=2",
+      "device a kind=phone was=phone-2\ndevice b kind=phone was=phone-1",
+    )
+    .replace("device entry", "device door was=entry count=2")
+    .replace("Gi0/1-4 poe=30", "GigabitEthernet0/1-4 poe=30")
+    .replace("switch bar-1 model=edge\n  switch bar-2", "switch bar-2 model=edge\n  switch bar-1")
+  expect listed(text).replace("GigabitEthernet0/", "#")
+    == "Changes: / plug door-2 into gate #2 / relabel stock-1 as Shelf-1 at bar-2 #1 / relabel stock-2 as Shelf-2 at bar-2 #2 / relabel phone-1 as b at bar-1 #3 / relabel phone-2 as a at bar-1 #4 / relabel entry as door-1 at gate #1 / load core / load bar-2 / load bar-1 / load gate"
+}
+
+test "the old name is spelled as the earlier labels have it" {
+  earlier = recorded(friday.replace("entry", "EnTry"))
+  plan = replan(site_file.parse(friday.replace("entry", "door was=ENTRY")), earlier)
+  expect Changes(earlier, plan).report_section(plan)
+    == "Changes:\n  relabel EnTry as door at gate Gi0/1\n  update gate\n"
+}
+
+test "a gateway may be renamed, but a device was never a cable or a switch" {
+  expect listed(
+    friday
+      .replace("=router\n", "=wan\n")
+      .replace("device router kind=wan", "device wan kind=router was=router")
+  ) == "Changes: / relabel router as wan at core Gi0/1 / update core"
+  expect listed(friday.replace("entry", "entry was={each("F4", "gate")}")) == "No changes."
+}
+
+test "a new device that takes the old name gets another port" {
+  expect listed(friday.replace("device entry", "device entry kind=phone\ndevice door was=entry"))
+    == "Changes: / plug entry into gate Gi0/2 / relabel entry as door at gate Gi0/1 / update core / update gate"
+}

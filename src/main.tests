@@ -432,3 +432,223 @@ test "an earlier plan that's replaced as it's read isn't taken for a mix of the 
     check_concurrent("site --from old", "other --out old", busy: ["no such file"])
   })
 }
+
+const market = """
+  festival "Market"
+  network pay vlan=20 gateway=router
+  network office vlan=40 gateway=router
+  model edge budget=67
+    ports Gi0/1-6 poe=30
+    ports Gi0/7-8 fiber
+  kind router tagged=pay,office
+  kind reader network=pay poe=7 card-reader
+  kind phone network=office poe=7
+  tent hq
+    switch core model=edge
+    device router kind=router
+    device desk kind=phone
+  tent bar
+    switch bar model=edge
+    device reader kind=reader count=2
+    device spare kind=reader
+    device phone kind=phone
+  cable F1 from=core to=bar fiber
+  """
+
+fn after_market(text: Str, scene: fn()) {
+  expected = """
+    Market: 2 switches, 1 cable, 6 devices
+
+    Switch  Tent  Ports used  Power used
+    core    hq    3 of 8      7 W of 67 W
+    bar     bar   5 of 8      28 W of 67 W
+
+    Cable  From        To         Networks
+    F1     core Gi0/8  bar Gi0/8  pay 20, office 40
+
+    Cutting one of these cables takes other equipment offline:
+      F1 (core to bar): phone
+
+    WARNING: cutting one of these cables takes card readers offline, with no backup path:
+      F1 (core to bar): reader-1, reader-2, spare
+
+    """
+  with_site(market, () => {
+    expect run_command("site --out fri") == CommandResult { stdout: expected }
+    write_file("site", text)
+    scene()
+  })
+}
+
+fn renamed_market() -> Text {
+  market
+    .replace("device reader kind=reader count=2", "device cider kind=reader was=SPARE")
+    .replace("device spare kind=reader", "device till kind=reader count=3 was=reader")
+}
+
+test "renamed devices are relabeled once, and was= does nothing without --from" with scenarios {
+  expected = """
+    Market: 2 switches, 1 cable, 7 devices
+
+    Switch  Tent  Ports used  Power used
+    core    hq    3 of 8      7 W of 67 W
+    bar     bar   6 of 8      35 W of 67 W
+
+    Cable  From        To         Networks
+    F1     core Gi0/8  bar Gi0/8  pay 20, office 40
+
+    Changes:
+      plug till-3 into bar Gi0/5
+      relabel reader-1 as till-1 at bar Gi0/1
+      relabel reader-2 as till-2 at bar Gi0/2
+      relabel spare as cider at bar Gi0/3
+      update bar
+
+    Cutting one of these cables takes other equipment offline:
+      F1 (core to bar): phone
+
+    WARNING: cutting one of these cables takes card readers offline, with no backup path:
+      F1 (core to bar): cider, till-1, till-2, till-3
+
+    """
+  changes = expected.split_text("\n\n").list()[3]
+  after_market(renamed_market(), () => {
+    expect run_command("site --from fri --out sat") == CommandResult { stdout: expected }
+    expect run_command("site --from sat")
+      == CommandResult { stdout: expected.replace(changes, "No changes.") }
+    expect run_command("site") == CommandResult { stdout: expected.replace("{changes}\n\n", "") }
+  })
+}
+
+test "a renamed device's update only changes its description" with scenarios {
+  expected = """
+    ! Update for switch bar. Paste it in while the earlier plan is running.
+    interface Gi0/5
+     power inline static max 7000
+    !
+    interface Gi0/1
+     description till-1
+    interface Gi0/2
+     description till-2
+    interface Gi0/3
+     description cider
+    interface Gi0/5
+     description till-3
+     switchport access vlan 20
+     switchport mode access
+     spanning-tree bpduguard enable
+     spanning-tree portfast
+     no shutdown
+    !
+    end
+
+    """
+  after_market(renamed_market(), () => {
+    expect run_command("site --from fri --out sat").exit_code == 0
+    expect read_file("sat/updates/bar.cfg") == expected
+    expect read_file("sat/labels.csv")?.contains("bar,bar,Gi0/3,cider,pay 20") == true
+    expect read_file("sat/switches/bar.cfg")?.contains("Gi0/3\n description cider\n") == true
+  })
+}
+
+test "a device that becomes a counted set is the first of it" with scenarios {
+  expected = """
+    Market: 2 switches, 1 cable, 7 devices
+
+    Switch  Tent  Ports used  Power used
+    core    hq    4 of 8      14 W of 67 W
+    bar     bar   5 of 8      28 W of 67 W
+
+    Cable  From        To         Networks
+    F1     core Gi0/8  bar Gi0/8  pay 20, office 40
+
+    Changes:
+      plug desk-2 into core Gi0/3
+      relabel desk as desk-1 at core Gi0/2
+      update core
+
+    Cutting one of these cables takes other equipment offline:
+      F1 (core to bar): phone
+
+    WARNING: cutting one of these cables takes card readers offline, with no backup path:
+      F1 (core to bar): reader-1, reader-2, spare
+
+    """
+  after_market(market.replace("desk kind=phone", "desk kind=phone count=2 was=desk"), () => {
+    expect run_command("site --from fri") == CommandResult { stdout: expected }
+  })
+}
+
+test "a renamed device that has to move is only listed as moving" with scenarios {
+  expected = """
+    Market: 2 switches, 1 cable, 5 devices
+
+    Switch  Tent  Ports used  Power used
+    core    hq    4 of 8      14 W of 67 W
+    bar     bar   3 of 8      14 W of 67 W
+
+    Cable  From        To         Networks
+    F1     core Gi0/8  bar Gi0/8  pay 20, office 40
+
+    Changes:
+      unplug phone from bar Gi0/4
+      move box-office from bar Gi0/2 to core Gi0/3
+      relabel spare as pizza at bar Gi0/3
+      update core
+      update bar
+
+    Cutting one of these cables takes other equipment offline:
+      F1 (core to bar): pizza
+
+    WARNING: cutting one of these cables takes card readers offline, with no backup path:
+      F1 (core to bar): reader-1
+
+    """
+  text = market
+    .replace("tent bar", "device box-office kind=reader was=reader-2\ntent bar")
+    .replace("device reader kind=reader count=2", "device pizza kind=phone was=spare")
+    .replace("device spare", "device reader-1")
+    .replace("device phone kind=phone", "")
+  after_market(text, () => {
+    expect run_command("site --from fri") == CommandResult { stdout: expected }
+  })
+}
+
+test "an old name that the earlier plan lacks is ignored" with scenarios {
+  expected = """
+    Market: 2 switches, 1 cable, 7 devices
+
+    Switch  Tent  Ports used  Power used
+    core    hq    3 of 8      7 W of 67 W
+    bar     bar   6 of 8      35 W of 67 W
+
+    Cable  From        To         Networks
+    F1     core Gi0/8  bar Gi0/8  pay 20, office 40
+
+    Changes:
+      plug crepes into bar Gi0/5
+      update bar
+
+    Cutting one of these cables takes other equipment offline:
+      F1 (core to bar): phone
+
+    WARNING: cutting one of these cables takes card readers offline, with no backup path:
+      F1 (core to bar): reader-1, reader-2, spare, crepes
+
+    """
+  text = market
+    .replace("desk kind=phone", "desk kind=phone was=hotline")
+    .replace("cable F1", "device crepes kind=reader was=waffles\ncable F1")
+  after_market(text, () => {
+    expect run_command("site --from fri") == CommandResult { stdout: expected }
+  })
+}
+
+test "but one that isn't a name is a mistake" with scenarios {
+  after_market(market.replace("spare kind=reader", "cider kind=reader was=old_till"), () => {
+    expect run_command("site {each("--from fri", "")}") == CommandResult {
+      exit_code: 1,
+      stderr: "festnet: line 17: \"old_till\" isn't a name: use up to 32 letters, digits and inner hyphens\n",
+    }
+  })
+}
