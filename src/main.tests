@@ -652,3 +652,15 @@ test "but one that isn't a name is a mistake" with scenarios {
     }
   })
 }
+
+test "two devices that were the same one are refused, but only with --from" with scenarios {
+  after_market(renamed_market().replace("was=SPARE", "was=reader-2"), () => {
+    expect run_command("site --from fri --out sat") == CommandResult {
+      exit_code: 1,
+      stderr: "festnet: devices cider and till-2 can't both be the earlier plan's reader-2: change one's was=\n",
+    }
+
+    expect read_file("sat/report.txt") is none
+    expect run_command("site").exit_code == 0
+  })
+}

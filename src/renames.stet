@@ -1,6 +1,6 @@
 // Works out which of an earlier plan's devices each of the site's is. Names here are in lower case.
 import ./earlier { Earlier }
-import ./site { Device, DeviceId, Site }
+import ./site { Device, DeviceId, Site, Unplannable }
 
 fn own_name(device: Device) -> Text { device.name.lower_ascii() }
 
@@ -24,6 +24,22 @@ fn find_old_name(device: Device, names: Set<Text>) -> Text? {
 fn old_names(site: Site, earlier: Earlier) -> List<Text?> {
   before = names_in(earlier)
   site.devices.map(device => find_old_name(device, before))
+}
+
+// Only the technician knows which of two devices is the one that's plugged in.
+pub fn check_renames(site: Site, earlier: Earlier) {
+  var heirs = Map<Text, Text>()
+  for at, old_name in old_names(site, earlier) {
+    name = old_name else continue
+    device = site.devices[at].name
+    if heirs.get(name) is some(other) {
+      message =
+        "devices {other} and {device} can't both be the earlier plan's {name}: change one's was="
+      fail Unplannable { message, switches: [] }
+    }
+
+    heirs[name] = device
+  }
 }
 
 // A `was=` outranks another device's own name, which makes that one new.

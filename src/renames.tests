@@ -19,7 +19,9 @@ fn stall(devices: Str) -> Text {
 // What each device after the router was called in a plan of `before`, or "new".
 fn origins(before: Str, after: Str) -> Text {
   site = site_file.parse(stall(after))
-  matched = devices_by_earlier_name(site, recorded(stall(before)))
+  earlier = recorded(stall(before))
+  check_renames(site, earlier) catch e { return e.message }
+  matched = devices_by_earlier_name(site, earlier)
   known = site_file.parse(stall(before)).devices.map(device => device.name)
   site.device_ids()[1..]
     .map(id => known.first_where(name => matched.get(name.lower_ascii()) == id) else "new")
@@ -66,4 +68,11 @@ test "names may be swapped, or passed along" {
   expect origins("a, b", "a was=b, b was=a") == "b a"
   expect origins("a, b", "b was=a, c was=b") == "a b"
   expect origins("a, b", "c was=b, b was=a") == "b a"
+}
+
+test "two devices can't have been the same one, unless the earlier plan lacks it" {
+  expect origins("reader count=2", "till count=2 was=reader, Box was=READER-2")
+    == "devices till-2 and Box can't both be the earlier plan's reader-2: change one's was="
+  expect origins("x", "a was=x, b count=2 was=x").starts_with("devices a and b-1 can't both be")
+  expect origins("a", "a was=x, b was=x") == "a new"
 }

@@ -3,7 +3,7 @@ import ./earlier { Earlier, Identity, Label }
 import ./patching { Plug, Socket }
 import ./plan { Plan }
 import ./port_names { is_same_port }
-import ./renames { devices_by_earlier_name }
+import ./renames { check_renames, devices_by_earlier_name }
 import ./site { CableId, Side, Site, SwitchId, Unplannable }
 import ./wording { socket_name }
 
@@ -73,6 +73,7 @@ fn blame_what_stays(obstacle: Unplannable, held: Map<Plug, Socket>, fresh: Plan)
 
 // If the site can't be planned afresh either, it fails as that does.
 pub fn replan(site: Site, earlier: Earlier) -> Plan {
+  check_renames(site, earlier)
   var held = Map<Plug, Socket>()
   for former in locate(site, earlier) {
     if former.plug is some(plug) and former.socket is some(socket) { held[plug] = socket }
