@@ -102,5 +102,5 @@ They all hold with `--from` too.
 - An OLD that isn't a valid name is a mistake in the site file, with or without `--from`.
 - A renamed device that keeps its port gets a `relabel` line, unless only its case has changed. One
   that moves gets only a `move` line, under its new name.
-- A `was=` that's listed in `renames-done.csv` only still applies to a device that's new, as when its
-  `count=` has gone up, and only if no device has kept the old name.
+- A `was=` that's listed in `renames-done.csv` only still applies to a device that would otherwise be
+  new, as when its `count=` has gone up, and only to an earlier one that would otherwise be unplugged.

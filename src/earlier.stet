@@ -4,7 +4,9 @@ import io
 import ./labels
 import ./output { manifest }
 import ./port_settings { Link }
+import ./renames_file
 import ./settings_file
+import ./site { Rename }
 import ./switch_settings { Settings }
 
 pub type Occupant = device(name: Text) | cable(name: Text, far_switch: Text, far_port: Text)
@@ -15,7 +17,7 @@ pub data Label { switch: Text, port: Text, occupant: Occupant }
 pub type Identity = device(Text) | cable_end(cable: Text, switch: Text)
 
 // The switches are listed under their names in lower case.
-pub data Earlier { labels: List<Label>, switches: Map<Text, Settings> }
+pub data Earlier { labels: List<Label>, switches: Map<Text, Settings>, renames_done: Set<Rename> }
 
 // The message names the folder or the file.
 pub data Unusable { message: Text }
@@ -50,12 +52,16 @@ fn disagreement(folder: io.Folder, switch: Str, port: Str) -> Unusable {
   unusable(folder, labels_file, "it disagrees with \"{file}\" about port {port}")
 }
 
-// Only the manifest shows that a file is missing for a switch that has nothing plugged in. It's a
-// hidden file, so a copy of the folder may lack it.
-fn settings_files(folder: io.Folder) -> List<Text> {
+// The manifest is a hidden file, so a copy of the folder may lack it.
+fn listed_files(folder: io.Folder) -> List<Text> {
   listed = folder.read_text(manifest) catch io.Error { reason: :missing, .. } { "" }
+  listed.lines().map(line => "{line}")
+}
+
+// Only the manifest shows that a file is missing for a switch that has nothing plugged in.
+fn settings_files(folder: io.Folder) -> List<Text> {
   found = folder.list_names("switches").map(name => "switches/{name}")
-  Set.of(listed.lines().map(line => "{line}") + found).keys().filter(file => {
+  Set.of(listed_files(folder) + found).keys().filter(file => {
     file.starts_with("switches/") and file.ends_with(".cfg") and not file.contains("/.")
   })
 }
@@ -163,6 +169,14 @@ fn check_plugs(folder: io.Folder, found: [Label], links: Links) {
   }
 }
 
+// Most plans have no such file.
+fn read_renames_done(folder: io.Folder) -> Set<Rename> {
+  file = renames_file.file_name
+  if not listed_files(folder).has(file) and not folder.exists(file) { return Set() }
+  renames_file.parse(folder.read_text(file))
+    else fail unusable(folder, file, "it isn't a list of renames")
+}
+
 pub fn load(path: Path) -> Earlier {
   {
     folder = io.Folder.open_to_read(path)
@@ -170,7 +184,7 @@ pub fn load(path: Path) -> Earlier {
     links = links_in_use(switches)
     found = read_labels(folder, switches, links)
     check_plugs(folder, found, links)
-    Earlier { labels: found, switches }
+    Earlier { labels: found, switches, renames_done: read_renames_done(folder) }
   } catch io.Error(e) {
     fail Unusable { message: "{e}" }
   }

@@ -123,3 +123,20 @@ test "nor do the ends of a cable differ" {
 
   expect refusal().ends_with("\"fri/switches/gate.cfg\" about port Gi0/4")
 }
+
+test "renames that are done are read back, with or without the manifest" {
+  save(fair.replace("device till", "device Till was=Speaker"))
+  if each(true, false) { io.remove("fri/.festnet-files") }
+  expect load("fri").renames_done.keys() == [Rename { name: "till", was: "speaker" }]
+  change("renames-done.csv", "till,speaker\r\n", "")
+  expect load("fri").renames_done.is_empty()
+}
+
+test "a list of them that's damaged or lost is named" {
+  save(fair.replace("device till", "device till was=speaker"))
+  (before, after) = each(("device,", "name,"), (",speaker", ""), ("till", "a b"), ("till", "\""))
+  change("renames-done.csv", before, after)
+  expect refusal() == "\"fri/renames-done.csv\": it isn't a list of renames"
+  io.remove("fri/renames-done.csv")
+  expect refusal() == "\"fri/renames-done.csv\": no such file or folder"
+}

@@ -664,3 +664,23 @@ test "two devices that were the same one are refused, but only with --from" with
     expect run_command("site").exit_code == 0
   })
 }
+
+test "names that were swapped aren't swapped back the next day" with scenarios {
+  swapped = market
+    .replace("device spare kind=reader", "device phone was=spare kind=reader")
+    .replace("device phone kind=phone", "device spare was=phone kind=phone")
+  after_market(swapped, () => {
+    expect run_command("site --from fri --out sat").stdout.contains(
+      "Changes:\n  relabel spare as phone at bar Gi0/3\n  relabel phone as spare at bar Gi0/4\n  update bar\n\n"
+    )
+    expect run_command("site {each("--from sat", "")} --out sun").exit_code == 0
+    expect read_file("sun/renames-done.csv") == "device,was\r\nphone,spare\r\nspare,phone\r\n"
+    for day in ["sat", "sun"] {
+      expect run_command("site --from {day}").stdout.contains("\nNo changes.\n")
+    }
+
+    write_file("site", renamed_market())
+    expect run_command("site --from fri --out sun").exit_code == 0
+    expect read_file("sun/renames-done.csv") is none
+  })
+}

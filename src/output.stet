@@ -6,6 +6,8 @@ import system
 import ./changes { Changes }
 import ./labels
 import ./plan { Plan }
+import ./renames { repeatable_renames }
+import ./renames_file
 import ./report
 import ./site { SwitchId, TentId }
 import ./switch_settings
@@ -39,6 +41,11 @@ fn files_of(plan: Plan, changes: Changes?) -> List<File> {
 
   for id: TentId, tent in plan.site().tents {
     files.push(File { name: "tents/{tent.name}.txt", text: tent_sheet.write(plan, changes, id) })
+  }
+
+  done = repeatable_renames(plan.site())
+  if not done.is_empty() {
+    files.push(File { name: renames_file.file_name, text: renames_file.write(done) })
   }
 
   if changes is some(listed) {

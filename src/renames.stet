@@ -1,6 +1,6 @@
 // Works out which of an earlier plan's devices each of the site's is. Names here are in lower case.
 import ./earlier { Earlier }
-import ./site { Device, DeviceId, Site, Unplannable }
+import ./site { Device, DeviceId, Rename, Site, Unplannable }
 
 fn own_name(device: Device) -> Text { device.name.lower_ascii() }
 
@@ -20,39 +20,57 @@ fn find_old_name(device: Device, names: Set<Text>) -> Text? {
   if names.has(name) and name != own_name(device) { name } else { none }
 }
 
-// Each device's name in the earlier plan, if it's been renamed since.
-fn old_names(site: Site, earlier: Earlier) -> List<Text?> {
-  before = names_in(earlier)
-  site.devices.map(device => find_old_name(device, before))
+// The renames that a later run would do again, because this site has another device of the old
+// name. Its labels can't show that they're done, so its plan has to list them.
+pub fn repeatable_renames(site: Site) -> Set<Rename> {
+  names = Set.of(site.devices.map(device => own_name(device)))
+  Set.of(
+    site.devices
+      .filter(device => find_old_name(device, names) is not none)
+      .filter_map(device => device.rename)
+  )
+}
+
+fn is_done(device: Device, earlier: Earlier) -> Bool {
+  device.rename is some(rename) and earlier.renames_done.has(rename)
+}
+
+type Matching { devices: Map<Text, DeviceId> = Map(), matched: Set<DeviceId> = Set() }
+
+fn Matching.pair_if_free(edit self, name: Str, id: DeviceId) {
+  if not @devices.has(name) and @matched.add(id) { @devices[name] = id }
+}
+
+// A new `was=` outranks an own name, and that outranks a `was=` that's been done already.
+pub fn devices_by_earlier_name(site: Site, earlier: Earlier) -> Map<Text, DeviceId> {
+  names = names_in(earlier)
+  var matching = Matching {}
+  for id: DeviceId, device in site.devices {
+    if find_old_name(device, names) is some(name) and not is_done(device, earlier) {
+      matching.pair_if_free(name, id)
+    }
+  }
+
+  for id: DeviceId, device in site.devices {
+    if names.has(own_name(device)) { matching.pair_if_free(own_name(device), id) }
+  }
+
+  for id: DeviceId, device in site.devices {
+    if find_old_name(device, names) is some(name) { matching.pair_if_free(name, id) }
+  }
+
+  matching.devices
 }
 
 // Only the technician knows which of two devices is the one that's plugged in.
 pub fn check_renames(site: Site, earlier: Earlier) {
-  var heirs = Map<Text, Text>()
-  for at, old_name in old_names(site, earlier) {
-    name = old_name else continue
-    device = site.devices[at].name
-    if heirs.get(name) is some(other) {
-      message =
-        "devices {other} and {device} can't both be the earlier plan's {name}: change one's was="
+  (names, devices) = (names_in(earlier), devices_by_earlier_name(site, earlier))
+  for id: DeviceId, device in site.devices {
+    name = find_old_name(device, names) else continue
+    if not is_done(device, earlier) and devices[name] != id {
+      both = "devices {site.devices[devices[name]].name} and {device.name}"
+      message = "{both} can't both be the earlier plan's {name}: change one's was="
       fail Unplannable { message, switches: [] }
     }
-
-    heirs[name] = device
   }
-}
-
-// A `was=` outranks another device's own name, which makes that one new.
-pub fn devices_by_earlier_name(site: Site, earlier: Earlier) -> Map<Text, DeviceId> {
-  renamed = old_names(site, earlier)
-  var devices = Map<Text, DeviceId>()
-  for id: DeviceId, device in site.devices {
-    if renamed[Int(id)] is some(name) {
-      devices[name] = id
-    } else if not devices.has(own_name(device)) {
-      devices[own_name(device)] = id
-    }
-  }
-
-  devices
 }

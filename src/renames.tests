@@ -76,3 +76,41 @@ test "two devices can't have been the same one, unless the earlier plan lacks it
   expect origins("x", "a was=x, b count=2 was=x").starts_with("devices a and b-1 can't both be")
   expect origins("a", "a was=x, b was=x") == "a new"
 }
+
+test "a was= that's left in isn't done again" {
+  (devices, names) = each(
+    ("cider was=spare, spare", "cider spare"),
+    ("a was=b, b was=a", "a b"),
+    ("b was=a, c was=b", "b c"),
+    ("till count=2 was=reader, reader", "till-1 till-2 reader"),
+    ("r count=2 was=r-1, r-1-1", "r-1 r-2 r-1-1"),
+  )
+  expect origins(devices, devices) == names
+}
+
+test "even when the device that has the old name is removed, or renamed in its turn" {
+  expect origins("cider was=spare, spare", "Cider was=SPARE") == "cider"
+  expect origins("cider was=spare, spare", "cider was=spare, pizza was=spare") == "cider spare"
+}
+
+test "but a changed was= is a new rename" {
+  expect origins("cider was=spare, spare, b", "cider was=b, spare") == "b spare"
+  expect origins("a was=b, b was=a", "c was=a, b was=a") == "a b"
+}
+
+test "a was= that's done applies again if its device's own name has been taken" {
+  expect origins("a was=b, b", "a was=b, b was=a") == "b a"
+  expect origins("cider was=spare, spare", "cider was=spare, pizza was=cider") == "spare cider"
+}
+
+test "a set that grows only takes an old name that has been given up" {
+  before = "till count=1 was=reader, reader count=2"
+  expect origins(before, "till count=2 was=reader, reader count=2")
+    == "till-1 new reader-1 reader-2"
+  expect origins(before, "till count=2 was=reader, reader count=1") == "till-1 reader-2 reader-1"
+}
+
+test "only a site that has a device of the old name has renames to list" {
+  devices = each("cider was=spare", "desk count=2 was=desk, desk", "a was=A", "a was=b, b count=1")
+  expect repeatable_renames(site_file.parse(stall(devices))).is_empty()
+}

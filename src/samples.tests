@@ -2,6 +2,7 @@
 import ./earlier { Earlier, Label, Occupant }
 import ./patching { Socket }
 import ./plan { Plan }
+import ./renames { repeatable_renames }
 import ./site { CableId, Site, SwitchId }
 import ./site_file
 import ./switch_settings { Settings }
@@ -151,7 +152,7 @@ pub fn record_of(plan: Plan) -> Earlier {
 
   switches =
     Map.of(site.switch_ids(), id => (site.switches[id].name.lower_ascii(), Settings(plan, id)))
-  Earlier { labels, switches }
+  Earlier { labels, switches, renames_done: repeatable_renames(site) }
 }
 
 pub fn recorded(text: Str) -> Earlier { record_of(Plan(site_file.parse(text))) }

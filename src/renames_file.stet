@@ -1,0 +1,27 @@
+// The file in which a plan lists the renames that mustn't be done again.
+import csv
+import ./names { is_name }
+import ./site { Rename }
+
+pub const file_name = "renames-done.csv"
+
+const columns: List<Text> = ["device", "was"]
+
+pub fn write(renames: Set<Rename>) -> Text {
+  var writer = csv.Writer.for_programs(',')
+  writer.write_row(columns)
+  for rename in renames { writer.write_row([rename.name, rename.was]) }
+  writer.take_text()
+}
+
+pub fn parse(text: Str) -> Set<Rename>? {
+  rows = csv.rows(text, ',') catch _ { return none }
+  if rows.first() != columns { return none }
+  var renames = Set<Rename>()
+  for row in rows[1..] {
+    if row is not [name, was] or not is_name(name) or not is_name(was) { return none }
+    renames.add(Rename { name: name.lower_ascii(), was: was.lower_ascii() })
+  }
+
+  renames
+}
