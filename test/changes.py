@@ -1,4 +1,4 @@
-"""For audit.py: checks rules 8 and 9 on two Installations, one planned with --from the other."""
+"""For audit.py: checks rules 8, 9 and 11 on an Installation planned with --from another."""
 import re
 from copy import deepcopy
 from pathlib import Path
@@ -37,18 +37,21 @@ def plug_lines(earlier, built):
         own = {site.devices[name].tent} if name in site.devices else set()
         return own | {site.switches[switch].tent for switch, _ in sockets}
 
+    renamed = {(name, None): before.pop((old, None)) for name, old in site.old_names.items()}
     unplugs = {f"unplug {key[0]} from {' '.join(socket)}": tents(None, socket)
-               for key, socket in before.items() if key not in after}
-    moves, plugs = {}, {}
+               for key, socket in before.items() if key not in after or key in renamed}
+    moves, plugs, relabels = {}, {}, {}
     for key, socket in after.items():
-        name, was = key[0], before.get(key)
+        name, was = key[0], renamed.get(key) or before.get(key)
         if not was:
             plugs[f"plug {name} into {' '.join(socket)}"] = tents(name, socket)
         elif was != socket:
             assert not must_stay(site, name, was, pins), f"{name} needn't have moved"
             line = f"move {name} from {' '.join(was)} to {' '.join(socket)}"
             moves[line] = tents(name, was, socket)
-    return unplugs | moves | plugs
+        elif (old := site.old_names.get(name, name)) != name:
+            relabels[f"relabel {old} as {name} at {' '.join(socket)}"] = tents(name, socket)
+    return unplugs | moves | plugs | relabels
 
 
 def audit_update(text, before, after):
@@ -80,6 +83,14 @@ def audit_update(text, before, after):
         assert level >= previous or not has_given
         assert level <= reserved(after) or not has_given
     assert running.state() == after.state()
+
+
+def audit_only_renamed(built):
+    """Rule 11: nobody pulls a plug, and no switch is told anything but descriptions."""
+    assert {line.split()[0] for line in built.changes} <= {"relabel", "update"}
+    for path in Path("plan").glob("updates/*"):
+        words = {line.split()[0] for line in path.read_text().splitlines()}
+        assert words == {"!", "interface", "description", "end"}
 
 
 def audit(earlier, built):

@@ -9,7 +9,7 @@ Model = namedtuple("Model", "budget ports")
 Kind = namedtuple("Kind", "untagged tagged needs is_card_reader", defaults=[False])
 Switch = namedtuple("Switch", "tent model")
 # A device's switch and port, and a cable end's port, are None unless the site file gives them.
-Device = namedtuple("Device", "kind tent switch port")
+Device = namedtuple("Device", "kind tent switch port was", defaults=[None])
 End = namedtuple("End", "switch port")
 Cable = namedtuple("Cable", "medium ends")
 
@@ -70,6 +70,7 @@ class Festival:
         self.titles["booth"] = "The Booth"
         self.gateways = {MANAGEMENT: "router", PAYMENTS: "router", **{v: f"desk{v}" for v in crews}}
         self.devices, self.cables = {}, {}
+        self.old_names = {}  # Of the devices that have really been renamed since the last plan.
         self.free = {switch: dict(self.model(switch).ports) for switch in self.switches}
         self.drawn = dict.fromkeys(self.switches, 0)
         for name in dict.fromkeys(self.gateways.values()):
@@ -147,7 +148,8 @@ class Festival:
             lines.append(line("tent", tent, title=f'"{title}"'))
             lines += [line("switch", name, model=self.switches[name].model)
                       for name in self.switches_in(tent)]
-            lines += [line("device", name, kind=device.kind, switch=device.switch, port=device.port)
+            lines += [line("device", name, kind=device.kind, switch=device.switch, port=device.port,
+                           was=device.was)
                       for name, device in self.devices.items() if device.tent == tent]
         for name, (medium, (a, b)) in self.cables.items():
             lines.append(line("cable", name, **{"from": a.switch}, from_port=a.port, to=b.switch,

@@ -8,7 +8,7 @@ from festivals import Cable, End, Rating, Switch, copper, vlans_of
 class Day:
     def __init__(self, built, rng):
         self.site, self.rng = deepcopy(built.site), rng
-        self.site.rng = rng
+        self.site.rng, self.site.old_names = rng, {}
 
         # Only what was there at dawn is changed, and only once.
         self.sockets, self.ends = dict(built.sockets), dict(built.ends)
@@ -76,7 +76,7 @@ class Day:
             if site.suitable_ports(switch, needs):
                 del self.sockets[name]
                 site.plug_in(switch, needs)
-                twin = site.devices[name]._replace(switch=switch, port=port)
+                twin = site.devices[name]._replace(switch=switch, port=port, was=None)
                 site.devices[self.new_name("d")] = twin
 
     def join(self, switches):
@@ -143,8 +143,27 @@ CHANGES = [Day.add_device, Day.remove_device, Day.change_kind] * 3 + [
     Day.swap_switch, Day.rerate_port, Day.change_gateway, Day.change_management]
 
 
-def next_day(built, rng, count):
+def rename(day, dawn, count):
+    """Some devices get a new name, one another's, or one that an earlier day's was= still has."""
+    site, rng = day.site, day.rng
+    kept = [name for name in site.devices if name in dawn]
+    chosen = rng.sample(kept, min(count, len(kept)))
+    stale = sorted({device.was for device in dawn.values()} - {None, *dawn})
+    names = rng.sample(chosen + stale + [day.new_name("d") for _ in chosen], len(chosen))
+
+    # The very same line as yesterday's stands for yesterday's rename.
+    new_names = {old: day.new_name("d") if new in dawn and dawn[new].was == old else new
+                 for old, new in zip(chosen, names)}
+    site.old_names = {new: old for old, new in new_names.items()}
+    site.gateways = {vlan: new_names.get(name, name) for vlan, name in site.gateways.items()}
+    for name in chosen:
+        site.devices[name] = site.devices[name]._replace(was=name)
+    site.devices = {new_names.get(name, name): device for name, device in site.devices.items()}
+
+
+def next_day(built, rng, count, renames=0):
     day = Day(built, rng)
     for change in rng.choices(CHANGES, k=count):
         change(day)
+    rename(day, built.site.devices, renames)
     return day.site
