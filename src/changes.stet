@@ -66,7 +66,20 @@ fn plugs_of(patching: Patching, formers: [Former]) -> List<Plug> {
     .sorted_by(plug => label_order(patching, plug))
 }
 
+// The device is in the port that it had, under a name that differs by more than case.
+spec fn needs_relabel(patching: Patching, former: Former, relabel: Relabel) -> Bool {
+  device = patching.site.devices.get(Int(relabel.device)) else return false
+  former.plug == Plug.device(relabel.device)
+    and former.label.occupant == :device(relabel.old_name)
+    and patching.sockets.get(:device(relabel.device)) == former.socket
+    and not relabel.old_name.equals_no_case_ascii(device.name)
+}
+
 fn relabels_of(patching: Patching, formers: [Former]) -> List<Relabel> {
+  claim every relabel: Relabel {
+    result.has(relabel) == any former in formers { needs_relabel(patching, former, relabel) }
+  }
+
   var relabels = List<Relabel>()
   for former in formers {
     if former.plug is some(:device(device))
@@ -103,9 +116,16 @@ pub fn Changes.new(earlier: Earlier, plan: Plan) -> Changes {
           or result.moves.has(Move { plug, from: former.label })))
   }
 
-  // and forgets nothing that's new.
+  // forgets nothing that's new,
   claim every plug, _ in plan.patching.sockets {
     result.plugs.has(plug) or any former in locate(plan.site(), earlier) { former.plug == plug }
+  }
+
+  // and leaves no device under its old name.
+  claim every former in locate(plan.site(), earlier) {
+    every relabel: Relabel {
+      if needs_relabel(plan.patching, former, relabel) { result.relabels.has(relabel) }
+    }
   }
 
   var loads = List<SwitchId>(), updates = Map<SwitchId, Text>()

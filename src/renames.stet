@@ -4,6 +4,8 @@ import ./site { Device, DeviceId, Rename, Site, Unplannable }
 
 fn own_name(device: Device) -> Text { device.name.lower_ascii() }
 
+fn own_names(site: Site) -> Set<Text> { Set.of(site.devices.map(device => own_name(device))) }
+
 fn names_in(earlier: Earlier) -> Set<Text> {
   Set.of(earlier.labels.filter_map(label => {
     :device(name) = label.occupant else return none
@@ -23,7 +25,10 @@ fn find_old_name(device: Device, names: Set<Text>) -> Text? {
 // The renames that a later run would do again, because this site has another device of the old
 // name. Its labels can't show that they're done, so its plan has to list them.
 pub fn repeatable_renames(site: Site) -> Set<Rename> {
-  names = Set.of(site.devices.map(device => own_name(device)))
+  // With these listed, no `was=` is new to the site's own plan.
+  claim every device in site.devices { pending_name(device, own_names(site), result) is none }
+
+  names = own_names(site)
   Set.of(
     site.devices
       .filter(device => find_old_name(device, names) is not none)
@@ -31,31 +36,93 @@ pub fn repeatable_renames(site: Site) -> Set<Rename> {
   )
 }
 
-fn is_done(device: Device, earlier: Earlier) -> Bool {
-  device.rename is some(rename) and earlier.renames_done.has(rename)
+// The earlier device that this one's `was=` stands for, unless that's been done already.
+fn pending_name(device: Device, names: Set<Text>, done: Set<Rename>) -> Text? {
+  if device.rename is some(rename) and done.has(rename) {
+    none
+  } else {
+    find_old_name(device, names)
+  }
+}
+
+spec fn is_one_to_one(devices: Map<Text, DeviceId>) -> Bool {
+  every name, id in devices {
+    every other, same in devices { same != id or other == name }
+  }
 }
 
 type Matching { devices: Map<Text, DeviceId> = Map(), matched: Set<DeviceId> = Set() }
+  claim is_one_to_one(@devices)
+  claim every id: DeviceId {
+    @matched.has(id) == any _, paired in @devices { paired == id }
+  }
 
 fn Matching.pair_if_free(edit self, name: Str, id: DeviceId) {
   if not @devices.has(name) and @matched.add(id) { @devices[name] = id }
 }
 
+// No new `was=` is on this device or stands for its name, and no other device has that name.
+spec fn is_left_alone(site: Site, names: Set<Text>, done: Set<Rename>, id: DeviceId) -> Bool {
+  device = site.devices.get(Int(id)) else return false
+  pending_name(device, names, done) is none and every at, other in site.devices {
+    pending_name(other, names, done) != own_name(device)
+      and (at == Int(id) or own_name(other) != own_name(device))
+  }
+}
+
+// This is about the site's first `count` devices.
+spec fn keeps_own_names(
+  devices: Map<Text, DeviceId>,
+  site: Site,
+  names: Set<Text>,
+  done: Set<Rename>,
+  count: Int,
+) -> Bool {
+  every id: DeviceId, device in site.devices {
+    if Int(id) < count and names.has(own_name(device)) and is_left_alone(site, names, done, id) {
+      devices.get(own_name(device)) == id
+    }
+  }
+}
+
 // A new `was=` outranks an own name, and that outranks a `was=` that's been done already.
 pub fn devices_by_earlier_name(site: Site, earlier: Earlier) -> Map<Text, DeviceId> {
-  names = names_in(earlier)
+  // No device is taken for two earlier ones, which would leave one of them plugged in and unlisted.
+  claim is_one_to_one(result)
+
+  // A device is only taken for one that has its name, or that its `was=` stands for.
+  claim every name, id in result {
+    site.devices.get(Int(id)) is some(device)
+      and (name == own_name(device) or name == find_old_name(device, names_in(earlier)))
+  }
+
+  // A device goes by its own name, unless a new `was=` is about it or its name.
+  claim keeps_own_names(result, site, names_in(earlier), earlier.renames_done, site.devices.size)
+
+  (names, done) = (names_in(earlier), earlier.renames_done)
   var matching = Matching {}
   for id: DeviceId, device in site.devices {
-    if find_old_name(device, names) is some(name) and not is_done(device, earlier) {
-      matching.pair_if_free(name, id)
+    invariant every name, paired in matching.devices {
+      site.devices.get(Int(paired)) is some(heir) and pending_name(heir, names, done) == name
     }
+
+    if pending_name(device, names, done) is some(name) { matching.pair_if_free(name, id) }
   }
 
   for id: DeviceId, device in site.devices {
+    invariant every name, paired in matching.devices {
+      site.devices.get(Int(paired)) is some(heir)
+        and (pending_name(heir, names, done) == name or own_name(heir) == name)
+    }
+
+    invariant keeps_own_names(matching.devices, site, names, done, Int(id))
+
     if names.has(own_name(device)) { matching.pair_if_free(own_name(device), id) }
   }
 
   for id: DeviceId, device in site.devices {
+    invariant keeps_own_names(matching.devices, site, names, done, site.devices.size)
+
     if find_old_name(device, names) is some(name) { matching.pair_if_free(name, id) }
   }
 
@@ -64,10 +131,17 @@ pub fn devices_by_earlier_name(site: Site, earlier: Earlier) -> Map<Text, Device
 
 // Only the technician knows which of two devices is the one that's plugged in.
 pub fn check_renames(site: Site, earlier: Earlier) {
+  // Each new `was=` is obeyed, or the site is refused.
+  claim succeeds == every id: DeviceId, device in site.devices {
+    if pending_name(device, names_in(earlier), earlier.renames_done) is some(name) {
+      devices_by_earlier_name(site, earlier).get(name) == id
+    }
+  }
+
   (names, devices) = (names_in(earlier), devices_by_earlier_name(site, earlier))
   for id: DeviceId, device in site.devices {
-    name = find_old_name(device, names) else continue
-    if not is_done(device, earlier) and devices[name] != id {
+    name = pending_name(device, names, earlier.renames_done) else continue
+    if devices[name] != id {
       both = "devices {site.devices[devices[name]].name} and {device.name}"
       message = "{both} can't both be the earlier plan's {name}: change one's was="
       fail Unplannable { message, switches: [] }
