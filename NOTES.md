@@ -28,7 +28,8 @@ They all hold with `--from` too.
 9. An update never interrupts a port that stays or overdraws the switch, and ends in the same
    settings as a fresh load.
 10. The earlier plan's folder is my record of what's on the switches, and `--from` never changes it.
-11. Renaming a device with `was=`, and changing nothing else, never interrupts it.
+11. Renaming a device with `was=`, and changing nothing else, never interrupts it. A `was=` that the
+    earlier plan lists as done isn't a new rename.
 12. A site file without `was=` gives the same answers as it did before there was one.
 
 ## Other rules

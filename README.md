@@ -22,6 +22,7 @@ Without `--out`, it only prints the report. With it, it also writes:
 | `labels.csv` | A label for each port that's in use |
 | `tents/NAME.txt` | A checklist to print for that tent's crew |
 | `updates/NAME.cfg` | With `--from`, what to paste into a running switch whose settings change |
+| `renames-done.csv` | Only if a device has the name that another's `was=` gives, a list for the next `--from` |
 
 Give the plan a folder of its own, inside one that exists. Each run replaces the whole folder, edits
 included, but refuses to if it holds the site file, or a file, folder or link that festnet didn't
@@ -61,6 +62,7 @@ where it is, and the rest is placed round it.
    that's new or has another model or port names, erase it and load its file from
    `saturday/switches/`. Everything on that switch is offline meanwhile.
 5. Plug in whatever has a `move` or a `plug` line, and label it from `saturday/labels.csv`.
+   Whatever has a `relabel` line stays plugged in, and only needs its new label.
 6. Keep `saturday`. It's now the record of what's on the switches, so the next change is
    `--from saturday`.
 
@@ -70,12 +72,41 @@ new VLAN number, and from a new or removed device too. Compare the two reports' 
 network leaves a cable or changes its VLAN, paste the updates in quick succession, at a quiet time.
 
 A device is known by its name, and a cable's end by its cable's and switch's names, ignoring case. So
-renaming one unplugs it, and plugs in a new one. Each keeps its port unless that port is gone, no
-longer suits it or is pinned for something else, or its own tent, `switch=` or pin rules it out. A
-card reader stays even if a safer switch has room.
+renaming one unplugs it, and plugs in a new one, unless it's a device with `was=`. Each keeps its port
+unless that port is gone, no longer suits it or is pinned for something else, or its own tent,
+`switch=` or pin rules it out. A card reader stays even if a safer switch has room.
 
 If the site only fits when something else moves, festnet exits with 1 and says what's in the way. To
 move that, give it a `switch=` or a `port=`. `--out` can't be the earlier folder or lie inside it.
+
+### Renaming a device
+
+Give it `was=`, with the name that the earlier plan has for it. Case doesn't matter. In the example,
+
+    device stage-wifi kind=wifi count=2 was=stage-wifi
+    device till kind=reader count=10 was=bar-reader
+
+leave the access point and the ten readers where they are, and only change their ports' descriptions:
+
+    Changes:
+      plug stage-wifi-2 into stage Gi1/0/4
+      relabel stage-wifi as stage-wifi-1 at stage Gi1/0/3
+      relabel bar-reader-1 as till-1 at bar-1 Gi1/0/1
+      relabel bar-reader-2 as till-2 at bar-1 Gi1/0/2
+      ...
+
+- With `count=`, NAME-1 was OLD-1, NAME-2 was OLD-2, and so on. If the earlier plan has no OLD-1,
+  NAME-1 was plain OLD. A line without `count=` can take one of a set, as in `was=bar-reader-2`.
+- A renamed device keeps its port by the usual rules. If it has to move, it only gets a `move` line,
+  under its new name. A change of case alone gets no `relabel` line.
+- If the earlier plan has no such device, the device goes by its own name, so you can leave `was=` in.
+  Without `--from` it doesn't affect the plan.
+- Another device may take the old name, and two may swap names. The plan then lists those lines in
+  `renames-done.csv`, with or without `--from`, so that the next run doesn't rename them again. Keep
+  that file with the plan. If you do mean the very same `was=` again, as when you swap two names
+  back, first delete its row.
+- Two devices can't have been the same one, so that exits with 1.
+- If you rename a gateway, change `gateway=` too. Switches and cables can't be renamed this way.
 
 ## The site file
 
@@ -110,7 +141,7 @@ them. Otherwise the order is free. Anything that isn't marked `fiber` is copper.
 | `kind NAME` | `network=` (untagged), `tagged=a,b`, or both | `poe=`; `fiber`; `card-reader` |
 | `tent NAME` | | `title=` |
 | `switch NAME` | `model=` | |
-| `device NAME` | `kind=` | `count=`; `switch=`, which may be in another tent; `port=` |
+| `device NAME` | `kind=` | `count=`; `switch=`, which may be in another tent; `port=`; `was=`, its name in the earlier plan |
 | `cable NAME` | `from=` and `to=`, two switches | `fiber`; `from-port=`; `to-port=` |
 
 - `poe=` is the wattage of a PoE class: 4, 7, 15.4, 30, 45, 60, 75 or 90. A switch sets power aside
@@ -153,12 +184,19 @@ power left.
 - Something with no pin of its own stays in its port if that's still allowed and suits it, unless the
   port goes to something that's pinned there, or a new spelling has made two ports one.
 - The unplugs are exactly what's gone, the moves exactly what's in another port, and the plugs
-  exactly what's new.
+  exactly what's new. The relabels are exactly the devices that stay under another name.
 - A port's commands, apart from power, end in its new settings, and there are none if those haven't
   changed. After each of them, a port that's on in both plans is still on, has every network that
   both give it, and has it untagged if both do. That's on festnet's own model of a port.
 - Power changes on just the ports where the plans differ, and all that's taken back comes before any
   that's given. At no point is more set aside than the greater of the two plans' totals.
+
+**Proved of matching devices,** given the names in the earlier labels and the one that each `was=`
+stands for. Finding those names, with their case and their `count=` numbers, is only tested.
+- No device is taken for two earlier ones, or for one that has neither its name nor its old name.
+- A `was=` that isn't listed as done gets its earlier device, or else the site is refused.
+- A device that no such `was=` touches is the earlier one of its own name, if there is one.
+- A plan lists as done every `was=` that stands for another of its own devices.
 
 The proofs begin after the site file is read, and end before any text is written. They take each
 device's switch as given, and don't say that it was the best choice. They show that a path is open,
@@ -186,6 +224,9 @@ its management network's. Otherwise the site is refused.
   together as text, with its networks and management addresses. The audit changes its festivals day
   after day, pastes each update into its model of a running switch, and checks the ports, networks
   and power after every line. The result has to equal a fresh load. It checks the listed changes too.
+- That renaming alone never interrupts a device, from the site file to the updates, and that a `was=`
+  that's left in does nothing more. test/renames.py renames, swaps and reuses names day after day,
+  and audits each plan. On a day of renames alone, an update may only set descriptions.
 - That "without moving" is only said when nothing fits round what stays, or the search says that it
   gave up. That's compared with every arrangement of small changed sites.
 - That a crash, a failing disk or a second run leaves one whole plan in the folder, and that your own

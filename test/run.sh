@@ -54,6 +54,20 @@ Changes:
 END
 expect_text saturday/updates/gate.cfg 'description gate-reader-3'
 
+# README.md's renames.
+sed -e '/stage-wifi/s/$/ count=2 was=stage-wifi/' -e 's/bar-reader\(.*\)/till\1 was=bar-reader/' \
+  "$example" > my.site
+expect_exit 0 "$PROGRAM" my.site --from plan --out renamed
+sed -n '/^Changes:/,$p' out | head -5 > changes
+diff changes - <<'END'
+Changes:
+  plug stage-wifi-2 into stage Gi1/0/4
+  relabel stage-wifi as stage-wifi-1 at stage Gi1/0/3
+  relabel bar-reader-1 as till-1 at bar-1 Gi1/0/1
+  relabel bar-reader-2 as till-2 at bar-1 Gi1/0/2
+END
+expect_text renamed/tents/bar.txt 'relabel bar-reader-10 as till-10 at bar-2 Gi1/0/3'
+
 # A link is the technician's own, even where the last plan had a file or a folder of that name.
 for name in labels.csv tents; do
   mv "plan/$name" "moved-$name"
