@@ -194,7 +194,8 @@ power left.
 **Proved of matching devices,** given the names in the earlier labels and the one that each `was=`
 stands for. Finding those names, with their case and their `count=` numbers, is only tested.
 - No device is taken for two earlier ones, or for one that has neither its name nor its old name.
-- A `was=` that isn't listed as done gets its earlier device, or else the site is refused.
+- A `was=` that isn't listed as done gets its earlier device, unless two stand for the same one. Then
+  the site is refused.
 - A device that no such `was=` touches is the earlier one of its own name, if there is one.
 - A plan lists as done every `was=` that stands for another of its own devices.
 

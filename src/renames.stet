@@ -70,7 +70,23 @@ spec fn is_left_alone(site: Site, names: Set<Text>, done: Set<Rename>, id: Devic
   }
 }
 
-// This is about the site's first `count` devices.
+// This and the next are about the site's first `count` devices.
+spec fn follows_renames(
+  devices: Map<Text, DeviceId>,
+  site: Site,
+  names: Set<Text>,
+  done: Set<Rename>,
+  count: Int,
+) -> Bool {
+  every at, device in site.devices {
+    if at < count and pending_name(device, names, done) is some(name) {
+      devices.get(name) is some(id)
+        and site.devices.get(Int(id)) is some(heir)
+        and pending_name(heir, names, done) == name
+    }
+  }
+}
+
 spec fn keeps_own_names(
   devices: Map<Text, DeviceId>,
   site: Site,
@@ -96,6 +112,9 @@ pub fn devices_by_earlier_name(site: Site, earlier: Earlier) -> Map<Text, Device
       and (name == own_name(device) or name == find_old_name(device, names_in(earlier)))
   }
 
+  // An earlier device that a new `was=` stands for goes to one that has such a `was=`.
+  claim follows_renames(result, site, names_in(earlier), earlier.renames_done, site.devices.size)
+
   // A device goes by its own name, unless a new `was=` is about it or its name.
   claim keeps_own_names(result, site, names_in(earlier), earlier.renames_done, site.devices.size)
 
@@ -106,6 +125,8 @@ pub fn devices_by_earlier_name(site: Site, earlier: Earlier) -> Map<Text, Device
       site.devices.get(Int(paired)) is some(heir) and pending_name(heir, names, done) == name
     }
 
+    invariant follows_renames(matching.devices, site, names, done, Int(id))
+
     if pending_name(device, names, done) is some(name) { matching.pair_if_free(name, id) }
   }
 
@@ -115,12 +136,14 @@ pub fn devices_by_earlier_name(site: Site, earlier: Earlier) -> Map<Text, Device
         and (pending_name(heir, names, done) == name or own_name(heir) == name)
     }
 
+    invariant follows_renames(matching.devices, site, names, done, site.devices.size)
     invariant keeps_own_names(matching.devices, site, names, done, Int(id))
 
     if names.has(own_name(device)) { matching.pair_if_free(own_name(device), id) }
   }
 
   for id: DeviceId, device in site.devices {
+    invariant follows_renames(matching.devices, site, names, done, site.devices.size)
     invariant keeps_own_names(matching.devices, site, names, done, site.devices.size)
 
     if find_old_name(device, names) is some(name) { matching.pair_if_free(name, id) }

@@ -73,6 +73,8 @@ fn blame_what_stays(obstacle: Unplannable, held: Map<Plug, Socket>, fresh: Plan)
 
 // If the site can't be planned afresh either, it fails as that does.
 pub fn replan(site: Site, earlier: Earlier) -> Plan {
+  claim if succeeds { check_renames returned _ }
+
   check_renames(site, earlier)
   var held = Map<Plug, Socket>()
   for former in locate(site, earlier) {
