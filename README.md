@@ -161,7 +161,7 @@ that your switches can run a spanning tree for each of their networks: small one
 
 ## How far to trust it
 
-**Proved,** of every plan that's made from a site as it was read, with or without `--from`. A path
+**Proved of every plan,** with or without `--from`. These are about the finished network, and a path
 here has at most 39 cables.
 - Both ends of a cable have the same list of networks.
 - Every device and cable end has exactly one port, and no port is given out twice. The port is on an
@@ -177,27 +177,31 @@ here has at most 39 cables.
   to a switch that needs it, or leave such a switch stranded by a cut that's covered now. So it never
   goes down a dead end to a switch that has no use for it.
 
-It's also proved that a switch only refuses a plug when it has no free port that suits, or too little
-power left.
+It's also proved that a switch only refuses something new when it has no free port that suits, or too
+little power left. Other refusals are only tested.
 
-**Proved of a change,** once the earlier labels have been matched to the site's names and ports:
+**Proved of a change.** Working out from the earlier labels which port each thing had is only tested.
 - Something with no pin of its own stays in its port if that's still allowed and suits it, unless the
   port goes to something that's pinned there, or a new spelling has made two ports one.
 - The unplugs are exactly what's gone, the moves exactly what's in another port, and the plugs
   exactly what's new. The relabels are exactly the devices that stay under another name.
-- A port's commands, apart from power, end in its new settings, and there are none if those haven't
-  changed. After each of them, a port that's on in both plans is still on, has every network that
-  both give it, and has it untagged if both do. That's on festnet's own model of a port.
+- A port's update commands, apart from power, end in its new settings, and there are none if those
+  haven't changed. A port that's on in both plans stays on throughout, and keeps every network that
+  both give it, untagged if both have it so. That's on festnet's own model of a port.
 - Power changes on just the ports where the plans differ, and all that's taken back comes before any
   that's given. At no point is more set aside than the greater of the two plans' totals.
 
-**Proved of matching devices,** given the names in the earlier labels and the one that each `was=`
-stands for. Finding those names, with their case and their `count=` numbers, is only tested.
+None of that says that a device stays online while a change is under way. Even if its port stays up,
+its network may leave an old cable before the new path is set up and plugged in.
+
+**Proved of renaming.** A `was=` is new unless the earlier plan's `renames-done.csv` lists it. Telling
+whether it's new, and which name it stands for with its case and `count=`, is only tested.
 - No device is taken for two earlier ones, or for one that has neither its name nor its old name.
-- A `was=` that isn't listed as done gets its earlier device, unless two stand for the same one. Then
-  the site is refused.
-- A device that no such `was=` touches is the earlier one of its own name, if there is one.
-- A plan lists as done every `was=` that stands for another of its own devices.
+- A device with a new `was=` is the earlier one that it names, if there is one. If two name the same
+  one, the site is refused.
+- Any other device is the earlier one of its own name, if there is one and no new `was=` names that.
+- If a `was=` names another device in the same plan, the plan lists it as done. That doesn't cover a
+  name that it only comes to stand for later, when you add or raise its `count=`.
 
 The proofs begin after the site file is read, and end before any text is written. They take each
 device's switch as given, and don't say that it was the best choice. They show that a path is open,
@@ -219,15 +223,16 @@ its management network's. Otherwise the site is refused.
 - That a whole site is only refused when it doesn't fit, or when the search says that it gave up, and
   that no card reader could be on a safer switch unless another were on a less safe one. Both are
   compared with every arrangement of small generated sites, of up to 4 switches and 7 devices. Tents
-  of up to 10 switches, with a tenth of their ports and power to spare and safe room for every
-  reader, have to be planned with none at risk.
+  of up to 10 switches have to be planned with no reader at risk, if that can be done with a tenth of
+  each switch's ports and power to spare.
 - Reading the earlier folder, matching its names, choosing `load` or `update`, and putting an update
   together as text, with its networks and management addresses. The audit changes its festivals day
   after day, pastes each update into its model of a running switch, and checks the ports, networks
   and power after every line. The result has to equal a fresh load. It checks the listed changes too.
 - That renaming alone never interrupts a device, from the site file to the updates, and that a `was=`
   that's left in does nothing more. test/renames.py renames, swaps and reuses names day after day,
-  and audits each plan. On a day of renames alone, an update may only set descriptions.
+  and audits each plan. On a day of renames alone, an update may only set descriptions. It doesn't
+  try `count=`, or the very same `was=` a second time, and both can disturb a live device (REVIEWS.md).
 - That "without moving" is only said when nothing fits round what stays, or the search says that it
   gave up. That's compared with every arrangement of small changed sites.
 - That a crash, a failing disk or a second run leaves one whole plan in the folder, and that your own
