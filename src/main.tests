@@ -684,3 +684,168 @@ test "names that were swapped aren't swapped back the next day" with scenarios {
     expect read_file("sun/renames-done.csv") is none
   })
 }
+
+const harvest = """
+  festival "Harvest"
+  network pay vlan=20 gateway=router
+  network office vlan=40 gateway=router
+  model edge budget=67
+    ports Gi0/1-6 poe=30
+    ports Gi0/7-12 fiber
+  kind router tagged=pay,office
+  kind reader network=pay poe=7 card-reader
+  kind phone network=office poe=7
+  tent hq
+    switch core model=edge
+    device router kind=router
+  tent stage
+    switch stage model=edge
+    device hotline kind=phone
+  tent bar
+    switch bar model=edge
+    device till kind=reader count=2 was=reader
+    device left kind=reader was=right
+    device right kind=phone was=left
+  tent gate
+    switch gate model=edge
+    device reader-3 kind=reader
+  cable F1 from=core to=stage fiber
+  cable F2 from=stage to=bar fiber
+  cable F3 from=core to=bar fiber
+  cable F4 from=stage to=gate fiber
+  """
+
+fn after_harvest(text: Str, scene: fn()) {
+  expected = """
+    Harvest: 4 switches, 4 cables, 7 devices
+
+    Switch  Tent   Ports used  Power used
+    core    hq     3 of 12     0 W of 67 W
+    stage   stage  4 of 12     7 W of 67 W
+    bar     bar    6 of 12     28 W of 67 W
+    gate    gate   2 of 12     7 W of 67 W
+
+    Cable  From          To            Networks
+    F1     core Gi0/12   stage Gi0/12  pay 20, office 40
+    F2     stage Gi0/11  bar Gi0/12    pay 20 (backup), office 40 (backup)
+    F3     core Gi0/11   bar Gi0/11    pay 20, office 40
+    F4     stage Gi0/10  gate Gi0/12   pay 20
+
+    WARNING: cutting one of these cables takes card readers offline, with no backup path:
+      F4 (stage to gate): reader-3
+
+    """
+  with_site(harvest, () => {
+    expect run_command("site --out fri") == CommandResult { stdout: expected }
+    write_file("site", text)
+    scene()
+  })
+}
+
+test "a card reader whose network moves to new cables is warned of" with scenarios {
+  expected = """
+    Harvest: 4 switches, 6 cables, 7 devices
+
+    Switch  Tent   Ports used  Power used
+    core    hq     5 of 12     0 W of 67 W
+    stage   stage  4 of 12     7 W of 67 W
+    bar     bar    6 of 12     28 W of 67 W
+    gate    gate   4 of 12     7 W of 67 W
+
+    Cable  From          To            Networks
+    F1     core Gi0/12   stage Gi0/12  pay 20 (backup), office 40
+    F2     stage Gi0/11  bar Gi0/12    pay 20 (backup), office 40 (backup)
+    F3     core Gi0/11   bar Gi0/11    pay 20, office 40
+    F4     stage Gi0/10  gate Gi0/12   none
+    F5     core Gi0/10   gate Gi0/11   pay 20
+    F6     core Gi0/9    gate Gi0/10   pay 20 (backup)
+
+    Changes:
+      plug cable F6 into core Gi0/9
+      plug cable F5 into core Gi0/10
+      plug cable F6 into gate Gi0/10
+      plug cable F5 into gate Gi0/11
+      update core
+      update stage
+      update gate
+
+    WARNING: these card readers may go offline while the changes are made:
+      reader-3
+
+    Every card reader stays online if any one cable between tents or switches is cut.
+
+    """
+  added = "cable F5 from=core to=gate fiber\ncable F6 from=core to=gate fiber"
+  after_harvest("{harvest}\n{added}", () => {
+    expect run_command("site --from fri --out sat") == CommandResult { stdout: expected }
+    expect read_file("sat/report.txt") == expected
+  })
+}
+
+test "so are those behind a ring whose two sides both move" with scenarios {
+  expected = """
+    Harvest: 4 switches, 4 cables, 7 devices
+
+    Switch  Tent   Ports used  Power used
+    core    hq     3 of 12     0 W of 67 W
+    stage   stage  4 of 12     7 W of 67 W
+    bar     bar    6 of 12     28 W of 67 W
+    gate    gate   2 of 12     7 W of 67 W
+
+    Cable  From          To            Networks
+    F1     core Gi0/7    stage Gi0/12  pay 20, office 40
+    F2     stage Gi0/11  bar Gi0/12    pay 20 (backup), office 40 (backup)
+    F3     core Gi0/8    bar Gi0/11    pay 20, office 40
+    F4     stage Gi0/10  gate Gi0/12   pay 20
+
+    Changes:
+      move cable F1 from core Gi0/12 to core Gi0/7
+      move cable F3 from core Gi0/11 to core Gi0/8
+      update core
+      update stage
+      update bar
+
+    WARNING: these card readers may go offline while the changes are made:
+      till-1, till-2, left, reader-3
+
+    WARNING: cutting one of these cables takes card readers offline, with no backup path:
+      F4 (stage to gate): reader-3
+
+    """
+  text = harvest
+    .replace("cable F1", "cable F1 from-port=Gi0/7")
+    .replace("cable F3", "cable F3 from-port=Gi0/8")
+  after_harvest(text, () => {
+    expect run_command("site --from fri") == CommandResult { stdout: expected }
+  })
+}
+
+test "but not if one side stays" with scenarios {
+  expected = """
+    Harvest: 4 switches, 4 cables, 7 devices
+
+    Switch  Tent   Ports used  Power used
+    core    hq     3 of 12     0 W of 67 W
+    stage   stage  4 of 12     7 W of 67 W
+    bar     bar    6 of 12     28 W of 67 W
+    gate    gate   2 of 12     7 W of 67 W
+
+    Cable  From          To            Networks
+    F1     core Gi0/12   stage Gi0/12  pay 20, office 40
+    F2     stage Gi0/11  bar Gi0/12    pay 20 (backup), office 40 (backup)
+    F3     core Gi0/8    bar Gi0/11    pay 20, office 40
+    F4     stage Gi0/10  gate Gi0/12   pay 20
+
+    Changes:
+      move cable F3 from core Gi0/11 to core Gi0/8
+      update core
+      update bar
+
+    WARNING: cutting one of these cables takes card readers offline, with no backup path:
+      F4 (stage to gate): reader-3
+
+    """
+  after_harvest(harvest.replace("cable F3", "cable F3 from-port=Gi0/8"), () => {
+    expect run_command("site --from fri") == CommandResult { stdout: expected }
+  })
+}
