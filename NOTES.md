@@ -30,7 +30,9 @@ They all hold with `--from` too.
 10. The earlier plan's folder is my record of what's on the switches, and `--from` never changes it.
 11. Renaming a device with `was=`, and changing nothing else, never interrupts it. A `was=` that the
     earlier plan lists as done isn't a new rename.
-12. A site file without `was=` gives the same answers as it did before there was one.
+12. A site file without `was=` gives the same answers as it did before there was one, apart from
+    rule 13's warning.
+13. If a change can take a card reader that keeps its port offline, I'm warned.
 
 ## Other rules
 

@@ -10,13 +10,12 @@ import subprocess
 from collections import defaultdict
 from pathlib import Path
 
+import changeover
 import changes
 import ios
 import paperwork
-from festivals import MANAGEMENT, branching, network_name, ring, vlans_of
+from festivals import MANAGEMENT, MAX_HOPS, branching, network_name, ring, vlans_of
 from next_day import next_day
-
-MAX_HOPS = 39
 
 
 class Installation:
@@ -43,6 +42,7 @@ class Installation:
                       if site.switches[self.sockets[name][0]].tent != tent}
 
         self.changes = None  # With --from, each line that's due, and the tents that it touches.
+        self.at_risk = []  # The card readers that may go offline while those changes are made.
 
         # These are filled in as each network is audited.
         self.main = defaultdict(set)  # The networks that use each cable while none is cut.
@@ -188,6 +188,7 @@ def audit(site, try_dropping=True, earlier=None):
     built = Installation(site)
     if earlier:
         built.changes = changes.audit(earlier, built)
+        built.at_risk = changeover.audit(earlier, built, report)
     for name in site.switches:
         audit_switch(built, name)
     for name in site.devices:

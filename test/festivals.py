@@ -3,6 +3,7 @@ always has a plan. The site file then leaves most of those choices out."""
 from collections import namedtuple
 
 MANAGEMENT, PAYMENTS = 2, 3
+MAX_HOPS = 39
 
 Rating = namedtuple("Rating", "medium watts")
 Model = namedtuple("Model", "budget ports")

@@ -101,6 +101,16 @@ class Day:
                 self.free_port(*socket)
             del self.site.cables[name]
 
+    def move_cable(self):
+        """One end is pinned to another port."""
+        site, name = self.site, self.rng.choice(list(self.site.cables))
+        medium, (near, far) = site.cables[name]
+        ports = site.suitable_ports(near.switch, Rating(medium, 0))
+        if name in self.ends and ports:
+            del site.free[near.switch][port := self.rng.choice(ports)]
+            self.free_port(*self.ends.pop(name)[near.switch])
+            site.cables[name] = Cable(medium, [End(near.switch, port), far])
+
     def add_switch(self):
         site, name, feed = self.site, self.new_name("s"), self.any_switch()
         if site.suitable_ports(feed, copper()):
@@ -139,8 +149,8 @@ class Day:
 
 
 CHANGES = [Day.add_device, Day.remove_device, Day.change_kind] * 3 + [
-    Day.carry_device, Day.take_port, Day.add_cable, Day.remove_cable, Day.add_switch,
-    Day.swap_switch, Day.rerate_port, Day.change_gateway, Day.change_management]
+    Day.carry_device, Day.take_port, Day.add_cable, Day.remove_cable, Day.move_cable,
+    Day.add_switch, Day.swap_switch, Day.rerate_port, Day.change_gateway, Day.change_management]
 
 
 def rename(day, dawn, count):

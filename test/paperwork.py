@@ -63,6 +63,9 @@ def audit_report(built, report):
 
     if built.changes is not None:
         expected += section("Changes:", list(built.changes)) or ["No changes."]
+    if built.at_risk:
+        expected += ["WARNING: these card readers may go offline while the changes are made:",
+                     ", ".join(built.at_risk)]
 
     devices = [name for tent in site.titles for name in site.devices_in(tent)]
     spans = {cut: f"{a.switch} to {b.switch}" for cut, (_, (a, b)) in site.cables.items()}
