@@ -93,6 +93,8 @@ They all hold with `--from` too.
 - A switch that's gone has `unplug` and `move` lines for what was in it, and no line of its own.
 - An update mentions only the ports whose settings change, and takes back power before giving any. It
   resets no port, and only shuts one that becomes unused.
+- For the warning about card readers, a network that only has a new name is the same network. A VLAN
+  that a network has left or taken doesn't last, even on a port that has that number in both plans.
 - If a switch has changed tents, the lines about it go on its new tent's sheet.
 - Only the earlier `labels.csv` and `switches/*.cfg` are needed, and `renames-done.csv` if the plan
   had one. The labels may be in any order.

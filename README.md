@@ -57,19 +57,32 @@ where it is, and the rest is placed round it.
 
 3. Pull out anything that has an `unplug` or a `move` line, since its port may be set up for
    something else. Here there's nothing.
-4. For each `update`, enter `configure terminal` on that switch's console, paste in its file, such as
+4. Plug in each new cable whose two ports were both unused, which means that no `unplug` or `move`
+   line takes anything out of them. An update may move a network onto it.
+5. For each `update`, enter `configure terminal` on that switch's console, paste in its file, such as
    `saturday/updates/gate.cfg`, and save with `write memory`. For each `load`, which is a switch
    that's new or has another model or port names, erase it and load its file from
    `saturday/switches/`. Everything on that switch is offline meanwhile.
-5. Plug in whatever has a `move` or a `plug` line, and label it from `saturday/labels.csv`.
+6. Plug in whatever else has a `move` or a `plug` line, and label it all from `saturday/labels.csv`.
    Whatever has a `relabel` line stays plugged in, and only needs its new label.
-6. Keep `saturday`. It's now the record of what's on the switches, so the next change is
+7. Keep `saturday`. It's now the record of what's on the switches, so the next change is
    `--from saturday`.
 
 **A network that's rerouted may drop between one switch's update and the next,** because a cable only
 carries it while both ends list it. That can follow from a new or removed cable, a moved gateway or a
 new VLAN number, and from a new or removed device too. Compare the two reports' cable tables, and if a
 network leaves a cable or changes its VLAN, paste the updates in quick succession, at a quiet time.
+
+For card readers, the report tells you, straight after the changes. The exit code is still 0.
+
+    WARNING: these card readers may go offline while the changes are made:
+      gate-reader-1, gate-reader-2
+
+It lists each reader that keeps its port but, for one of its networks, has no lasting path to the
+gateway. A path lasts if the reader, the gateway and both ends of each cable keep their ports, all
+those ports have that network with the same VLAN in both plans, and no switch on it gets `load`. A
+reader that isn't listed can still pause while spanning tree finds that path. Nor is it listed if you
+only change its own or its gateway's power, or whether their network is tagged.
 
 A device is known by its name, and a cable's end by its cable's and switch's names, ignoring case. So
 renaming one unplugs it, and plugs in a new one, unless it's a device with `was=`. Each keeps its port
@@ -190,9 +203,11 @@ little power left. Other refusals are only tested.
   both give it, untagged if both have it so. That's on festnet's own model of a port.
 - Power changes on just the ports where the plans differ, and all that's taken back comes before any
   that's given. At no point is more set aside than the greater of the two plans' totals.
+- The readers that may go offline are exactly those that keep their ports and lack a lasting path.
+  Working out which networks last on each port, from the two plans and the loads, is only tested.
 
-None of that says that a device stays online while a change is under way. Even if its port stays up,
-its network may leave an old cable before the new path is set up and plugged in.
+None of that says that any other device stays online while a change is under way. Even if its port
+stays up, its network may leave an old cable before the new path is set up and plugged in.
 
 **Proved of renaming.** A `was=` is new unless the earlier plan's `renames-done.csv` lists it. Telling
 whether it's new, and which name it stands for with its case and `count=`, is only tested.
@@ -229,6 +244,9 @@ its management network's. Otherwise the site is refused.
   together as text, with its networks and management addresses. The audit changes its festivals day
   after day, pastes each update into its model of a running switch, and checks the ports, networks
   and power after every line. The result has to equal a fresh load. It checks the listed changes too.
+- That a card reader that keeps its port only loses its path if you were warned. The audit follows
+  the steps above for each change, with the switches in a random order, and looks after each switch,
+  or after some 30 of them in a very large change.
 - That renaming alone never interrupts a device, from the site file to the updates, and that a `was=`
   that's left in does nothing more. test/renames.py renames, swaps and reuses names day after day,
   and audits each plan. On a day of renames alone, an update may only set descriptions. It doesn't

@@ -1,5 +1,6 @@
 // What has to be done on the ground to get from an earlier plan to this one.
 import ./earlier { Earlier, Label }
+import ./lasting { lasting_networks, readers_at_risk }
 import ./patching { Patching, Plug }
 import ./plan { Plan }
 import ./replanning { Former, locate }
@@ -19,7 +20,8 @@ pub data Changes {
   relabels: List<Relabel>,
   loads: List<SwitchId>,
   updates: Map<SwitchId, Text>,
-  tents: Map<Text, TentId>,  // Whose crew sees to each switch, under its name in lower case.
+  tents: Map<Text, TentId>,         // Whose crew sees to each switch, under its name in lower case.
+  readers_at_risk: List<DeviceId>,  // They keep their ports, but may go offline meanwhile.
 }
 
 fn label_order(patching: Patching, plug: Plug) -> (Int, Int) {
@@ -138,6 +140,7 @@ pub fn Changes.new(earlier: Earlier, plan: Plan) -> Changes {
   }
 
   formers = locate(plan.site(), earlier)
+  lasting = lasting_networks(earlier, plan, formers, loads)
   Changes {
     unplugs: unplugs_of(formers),
     moves: moves_of(plan.patching, formers),
@@ -146,6 +149,7 @@ pub fn Changes.new(earlier: Earlier, plan: Plan) -> Changes {
     loads,
     updates,
     tents: tents_of(earlier, plan.site()),
+    readers_at_risk: readers_at_risk(plan, lasting),
   }
 }
 

@@ -3,7 +3,7 @@ import csv
 import io
 import ./labels
 import ./output { manifest }
-import ./port_settings { Link }
+import ./port_settings { Link, PortSettings }
 import ./renames_file
 import ./settings_file
 import ./site { Rename }
@@ -37,6 +37,11 @@ pub fn Label.identity(self) -> Identity {
 
 pub fn Earlier.settings_of(self, switch: Str) -> read Settings? {
   @switches.get(switch.lower_ascii())
+}
+
+pub fn Earlier.port_of(self, label: Label) -> read PortSettings {
+  settings = @settings_of(label.switch) else panic("a label's switch has settings")
+  settings.ports.first_where(port => port.name == label.port) else panic("so has its port")
 }
 
 const labels_file = "labels.csv"

@@ -13,6 +13,7 @@ pub fn write(plan: Plan, changes: Changes?) -> Text {
     switch_table(plan),
     cable_table(plan),
     changes?.report_section(plan) else "",
+    change_risks(plan, changes),
     other_risks(plan),
     reader_risks(plan),
   ]
@@ -56,6 +57,12 @@ fn cable_table(plan: Plan) -> Text {
   }
 
   unicode.format_table(rows, [])
+}
+
+fn change_risks(plan: Plan, changes: Changes?) -> Text {
+  if changes is not some(listed) or listed.readers_at_risk.is_empty() { return "" }
+  readers = device_names(plan, listed.readers_at_risk)
+  "WARNING: these card readers may go offline while the changes are made:\n  {readers}\n"
 }
 
 // Where a cable or a lead runs.

@@ -54,6 +54,20 @@ Changes:
 END
 expect_text saturday/updates/gate.cfg 'description gate-reader-3'
 
+# README.md's warning, for new cables to the gate, and then for both sides of the ring.
+sed 's/F7 .*/F7 from=stage to=gate/' "$example" > my.site
+expect_exit 0 "$PROGRAM" my.site --out spur
+printf 'cable %s from=core to=gate fiber\n' F8 F9 >> my.site
+expect_exit 0 "$PROGRAM" my.site --from spur
+grep -A1 'while the changes are made' out > warning
+diff warning - <<'END'
+WARNING: these card readers may go offline while the changes are made:
+  gate-reader-1, gate-reader-2
+END
+sed -e '/cable F1/s|$| from-port=Gi1/0/25|' -e '/cable F4/s|$| to-port=Gi1/0/28|' "$example" > my.site
+expect_exit 0 "$PROGRAM" my.site --from plan
+expect_text out "  $(seq -f bar-reader-%g -s ', ' 10)"
+
 # README.md's renames.
 sed -e '/stage-wifi/s/$/ count=2 was=stage-wifi/' -e 's/bar-reader\(.*\)/till\1 was=bar-reader/' \
   "$example" > my.site
