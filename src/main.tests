@@ -849,3 +849,26 @@ test "but not if one side stays" with scenarios {
     expect run_command("site --from fri") == CommandResult { stdout: expected }
   })
 }
+
+fn swapped_back() -> Text {
+  harvest
+    .replace("left kind=reader was=right", "right kind=reader was=left")
+    .replace("right kind=phone was=left", "left kind=phone was=right")
+}
+
+test "swapping two names back is refused until I say what I meant" with scenarios {
+  after_harvest(swapped_back(), () => {
+    expect run_command("site --from fri --out sat") == CommandResult {
+      exit_code: 1,
+      stderr: "festnet: device right may or may not be the earlier plan's left: delete its row in renames-done.csv if it is, or its was= if it isn't\n",
+    }
+
+    expect read_file("sat/report.txt") is none
+    write_file("other", swapped_back().replace(" was=left", "").replace(" was=right", ""))
+    expect run_command("other --from fri").stdout.contains("Changes:\n  update bar\n\nWARNING")
+    write_file("fri/renames-done.csv", "device,was\r\ntill,reader\r\n")
+    expect run_command("site --from fri").stdout.contains(
+      "Changes:\n  relabel left as right at bar Gi0/3\n  relabel right as left at bar Gi0/4\n  update bar\n\nWARNING: cutting"
+    )
+  })
+}
