@@ -1,0 +1,98 @@
+// What `was=` must never do to a live device, on random sites whose few names keep coming back.
+import random
+import ./changes { Changes }
+import ./earlier { Earlier }
+import ./port_settings { Link, PortSettings }
+import ./replanning { replan }
+import ./samples { record_of, recorded }
+import ./site { Rename }
+import ./site_file
+
+data Line { name: Text, was: Text?, count: Int?, kind: Text, tent: Int }
+
+const names: List<Text> = ["a", "b", "c", "d", "e"]
+
+// Each of the others differs from a reader in one way.
+const kinds: List<Text> = ["reader", "phone", "strong", "tagged"]
+
+fn text_of(lines: [Line]) -> Text {
+  var text = """
+    festival Stalls
+    network pay vlan=20 gateway=router
+    network office vlan=40 gateway=router
+    model m budget=900
+      ports Gi0/1-24 poe=30
+    kind router tagged=pay,office
+    kind reader network=pay poe=7 card-reader
+    kind phone network=office poe=7
+    kind strong network=pay poe=30
+    kind tagged tagged=pay poe=7
+    cable c from=s0 to=s1
+
+    """
+  for tent in 0..2 {
+    text += "tent t{tent}\nswitch s{tent} model=m\n"
+    for line in lines.filter(each => each.tent == tent) {
+      text += "device {line.name} kind={line.kind}"
+      if line.was is some(was) { text += " was={was}" }
+      if line.count is some(count) { text += " count={count}" }
+      text += "\n"
+    }
+  }
+
+  "{text}device router kind=router"
+}
+
+fn draw_count(edit rng: random.Rng) -> Int? {
+  if rng.chance(0.5) { 1 + rng.below(3) } else { none }
+}
+
+// Most devices are alike, since those are the hardest to tell apart.
+fn draw_lines(edit rng: random.Rng) -> List<Line> {
+  rng.sample(names, 2 + rng.below(3)).map(name => Line {
+    name,
+    was: if rng.chance(0.8) { rng.choice(names) } else { none },
+    count: draw_count(edit rng),
+    kind: if rng.chance(0.7) { "reader" } else { kinds[rng.below(kinds.size)] },
+    tent: if rng.chance(0.8) { 0 } else { 1 },
+  })
+}
+
+fn rename_of(line: Line) -> Rename? { Rename { name: line.name, was: try line.was } }
+
+fn settings_without_names(record: Earlier) -> List<PortSettings> {
+  record.switches.values()
+    .flat_map(settings => settings.ports)
+    .map(port => PortSettings { ..port, link: Link { ..port.link, description: "" } })
+}
+
+// Returns false if the site is refused.
+fn renames_quietly(lines: [Line], earlier: Earlier) -> Bool {
+  plan = replan(site_file.parse(text_of(lines)), earlier) catch _ { return false }
+  changes = Changes(earlier, plan)
+  expect changes.unplugs.is_empty() and changes.moves.is_empty() and changes.plugs.is_empty()
+  expect settings_without_names(record_of(plan)) == settings_without_names(earlier)
+  true
+}
+
+test "renaming alone interrupts nothing, and is only refused for a was= that's given again" (
+  seed: u64,
+) {
+  var rng = random.new(seed)
+  for _ in 0..50 {
+    var lines = draw_lines(edit rng), repeated = Set<Rename>()
+    var earlier = recorded(text_of(lines))
+    yesterday = lines.filter_map(line => rename_of(line))
+    for at, name in rng.sample(names, lines.size) {
+      if name == lines[at].name { continue }
+      rename = Rename { name, was: lines[at].name }
+      lines[at] = Line { ..lines[at], name, was: rename.was }
+      if yesterday.has(rename) { repeated.add(rename) }
+    }
+
+    if not renames_quietly(lines, earlier) {
+      earlier.renames_done = earlier.renames_done.difference(repeated)
+      expect renames_quietly(lines, earlier)
+    }
+  }
+}
