@@ -28,8 +28,8 @@ They all hold with `--from` too.
 9. An update never interrupts a port that stays or overdraws the switch, and ends in the same
    settings as a fresh load.
 10. The earlier plan's folder is my record of what's on the switches, and `--from` never changes it.
-11. Renaming a device with `was=`, and changing nothing else, never interrupts it. A `was=` that the
-    earlier plan lists as done isn't a new rename.
+11. Renaming with `was=`, and changing nothing else, never interrupts a device. Where that's in
+    doubt, the site is refused.
 12. A site file without `was=` gives the same answers as it did before there was one, apart from
     rule 13's warning.
 13. If a change can take a card reader that keeps its port offline, I'm warned.
@@ -109,3 +109,7 @@ They all hold with `--from` too.
   that moves gets only a `move` line, under its new name.
 - A `was=` that's listed in `renames-done.csv` only still applies to a device that would otherwise be
   new, as when its `count=` has gone up, and only to an earlier one that would otherwise be unplugged.
+- A `was=` that's done is also in doubt if its device would be new, though it could keep the old one's
+  port, and taking other done ones again too would save a device from being unplugged. That happens
+  when names are passed along a second time.
+- A network that changes between tagged and untagged counts as a change of networks, for that doubt.

@@ -118,6 +118,10 @@ leave the access point and the ten readers where they are, and only change their
   `renames-done.csv`, with or without `--from`, so that the next run doesn't rename them again. Keep
   that file with the plan. If you do mean the very same `was=` again, as when you swap two names
   back, first delete its row.
+- If you forget, festnet exits with 1 where it can tell: when taking that `was=` again would leave the
+  device's port, networks and power as they are, but going by its own name wouldn't. Delete the row if
+  you meant it again, or else the `was=`. Two alike devices that are swapped back show no change, so
+  their labels stay as they were.
 - Two devices can't have been the same one, so that exits with 1.
 - If you rename a gateway, change `gateway=` too. Switches and cables can't be renamed this way.
 

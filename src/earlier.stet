@@ -98,7 +98,7 @@ fn read_occupant(text: Str) -> Occupant? {
   }
 }
 
-fn Occupant.description(self) -> Text {
+pub fn Occupant.description(self) -> Text {
   match self {
     :device(name) => name
     :cable(name, switch, port) => "cable {name} to {switch} {port}"

@@ -45,6 +45,18 @@ fn pending_name(device: Device, names: Set<Text>, done: Set<Rename>) -> Text? {
   }
 }
 
+// The earlier device that each `was=` that's done would stand for, if it were taken again.
+pub fn done_names(site: Site, earlier: Earlier) -> Map<DeviceId, Text> {
+  names = names_in(earlier)
+  var found = Map<DeviceId, Text>()
+  for id: DeviceId, device in site.devices {
+    name = find_old_name(device, names) else continue
+    if pending_name(device, names, earlier.renames_done) is none { found[id] = name }
+  }
+
+  found
+}
+
 spec fn is_one_to_one(devices: Map<Text, DeviceId>) -> Bool {
   every name, id in devices {
     every other, same in devices { same != id or other == name }

@@ -1,4 +1,5 @@
 // Plans a site round what an earlier plan plugged in.
+import ./doubts { check_doubts }
 import ./earlier { Earlier, Identity, Label }
 import ./patching { Plug, Socket }
 import ./plan { Plan }
@@ -73,11 +74,13 @@ fn blame_what_stays(obstacle: Unplannable, held: Map<Plug, Socket>, fresh: Plan)
 
 // If the site can't be planned afresh either, it fails as that does.
 pub fn replan(site: Site, earlier: Earlier) -> Plan {
-  claim if succeeds { check_renames returned _ }
+  claim if succeeds { check_renames returned _ and check_doubts returned _ }
 
   check_renames(site, earlier)
+  formers = locate(site, earlier)
+  check_doubts(site, earlier, formers)
   var held = Map<Plug, Socket>()
-  for former in locate(site, earlier) {
+  for former in formers {
     if former.plug is some(plug) and former.socket is some(socket) { held[plug] = socket }
   }
 

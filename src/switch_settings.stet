@@ -2,7 +2,7 @@
 import ./patching { Socket }
 import ./plan { Plan }
 import ./port_settings { Link, PortSettings, interface_lines }
-import ./site { NetworkId, PortPower, SwitchId, Vlan }
+import ./site { Device, NetworkId, PortPower, Site, SwitchId, Vlan }
 import ./wording { cable_end_name }
 
 // The gateway's switch is the root of a network's spanning tree.
@@ -51,22 +51,20 @@ fn networks_through(plan: Plan, switch: SwitchId) -> List<NetworkId> {
   site.network_ids().filter(id => on_ports.has(id) or site.networks[id].is_management)
 }
 
+pub fn device_link(site: Site, device: Device) -> Link {
+  vlans = device.kind.networks.map(id => site.networks[id].vlan)
+  Link.for_device(device.name, vlans, device.kind.untagged.map(id => site.networks[id].vlan))
+}
+
 fn settings_at(plan: Plan, socket: Socket) -> PortSettings {
   site = plan.site()
   port = site.switches[socket.switch].ports[socket.port]
   plug = plan.patching.plugs.get(socket)
-  networks = plan.networks_at(socket)
-  vlans = networks.map(id => site.networks[id].vlan)
   link = match plug {
-    some(:device(id)) => {
-      device = site.devices[id]
-      Link.for_device(
-        device.name,
-        vlans,
-        device.kind.untagged.map(each => site.networks[each].vlan),
-      )
-    }
+    some(:device(id)) => device_link(site, site.devices[id])
     some(:cable(id, side)) => {
+      networks = plan.networks_at(socket)
+      vlans = networks.map(network => site.networks[network].vlan)
       far_end = cable_end_name(plan, id, side.opposite())
       backups = networks
         .filter(network => not plan.routes[network].main.has(id))

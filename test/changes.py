@@ -3,6 +3,8 @@ import re
 from copy import deepcopy
 from pathlib import Path
 
+from festivals import vlans_of
+
 
 def plugs_of(built):
     """Each socket that's in use, in the labels' order, under what its plug is known by."""
@@ -27,11 +29,30 @@ def must_stay(site, name, socket, pins):
             and (pin == port or (pin is None and socket not in pins)))
 
 
+def pins_of(site):
+    pins = {(device.switch, device.port) for device in site.devices.values()}
+    return pins | {end for cable in site.cables.values() for end in cable.ends}
+
+
+def doubts(earlier, site):
+    """Rule 11: the devices that would be undisturbed if a was= that's left in were taken again, but
+    not under their own names."""
+    pins = pins_of(site)
+
+    def is_undisturbed(name, old):
+        kind, port = site.kind(name), earlier.in_use[earlier.sockets[old]]
+        return (must_stay(site, name, earlier.sockets[old], pins) and port.vlans() == vlans_of(kind)
+                and port.untagged() == kind.untagged and (port.watts or 0) == kind.needs.watts)
+
+    return [name for tent in site.titles for name in site.devices_in(tent)
+            if name not in site.old_names and (was := site.devices[name].was) in earlier.sockets
+            and is_undisturbed(name, was) and not is_undisturbed(name, name)]
+
+
 def plug_lines(earlier, built):
     """Rule 8. Returns the lines that are due, each with the tents that it touches."""
     site, before, after = built.site, plugs_of(earlier), plugs_of(built)
-    pins = {(device.switch, device.port) for device in site.devices.values()}
-    pins |= {end for cable in site.cables.values() for end in cable.ends}
+    pins = pins_of(site)
 
     def tents(name, *sockets):
         own = {site.devices[name].tent} if name in site.devices else set()

@@ -1,0 +1,70 @@
+import ./changes { Changes }
+import ./replanning { replan }
+import ./samples { recorded }
+import ./site_file
+
+// A site with these `device` lines, as in "a kind=reader was=b, b kind=phone switch=far".
+fn stall(devices: Str) -> Text {
+  start = """
+    festival Stall
+    network pay vlan=20 gateway=router
+    network office vlan=40 gateway=router
+    model m budget=90
+      ports Gi0/1-8 poe=30
+    kind router tagged=pay,office
+    kind reader network=pay poe=7
+    kind phone network=office poe=7
+    kind strong network=pay poe=30
+    kind tagged tagged=pay poe=7
+    cable c from=near to=far
+    tent hq
+      switch far model=m
+      device router kind=router
+    tent t
+      switch near model=m
+    """
+  start + devices.split_text(", ").map(device => "\ndevice {device}").join("")
+}
+
+// The first of the changes, or the doubt.
+fn outcome(before: Str, after: Str) -> Text {
+  (site, earlier) = (site_file.parse(stall(after)), recorded(stall(before)))
+  plan = replan(site, earlier) catch e { return e.message.cut(':').0 }
+  Changes(earlier, plan).report_section(plan).trim_prefix("Changes:").trim().cut('\n').0
+}
+
+const doubt = "device b may or may not be the earlier plan's a"
+
+test "names that are swapped back are refused if the ports, networks or power differ" {
+  other = each("kind=phone", "kind=strong", "kind=tagged", "kind=reader switch=far")
+  expect outcome("a kind=reader was=b, b {other} was=a", "b kind=reader was=a, a {other} was=b")
+    == doubt
+}
+
+test "two alike devices that are swapped back show no change" {
+  expect outcome(
+    "a kind=reader was=b, b kind=reader was=a",
+    "b kind=reader was=a, a kind=reader was=b",
+  ) == "No changes."
+}
+
+test "a was= stays done if taking it again would disturb its device too" {
+  before = "b kind=reader was=a, a kind=phone"
+  expect outcome(before, "b kind=strong was=a, a kind=phone") == "update near"
+  expect outcome(before, "b kind=phone was=a port=Gi0/5, a kind=phone").starts_with("move b")
+}
+
+test "a pin for something else counts as a move, of either port" {
+  before = "b kind=reader was=a, a kind=reader"
+  expect outcome(before, "{before}, c kind=phone port=Gi0/1") == doubt
+  expect outcome(before, "{before}\ncable d from=near to=far from-port=Gi0/1") == doubt
+  expect outcome(before, "{before}, c kind=phone port=Gi0/1, d kind=phone port=Gi0/2")
+    .starts_with("move b")
+}
+
+test "a device that would be new is only in doubt if that leaves another to be unplugged" {
+  before = "b kind=reader was=a, a kind=reader was=c, c kind=reader"
+  passed_along = "d kind=reader was=b, b kind=reader was=a, a kind=reader was=c"
+  expect outcome(before, passed_along) == doubt
+  expect outcome(before, "{passed_along}, c kind=reader") == "plug b into near Gi0/4"
+}
