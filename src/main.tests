@@ -872,3 +872,32 @@ test "swapping two names back is refused until I say what I meant" with scenario
     )
   })
 }
+
+test "raising a count doesn't take another tent's reader" with scenarios {
+  expected = """
+    Harvest: 4 switches, 4 cables, 8 devices
+
+    Switch  Tent   Ports used  Power used
+    core    hq     3 of 12     0 W of 67 W
+    stage   stage  4 of 12     7 W of 67 W
+    bar     bar    7 of 12     35 W of 67 W
+    gate    gate   2 of 12     7 W of 67 W
+
+    Cable  From          To            Networks
+    F1     core Gi0/12   stage Gi0/12  pay 20, office 40
+    F2     stage Gi0/11  bar Gi0/12    pay 20 (backup), office 40 (backup)
+    F3     core Gi0/11   bar Gi0/11    pay 20, office 40
+    F4     stage Gi0/10  gate Gi0/12   pay 20
+
+    Changes:
+      plug till-3 into bar Gi0/5
+      update bar
+
+    WARNING: cutting one of these cables takes card readers offline, with no backup path:
+      F4 (stage to gate): reader-3
+
+    """
+  after_harvest(harvest.replace("count=2", "count=3"), () => {
+    expect run_command("site --from fri") == CommandResult { stdout: expected }
+  })
+}

@@ -110,6 +110,11 @@ test "a set that grows only takes an old name that has been given up" {
   expect origins(before, "till count=2 was=reader, reader count=1") == "till-1 reader-2 reader-1"
 }
 
+test "nor does a device that becomes a set take one that's still there" {
+  expect origins("cider was=spare, spare count=2", "cider count=2 was=spare, spare count=2")
+    == "new new spare-1 spare-2"
+}
+
 test "only a site that has a device of the old name has renames to list" {
   devices = each("cider was=spare", "desk count=2 was=desk, desk", "a was=A", "a was=b, b count=1")
   expect repeatable_renames(site_file.parse(stall(devices))).is_empty()
