@@ -2,10 +2,11 @@
 import random
 import ./changes { Changes }
 import ./earlier { Earlier }
+import ./patching { Plug }
 import ./port_settings { Link, PortSettings }
-import ./replanning { replan }
+import ./replanning { locate, replan }
 import ./samples { record_of, recorded }
-import ./site { Rename }
+import ./site { DeviceId, Rename }
 import ./site_file
 
 data Line { name: Text, was: Text?, count: Int?, kind: Text, tent: Int }
@@ -94,5 +95,38 @@ test "renaming alone interrupts nothing, and is only refused for a was= that's g
       earlier.renames_done = earlier.renames_done.difference(repeated)
       expect renames_quietly(lines, earlier)
     }
+  }
+}
+
+// The last line is one of a set that no other line has, such as c-4.
+fn draw_with_stray(edit rng: random.Rng) -> List<Line> {
+  lines = draw_lines(edit rng)
+  unused = names.filter(name => lines.all(line => line.name != name))
+  name = "{unused[0]}-{1 + rng.below(5)}"
+  lines + [Line { name, was: none, count: none, kind: "reader", tent: rng.below(2) }]
+}
+
+test "a was= that's left in takes no device that's still there, whatever its count= becomes" (
+  seed: u64,
+) {
+  var rng = random.new(seed)
+  for _ in 0..50 {
+    var lines = draw_with_stray(edit rng)
+    earlier = recorded(text_of(lines))
+    for at in 0..lines.size - 1 {
+      if rng.chance(0.5) { lines[at].count = [none, 1, 3, 5][rng.below(4)] }
+    }
+
+    site = site_file.parse(text_of(lines))
+    var is_any_gone = false
+    for former in locate(site, earlier) {
+      :device(name) = former.label.occupant else continue
+      match site.devices.find_where(device => device.name == name) {
+        some(at) => expect former.plug == Plug.device(DeviceId(at))
+        none => is_any_gone = true
+      }
+    }
+
+    _ = replan(site, earlier) catch _ { expect is_any_gone }
   }
 }
