@@ -33,6 +33,7 @@ They all hold with `--from` too.
 12. A site file without `was=` gives the same answers as it did before there was one, apart from
     rule 13's warning.
 13. If a change can take a card reader that keeps its port offline, I'm warned.
+14. A `was=` that I leave in never takes another device that's still in my site file.
 
 ## Other rules
 

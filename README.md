@@ -22,7 +22,7 @@ Without `--out`, it only prints the report. With it, it also writes:
 | `labels.csv` | A label for each port that's in use |
 | `tents/NAME.txt` | A checklist to print for that tent's crew |
 | `updates/NAME.cfg` | With `--from`, what to paste into a running switch whose settings change |
-| `renames-done.csv` | Only if a device has the name that another's `was=` gives, a list for the next `--from` |
+| `renames-done.csv` | Only if a device has the name that another's `was=` gives, with or without a number, a list for the next `--from` |
 
 Give the plan a folder of its own, inside one that exists. Each run replaces the whole folder, edits
 included, but refuses to if it holds the site file, or a file, folder or link that festnet didn't
@@ -118,10 +118,12 @@ leave the access point and the ten readers where they are, and only change their
   `renames-done.csv`, with or without `--from`, so that the next run doesn't rename them again. Keep
   that file with the plan. If you do mean the very same `was=` again, as when you swap two names
   back, first delete its row.
-- If you forget, festnet exits with 1 where it can tell: when taking that `was=` again would leave the
-  device's port, networks and power as they are, but going by its own name wouldn't. Delete the row if
-  you meant it again, or else the `was=`. Two alike devices that are swapped back show no change, so
-  their labels stay as they were.
+- That goes for the old name with a number too, so raising or adding `count=` never takes a device
+  that's still in the site file. Beside a `bar-reader-11`, `till` with `count=11` gets a new till-11.
+- If a `was=` that's listed would leave its device's port, networks and power as they are if it were
+  taken again, but going by its own name wouldn't, festnet exits with 1. Delete the row if you meant
+  it again, or else the `was=`. Two alike devices that are swapped back show no change, so their
+  labels stay as they were.
 - Two devices can't have been the same one, so that exits with 1.
 - If you rename a gateway, change `gateway=` too. Switches and cables can't be renamed this way.
 

@@ -22,18 +22,27 @@ fn find_old_name(device: Device, names: Set<Text>) -> Text? {
   if names.has(name) and name != own_name(device) { name } else { none }
 }
 
-// The renames that a later run would do again, because this site has another device of the old
-// name. Its labels can't show that they're done, so its plan has to list them.
+// Such as "reader" for reader-11, whether or not its number came from `count=`.
+fn set_name(device: Device) -> Text? {
+  (name, number) = device.name.cut_last('-')
+  _ = try (try number).parse_digits(10)
+  name.lower_ascii()
+}
+
+// The renames that a later run would do again, with this `count=` or any other, because this site
+// has another device of the old name. Its labels can't show that they're done, so its plan has to
+// list them.
 pub fn repeatable_renames(site: Site) -> Set<Rename> {
   // With these listed, no `was=` is new to the site's own plan.
   claim every device in site.devices { pending_name(device, own_names(site), result) is none }
 
   names = own_names(site)
-  Set.of(
-    site.devices
-      .filter(device => find_old_name(device, names) is not none)
-      .filter_map(device => device.rename)
-  )
+  sets = Set.of(site.devices.filter_map(device => set_name(device)))
+  Set.of(site.devices.filter_map(device => {
+    rename = try device.rename
+    names_other_set = rename.was != rename.name and sets.has(rename.was)
+    if names_other_set or find_old_name(device, names) is not none { rename } else { none }
+  }))
 }
 
 // The earlier device that this one's `was=` stands for, unless that's been done already.

@@ -116,6 +116,12 @@ test "nor does a device that becomes a set take one that's still there" {
 }
 
 test "only a site that has a device of the old name has renames to list" {
-  devices = each("cider was=spare", "desk count=2 was=desk, desk", "a was=A", "a was=b, b count=1")
+  devices = each("cider was=spare", "desk count=2 was=desk, desk", "a was=A", "a was=b, b-c")
   expect repeatable_renames(site_file.parse(stall(devices))).is_empty()
+}
+
+test "or one that has it with a number" {
+  devices = "a was=b{each("", " count=1")}, {each("b count=1", "B-7")}"
+  expect repeatable_renames(site_file.parse(stall(devices))).keys()
+    == [Rename { name: "a", was: "b" }]
 }
