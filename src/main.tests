@@ -901,3 +901,15 @@ test "raising a count doesn't take another tent's reader" with scenarios {
     expect run_command("site --from fri") == CommandResult { stdout: expected }
   })
 }
+
+test "two devices with the same was= are refused even if one keeps the name" with scenarios {
+  text = harvest
+    .replace("hotline kind=phone", "Hotline kind=phone was=hotline")
+    .replace("tent stage", "device desk kind=phone was=hotline\ntent stage")
+  after_harvest(text, () => {
+    expect run_command("site --from fri") == CommandResult {
+      exit_code: 1,
+      stderr: "festnet: devices desk and Hotline can't both be the earlier plan's hotline: change one's was=\n",
+    }
+  })
+}

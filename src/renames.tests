@@ -77,6 +77,12 @@ test "two devices can't have been the same one, unless the earlier plan lacks it
   expect origins("a", "a was=x, b was=x") == "a new"
 }
 
+test "even if one's was= was left in from when it became a set" {
+  wifi = "wifi count=2 was=wifi"
+  expect origins(wifi, "{wifi}, foh count=2 was=wifi")
+    .starts_with("devices wifi-1 and foh-1 can't both be")
+}
+
 test "a was= that's left in isn't done again" {
   (devices, names) = each(
     ("cider was=spare, spare", "cider spare"),
