@@ -130,3 +130,58 @@ test "a was= that's left in takes no device that's still there, whatever its cou
     _ = replan(site, earlier) catch _ { expect is_any_gone }
   }
 }
+
+// Each device of a line, with the earlier device that README.md says its was= stands for.
+fn old_names_of(line: Line, earlier: Set<Text>) -> List<(Text, Text)> {
+  was = line.was else return []
+  pairs: List<(Text, Text)> = match line.count {
+    none => [(line.name, was)]
+    some(count) => List.filled_by(count, at => {
+      is_plain = at == 0 and not earlier.has("{was}-1")
+      ("{line.name}-{at + 1}", if is_plain { was } else { "{was}-{at + 1}" })
+    })
+  }
+
+  pairs.filter(pair => earlier.has(pair.1))
+}
+
+test "of two devices whose was= stand for the same one, neither is picked by a guess" (seed: u64) {
+  var rng = random.new(seed)
+  for _ in 0..50 {
+    var lines = draw_lines(edit rng)
+    earlier = recorded(text_of(lines))
+    known = Set.of(earlier.labels.map(label => label.occupant.description()))
+    if rng.chance(0.5) { _ = lines.pop() }
+    for edit line in lines {
+      if rng.chance(0.3) { line.was = rng.choice(names) }
+      if rng.chance(0.3) { line.count = draw_count(edit rng) }
+    }
+
+    site = site_file.parse(text_of(lines))
+    _ = replan(site, earlier) catch _ { continue }
+    var origins = Map<Text, Text>()
+    for former in locate(site, earlier) {
+      if former.plug is some(:device(id)) {
+        origins[site.devices[id].name] = former.label.occupant.description()
+      }
+    }
+
+    // A was= that's done only has a say if its device would otherwise be new.
+    var new_claims = List<(Text, Text)>(), done_claims = List<(Text, Text)>()
+    for line in lines {
+      is_done = rename_of(line) is some(rename) and earlier.renames_done.has(rename)
+      for (name, old_name) in old_names_of(line, known) {
+        if not is_done or name == old_name {
+          new_claims.push((name, old_name))
+        } else if origins.get(name) != name {
+          done_claims.push((name, old_name))
+        }
+      }
+    }
+
+    for (name, old_name) in new_claims { expect origins.get(name) == old_name }
+    for _, rivals in done_claims.group_by(pair => pair.1) {
+      expect rivals.size == 1 or rivals.all(pair => not origins.has(pair.0))
+    }
+  }
+}
