@@ -2,7 +2,7 @@
 import ./earlier { Earlier, Identity }
 import ./patching { Plug, Socket }
 import ./port_settings { Link }
-import ./renames { done_names }
+import ./renames { clash, done_names }
 import ./renames_file
 import ./replanning { Former }
 import ./site { DeviceId, Site, Unplannable }
@@ -47,7 +47,8 @@ fn could_be_freed(former: Former, again: Map<DeviceId, Former>) -> Bool {
   holder is none
 }
 
-// Refuses the site if a `was=` stays done, though taking it again would spare a live device.
+// Refuses the site if a `was=` stays done though taking it again would spare a live device, or if
+// two that are done would both take one that's been given up.
 pub fn check_doubts(site: Site, earlier: Earlier, formers: [Former]) {
   labeled = Map.of(formers, former => (former.label.identity(), former))
   again = Map.of_pairs(
@@ -56,6 +57,13 @@ pub fn check_doubts(site: Site, earlier: Earlier, formers: [Former]) {
   as_matched = Map.of_pairs(formers.filter_map(former => (try former.plug, former)))
   pinned = pinned_sockets(site)
   for id, other in again {
+    old_name = other.label.occupant.description()
+    if not as_matched.has(:device(id))
+        and other.plug is some(:device(rival))
+        and again.get(rival) == other {
+      fail clash(site, rival, id, old_name)
+    }
+
     if not is_undisturbed(site, earlier, pinned, id, other) { continue }
     is_in_doubt = match as_matched.get(:device(id)) {
       some(own) => not is_undisturbed(site, earlier, pinned, id, own)
@@ -63,7 +71,6 @@ pub fn check_doubts(site: Site, earlier: Earlier, formers: [Former]) {
     }
 
     if is_in_doubt {
-      old_name = other.label.occupant.description()
       doubt = "device {site.devices[id].name} may or may not be the earlier plan's {old_name}"
       advice = "delete its row in {renames_file.file_name} if it is, or its was= if it isn't"
       fail Unplannable { message: "{doubt}: {advice}", switches: [] }

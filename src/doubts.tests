@@ -68,3 +68,11 @@ test "a device that would be new is only in doubt if that leaves another to be u
   expect outcome(before, passed_along) == doubt
   expect outcome(before, "{passed_along}, c kind=reader") == "plug b into near Gi0/4"
 }
+
+test "two that are done can't both take a device that's been given up" {
+  before = "a kind=reader count=1 was=x, b kind=reader count=1 was=x, x kind=reader count=2"
+  grown = before.replace("count=1", "count=2")
+  expect outcome(before, grown) == "plug a-2 into near Gi0/5"
+  expect outcome(before, grown.replace("x kind=reader count=2", "x kind=reader count=1"))
+    == "devices a-2 and b-2 can't both be the earlier plan's x-2"
+}

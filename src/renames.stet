@@ -13,13 +13,13 @@ fn names_in(earlier: Earlier) -> Set<Text> {
   }))
 }
 
-// The other device that this one's `was=` stands for, in a plan that has these names.
+// The device that this one's `was=` stands for, in a plan that has these names. It may be itself.
 fn find_old_name(device: Device, names: Set<Text>) -> Text? {
   rename = try device.rename
   number = device.name[rename.name.size..]  // Such as "-2", or nothing without `count=`.
   numbered = "{rename.was}{number}"
   name = if number == "-1" and not names.has(numbered) { rename.was } else { numbered }
-  if names.has(name) and name != own_name(device) { name } else { none }
+  if names.has(name) { name } else { none }
 }
 
 // Such as "reader" for reader-11, whether or not its number came from `count=`.
@@ -33,25 +33,27 @@ fn set_name(device: Device) -> Text? {
 // has another device of the old name. Its labels can't show that they're done, so its plan has to
 // list them.
 pub fn repeatable_renames(site: Site) -> Set<Rename> {
-  // With these listed, no `was=` is new to the site's own plan.
-  claim every device in site.devices { pending_name(device, own_names(site), result) is none }
+  // With these listed, no `was=` renames anything in the site's own plan.
+  claim every device in site.devices {
+    if pending_name(device, own_names(site), result) is some(name) { name == own_name(device) }
+  }
 
   names = own_names(site)
   sets = Set.of(site.devices.filter_map(device => set_name(device)))
   Set.of(site.devices.filter_map(device => {
     rename = try device.rename
+    names_other = find_old_name(device, names) is some(name) and name != own_name(device)
     names_other_set = rename.was != rename.name and sets.has(rename.was)
-    if names_other_set or find_old_name(device, names) is not none { rename } else { none }
+    if names_other or names_other_set { rename } else { none }
   }))
 }
 
-// The earlier device that this one's `was=` stands for, unless that's been done already.
+// The earlier device that this one's `was=` stands for, unless that's been done already. One
+// that stands for the device's own name is never done, since it goes on saying which device it is.
 fn pending_name(device: Device, names: Set<Text>, done: Set<Rename>) -> Text? {
-  if device.rename is some(rename) and done.has(rename) {
-    none
-  } else {
-    find_old_name(device, names)
-  }
+  name = try find_old_name(device, names)
+  is_done = device.rename is some(rename) and done.has(rename) and name != own_name(device)
+  if is_done { none } else { name }
 }
 
 // The earlier device that each `was=` that's done would stand for, if it were taken again.
@@ -174,6 +176,12 @@ pub fn devices_by_earlier_name(site: Site, earlier: Earlier) -> Map<Text, Device
 }
 
 // Only the technician knows which of two devices is the one that's plugged in.
+pub fn clash(site: Site, first: DeviceId, second: DeviceId, old_name: Str) -> Unplannable {
+  both = "devices {site.devices[first].name} and {site.devices[second].name}"
+  message = "{both} can't both be the earlier plan's {old_name}: change one's was="
+  Unplannable { message, switches: [] }
+}
+
 pub fn check_renames(site: Site, earlier: Earlier) {
   // Each new `was=` is obeyed, or the site is refused.
   claim succeeds == every id: DeviceId, device in site.devices {
@@ -185,10 +193,6 @@ pub fn check_renames(site: Site, earlier: Earlier) {
   (names, devices) = (names_in(earlier), devices_by_earlier_name(site, earlier))
   for id: DeviceId, device in site.devices {
     name = pending_name(device, names, earlier.renames_done) else continue
-    if devices[name] != id {
-      both = "devices {site.devices[devices[name]].name} and {device.name}"
-      message = "{both} can't both be the earlier plan's {name}: change one's was="
-      fail Unplannable { message, switches: [] }
-    }
+    if devices[name] != id { fail clash(site, devices[name], id, name) }
   }
 }

@@ -60,7 +60,7 @@ test "a device goes by its own name if the earlier plan lacks the old one" {
 
 test "a was= outranks an own name, in either order" {
   expect origins("spare", "cider was=spare, spare") == "spare new"
-  expect origins("spare", "spare{each("", " was=spare")}, cider was=spare") == "new spare"
+  expect origins("spare", "spare, cider was=spare") == "new spare"
   expect origins("cider, spare", "cider was=spare") == "spare"
 }
 
@@ -74,6 +74,7 @@ test "two devices can't have been the same one, unless the earlier plan lacks it
   expect origins("reader count=2", "till count=2 was=reader, Box was=READER-2")
     == "devices till-2 and Box can't both be the earlier plan's reader-2: change one's was="
   expect origins("x", "a was=x, b count=2 was=x").starts_with("devices a and b-1 can't both be")
+  expect origins("x", "x was=x, b was=x").starts_with("devices x and b can't both be")
   expect origins("a", "a was=x, b was=x") == "a new"
 }
 
