@@ -913,3 +913,31 @@ test "two devices with the same was= are refused even if one keeps the name" wit
     }
   })
 }
+
+const stall = """
+  festival "Stall"
+  network pay vlan=20 gateway=router
+  model mini budget=30
+    ports Gi0/1-3 poe=15.4
+  kind router network=pay
+  kind reader network=pay poe=7 card-reader
+  tent stall
+    switch s model=mini
+    device router kind=router
+    device cider kind=reader was=spare
+    device spare kind=reader
+  """
+
+test "a list of done renames that's cut short isn't believed" with scenarios {
+  with_site(stall, () => {
+    expect run_command("site --out sat").exit_code == 0
+    write_file("sat/renames-done.csv", "device,was\ncider,spa")
+    expect run_command("site --from sat") == CommandResult {
+      exit_code: 2,
+      stderr: "festnet: \"sat/renames-done.csv\": it's been cut short, since its last line has no ending\n",
+    }
+
+    write_file("sat/renames-done.csv", "device,was\ncider,spare\n")
+    expect run_command("site --from sat").stdout.contains("\nNo changes.\n")
+  })
+}
