@@ -140,3 +140,27 @@ test "a list of them that's damaged or lost is named" {
   io.remove("fri/renames-done.csv")
   expect refusal() == "\"fri/renames-done.csv\": no such file or folder"
 }
+
+test "a file that's cut short anywhere is named, unless only whole renames are lost, or nothing" {
+  save(
+    fair
+      .replace("device till", "device till was=speaker")
+      .replace("device tickets", "device tickets was=desk")
+  )
+  whole = load("fri")
+  file = each("labels.csv", "switches/gate.cfg", "renames-done.csv", ".festnet-files")
+  bytes = copy Fs.files["fri/{file}"]
+  for size in 0..bytes.size {
+    Fs.files["fri/{file}"] = copy bytes[..size]
+    found = load("fri") catch e {
+      expect e.message.contains(file)
+      continue
+    }
+
+    if file == "renames-done.csv" {
+      expect bytes[size - 1] == '\n' and whole.renames_done.has_all(found.renames_done)
+    } else {
+      expect found == whole
+    }
+  }
+}
