@@ -124,6 +124,8 @@ leave the access point and the ten readers where they are, and only change their
   taken again, but going by its own name wouldn't, festnet exits with 1. Delete the row if you meant
   it again, or else the `was=`. Two alike devices that are swapped back show no change, so their
   labels stay as they were.
+- If that file's last line has no ending, it's been cut short, and festnet exits with 2. A whole row
+  that's missing can't be noticed, and its `was=` then acts again.
 - Two devices can't have been the same one, so that exits with 1, even if one of them keeps the name.
 - If you rename a gateway, change `gateway=` too. Switches and cables can't be renamed this way.
 

@@ -178,8 +178,12 @@ fn check_plugs(folder: io.Folder, found: [Label], links: Links) {
 fn read_renames_done(folder: io.Folder) -> Set<Rename> {
   file = renames_file.file_name
   if not listed_files(folder).has(file) and not folder.exists(file) { return Set() }
-  renames_file.parse(folder.read_text(file))
-    else fail unusable(folder, file, "it isn't a list of renames")
+  text = folder.read_text(file)
+  if not text.ends_with("\n") {
+    fail unusable(folder, file, "it's been cut short, since its last line has no ending")
+  }
+
+  renames_file.parse(text) else fail unusable(folder, file, "it isn't a list of renames")
 }
 
 pub fn load(path: Path) -> Earlier {
