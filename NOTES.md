@@ -1,17 +1,12 @@
 # Notes
 
 ## Open questions about the spec
-- **Does a `was=` that I leave in act again, once another device has the old name?** No, because that
-  would move a live device though my site file hasn't changed (rule 8). It happens after a swap, or if
-  I add a new `spare` beside `cider was=spare`. Labels can't tell that from a new rename, so such a
-  plan lists those lines in `renames-done.csv`, even without `--from`. No other plan has the file. To
-  use the same `was=` a second time, take its row out.
-- **What if two devices have a `was=` for the same earlier device?** With `--from`, the site is refused
-  with exit code 1, and the message names both. A guess could set a live port up for the wrong one.
-- **What if one device's `was=` is another's own name?** The `was=` wins, and the other is a new device.
-  If the earlier plan also has a device of the new name, that one is unplugged, unless it's renamed too.
-- **Does `gateway=` follow a rename?** No. It needs the new name, since `was=` has no effect without
-  `--from`. Until it has, the site is refused.
+- **Should a card reader be warned of if only its power or its tagging changes, or its gateway's?** It
+  isn't, since by the owner's definition its path lasts, and then nothing is printed. But rule 13 could
+  be read to cover it: the reader can drop if its `poe=` changes, or if its network goes between
+  `network=` and `tagged=`, until the device is set up to match.
+- **Should one be warned of if `gateway=` changes to a device that's already on the network?** Only if
+  it has no lasting path to the new gateway. The earlier plan doesn't record which device the old was.
 
 ## Rules that must always hold
 They all hold with `--from` too.
@@ -59,6 +54,14 @@ They all hold with `--from` too.
   the switch was in if that's gone too. A booth isn't told of a removed device that another tent fed.
 - A network with a new VLAN number is a different network, so its devices are apart until every
   switch on their path is updated.
+- A `was=` that I leave in doesn't act again once another device has the old name. Labels can't tell
+  that from a new rename, so such a plan lists those lines in `renames-done.csv`, even without
+  `--from`. No other plan has the file. To use the same `was=` a second time, take its row out.
+- With `--from`, two devices that have a `was=` for the same earlier device are refused with exit code
+  1, and the message names both.
+- If one device's `was=` is another's own name, the `was=` wins, and the other is a new device. If the
+  earlier plan also has a device of the new name, that one is unplugged, unless it's renamed too.
+- `gateway=` doesn't follow a rename. Until it has the new name, the site is refused.
 
 ### Planning
 - Names have up to 32 ASCII letters, digits and hyphens, and don't start with a hyphen. Case doesn't
@@ -110,7 +113,11 @@ They all hold with `--from` too.
   that moves gets only a `move` line, under its new name.
 - A `was=` that's listed in `renames-done.csv` only still applies to a device that would otherwise be
   new, as when its `count=` has gone up, and only to an earlier one that would otherwise be unplugged.
-- A `was=` that's done is also in doubt if its device would be new, though it could keep the old one's
-  port, and taking other done ones again too would save a device from being unplugged. That happens
-  when names are passed along a second time.
-- A network that changes between tagged and untagged counts as a change of networks, for that doubt.
+  If two would take the same one, the site is refused.
+- A `was=` that stands for its device's own name is never done, so no other `was=` can take that one.
+- A `was=` that's done is in doubt as README.md says, where going between tagged and untagged counts as
+  a change of networks. So is one whose device would be new, if it could keep the old one's port and
+  taking other done ones again too would save a device from being unplugged. That happens when names
+  are passed along a second time.
+- Only the earlier plan's own list says what's done. If an older festnet wrote that plan, it may lack
+  the row for a name with a number, so plan the unchanged site from it once before raising a `count=`.

@@ -211,20 +211,21 @@ little power left. Other refusals are only tested.
   both give it, untagged if both have it so. That's on festnet's own model of a port.
 - Power changes on just the ports where the plans differ, and all that's taken back comes before any
   that's given. At no point is more set aside than the greater of the two plans' totals.
-- The readers that may go offline are exactly those that keep their ports and lack a lasting path.
-  Working out which networks last on each port, from the two plans and the loads, is only tested.
+- The card readers that you're warned of are exactly those that keep their ports and lack a lasting
+  path. Working out which networks last on each port, from the two plans and the loads, is only tested.
 
-None of that says that any other device stays online while a change is under way. Even if its port
-stays up, its network may leave an old cable before the new path is set up and plugged in.
+None of that says that a device stays online while a change is under way. Even if its port stays up,
+its network may leave an old cable before the new path is set up and plugged in.
 
-**Proved of renaming.** A `was=` is new unless the earlier plan's `renames-done.csv` lists it. Telling
-whether it's new, and which name it stands for with its case and `count=`, is only tested.
+**Proved of renaming.** A `was=` is new unless the earlier plan's `renames-done.csv` lists it, and one
+that stands for its device's own name is always new. Telling whether it's new, and which name it
+stands for with its case and `count=`, is only tested.
 - No device is taken for two earlier ones, or for one that has neither its name nor its old name.
 - A device with a new `was=` is the earlier one that it names, if there is one. If two name the same
   one, the site is refused.
 - Any other device is the earlier one of its own name, if there is one and no new `was=` names that.
-- If a `was=` names another device in the same plan, the plan lists it as done. That doesn't cover a
-  name that it only comes to stand for later, when you add or raise its `count=`.
+- If a `was=` names another device in the same plan, the plan lists it as done. That it's also listed
+  for a name that it would only stand for with another `count=` is only tested.
 
 The proofs begin after the site file is read, and end before any text is written. They take each
 device's switch as given, and don't say that it was the best choice. They show that a path is open,
@@ -257,8 +258,10 @@ its management network's. Otherwise the site is refused.
   or after some 30 of them in a very large change.
 - That renaming alone never interrupts a device, from the site file to the updates, and that a `was=`
   that's left in does nothing more. test/renames.py renames, swaps and reuses names day after day,
-  and audits each plan. On a day of renames alone, an update may only set descriptions. It doesn't
-  try `count=`, or the very same `was=` a second time, and both can disturb a live device (REVIEWS.md).
+  and audits each plan. On a day of renames alone, an update may only set descriptions.
+  src/rename_harms.tests draws small sites with `count=` and with the very same `was=` a second time.
+  Renaming alone has to disturb nothing or be refused, and a `was=` that's left in can't take a device
+  that's still there. The refusals of a `was=` that's done are only tested.
 - That "without moving" is only said when nothing fits round what stays, or the search says that it
   gave up. That's compared with every arrangement of small changed sites.
 - That a crash, a failing disk or a second run leaves one whole plan in the folder, and that your own
