@@ -1,13 +1,5 @@
 # Notes
 
-## Open questions about the spec
-- **Should a card reader be warned of if only its power or its tagging changes, or its gateway's?** It
-  isn't, since by the owner's definition its path lasts, and then nothing is printed. But rule 13 could
-  be read to cover it: the reader can drop if its `poe=` changes, or if its network goes between
-  `network=` and `tagged=`, until the device is set up to match.
-- **Should one be warned of if `gateway=` changes to a device that's already on the network?** Only if
-  it has no lasting path to the new gateway. The earlier plan doesn't record which device the old was.
-
 ## Rules that must always hold
 They all hold with `--from` too.
 1. Both ends of a cable carry the same list of networks.
@@ -25,10 +17,10 @@ They all hold with `--from` too.
 10. The earlier plan's folder is my record of what's on the switches, and `--from` never changes it.
 11. Renaming with `was=`, and changing nothing else, never interrupts a device. Where that's in
     doubt, the site is refused.
-12. A site file without `was=` gives the same answers as it did before there was one, apart from
-    rule 13's warning.
-13. If a change can take a card reader that keeps its port offline, I'm warned.
-14. A `was=` that I leave in never takes another device that's still in my site file.
+12. A `was=` that I leave in never takes another device that's still in my site file.
+13. If a card reader that keeps its port has no lasting path to a gateway through a change, I'm
+    warned. The warning is only about paths, so a change of power or tagging alone gets none, nor
+    does a new `gateway=` to which a path lasts.
 
 ## Other rules
 
@@ -48,8 +40,8 @@ They all hold with `--from` too.
 - The report doesn't list a switch that a cut only leaves unmanaged.
 - A port that its model now spells another way, as `GigabitEthernet0/1` for `Gi0/1`, is the same port.
   What's in it stays, and the switch gets `load`.
-- Comments and blank lines that I add to the earlier settings are let through. The first line has to
-  stay, because it names the model.
+- Blank lines that I add to the earlier settings are let through, and so are comments whose `!` is in
+  the first column. The first line has to stay, because it names the model.
 - The unplugging of something that's gone is on the sheet of its switch's tent, or of the tent that
   the switch was in if that's gone too. A booth isn't told of a removed device that another tent fed.
 - A network with a new VLAN number is a different network, so its devices are apart until every
@@ -76,7 +68,7 @@ They all hold with `--from` too.
   isolate, and other devices make way for it. Among readers, those that need more power come first,
   and then those earlier in the site file. A cut counts once, however many of the reader's networks
   it takes. In a very tight fit a safer switch may be missed, and the risks are still reported.
-- If a tent's fit is so tight that the search gives up (seen with under 1% of its power to spare),
+- If a tent's fit is so tight that the search gives up (seen with 4.1% of its power spare),
   the message says so, and doesn't call it impossible.
 - A site is refused if a device, or a switch on a management network, can't reach its gateway while
   every cable is whole. Other switches needn't be joined to each other.
