@@ -8,6 +8,15 @@ fn with_site(text: Str, scene: fn()) {
   scenarios.run(main, autostart: false, files: [("site", text)], scene)
 }
 
+// The plan of `before` is in the folder fri, and the site file has since been changed to `after`.
+fn after_change(before: Str, after: Str, scene: fn()) {
+  with_site(before, () => {
+    expect run_command("site --out fri").exit_code == 0
+    write_file("site", after)
+    scene()
+  })
+}
+
 test "the report lists switches, cables and uncovered cuts" with scenarios {
   expected = """
     Tom & Ann's Fair: 4 switches, 4 cables, 6 devices
@@ -199,17 +208,8 @@ test "two runs at once don't mix their plans" with scenarios {
   })
 }
 
-// Friday's plan is in fri, and the site file has since been changed.
-fn after_friday(text: Str, scene: fn()) {
-  with_site(friday, () => {
-    expect run_command("site --out fri").exit_code == 0
-    write_file("site", text)
-    scene()
-  })
-}
-
 test "with --from, a new device doesn't move the others" with scenarios {
-  after_friday(saturday(), () => {
+  after_change(friday, saturday(), () => {
     expect run_command("site --out fresh").exit_code == 0
     expect read_file("fresh/labels.csv")?.contains("Gi0/2,entry") == true
     expect run_command("site --from fri --out sat").exit_code == 0
@@ -218,7 +218,7 @@ test "with --from, a new device doesn't move the others" with scenarios {
 }
 
 test "the earlier plan's folder is never written" with scenarios {
-  after_friday(saturday(), () => {
+  after_change(friday, saturday(), () => {
     labels = read_file("fri/labels.csv")
     out = each("fri", "./fri", "fri/", "fri/sat", "fri/tents", "fri/tents/../sat")
     expect run_command("site --from {each("fri", "./fri/")} --out {out}") == CommandResult {
@@ -232,7 +232,7 @@ test "the earlier plan's folder is never written" with scenarios {
 }
 
 test "an earlier plan that's missing or damaged is named, and nothing is written" with scenarios {
-  after_friday(saturday(), () => {
+  after_change(friday, saturday(), () => {
     expect run_command("site --from thu --out sat")
       == CommandResult { exit_code: 2, stderr: "festnet: \"thu\": no such file or folder\n" }
     write_file("fri/switches/gate.cfg", "ip routing\n")
@@ -247,7 +247,7 @@ test "an earlier plan that's missing or damaged is named, and nothing is written
 
 test "a site that doesn't fit round what stays exits with 1, and nothing is written"
     with scenarios {
-  after_friday(friday.replace("office poe=7", "office poe=15.4"), () => {
+  after_change(friday, friday.replace("office poe=7", "office poe=15.4"), () => {
     refused = run_command("site --from fri --out sat")
     expect refused.exit_code == 1 and refused.stdout == ""
     expect refused.stderr.contains("without moving") and refused.stderr.contains("phone-2")
@@ -323,7 +323,7 @@ test "the report lists the changes after its tables, day after day" with scenari
       F4 (core to gate): entry
 
     """
-  after_friday(saturday(), () => {
+  after_change(friday, saturday(), () => {
     expect run_command("site --from fri --out sat") == CommandResult { stdout: on_saturday }
     expect read_file("sat/report.txt") == on_saturday
     changes = "Changes:\n  plug hq-phone into core Gi0/3\n  plug gate-phone into gate Gi0/2\n  update core\n  update gate"
@@ -363,13 +363,13 @@ test "a new card reader that has to go on a less safe switch is reported" with s
       F4 (core to gate): entry
 
     """
-  after_friday(friday.replace("reader count=2", "reader count=3"), () => {
+  after_change(friday, friday.replace("reader count=2", "reader count=3"), () => {
     expect run_command("site --from fri") == CommandResult { stdout: expected }
   })
 }
 
 test "only the switches to update get a file for it, which goes with its plan" with scenarios {
-  after_friday(saturday(), () => {
+  after_change(friday, saturday(), () => {
     expect run_command("site --from fri --out sat").exit_code == 0
     for switch in ["core", "bar-1", "bar-2", "gate"] {
       expect read_file("sat/switches/{switch}.cfg") is not none
@@ -388,7 +388,7 @@ test "only the switches to update get a file for it, which goes with its plan" w
 }
 
 test "the technician's own file among the updates isn't lost" with scenarios {
-  after_friday(saturday(), () => {
+  after_change(friday, saturday(), () => {
     from = each("", "--from fri")
     expect run_command("site {from} --out sat").exit_code == 0
     write_file("sat/updates/mine.cfg", "mine")
@@ -398,7 +398,7 @@ test "the technician's own file among the updates isn't lost" with scenarios {
 }
 
 test "nor is an earlier plan that's kept inside the output folder" with scenarios {
-  after_friday(friday, () => {
+  after_change(friday, friday, () => {
     expect run_command("site --out fri/old").exit_code == 0
     expect run_command("site --from fri/old --out fri").exit_code == 3
     expect read_file("fri/old/labels.csv") is not none
@@ -455,7 +455,8 @@ const market = """
   cable F1 from=core to=bar fiber
   """
 
-fn after_market(text: Str, scene: fn()) {
+test "the report lists card readers apart from the other equipment that a cut takes"
+    with scenarios {
   expected = """
     Market: 2 switches, 1 cable, 6 devices
 
@@ -475,8 +476,6 @@ fn after_market(text: Str, scene: fn()) {
     """
   with_site(market, () => {
     expect run_command("site --out fri") == CommandResult { stdout: expected }
-    write_file("site", text)
-    scene()
   })
 }
 
@@ -512,7 +511,7 @@ test "renamed devices are relabeled once, and was= does nothing without --from" 
 
     """
   changes = expected.split_text("\n\n").list()[3]
-  after_market(renamed_market(), () => {
+  after_change(market, renamed_market(), () => {
     expect run_command("site --from fri --out sat") == CommandResult { stdout: expected }
     expect run_command("site --from sat")
       == CommandResult { stdout: expected.replace(changes, "No changes.") }
@@ -543,7 +542,7 @@ test "a renamed device's update only changes its description" with scenarios {
     end
 
     """
-  after_market(renamed_market(), () => {
+  after_change(market, renamed_market(), () => {
     expect run_command("site --from fri --out sat").exit_code == 0
     expect read_file("sat/updates/bar.cfg") == expected
     expect read_file("sat/labels.csv")?.contains("bar,bar,Gi0/3,cider,pay 20") == true
@@ -574,9 +573,13 @@ test "a device that becomes a counted set is the first of it" with scenarios {
       F1 (core to bar): reader-1, reader-2, spare
 
     """
-  after_market(market.replace("desk kind=phone", "desk kind=phone count=2 was=desk"), () => {
-    expect run_command("site --from fri") == CommandResult { stdout: expected }
-  })
+  after_change(
+    market,
+    market.replace("desk kind=phone", "desk kind=phone count=2 was=desk"),
+    () => {
+      expect run_command("site --from fri") == CommandResult { stdout: expected }
+    },
+  )
 }
 
 test "a renamed device that has to move is only listed as moving" with scenarios {
@@ -609,7 +612,7 @@ test "a renamed device that has to move is only listed as moving" with scenarios
     .replace("device reader kind=reader count=2", "device pizza kind=phone was=spare")
     .replace("device spare", "device reader-1")
     .replace("device phone kind=phone", "")
-  after_market(text, () => {
+  after_change(market, text, () => {
     expect run_command("site --from fri") == CommandResult { stdout: expected }
   })
 }
@@ -639,22 +642,26 @@ test "an old name that the earlier plan lacks is ignored" with scenarios {
   text = market
     .replace("desk kind=phone", "desk kind=phone was=hotline")
     .replace("cable F1", "device crepes kind=reader was=waffles\ncable F1")
-  after_market(text, () => {
+  after_change(market, text, () => {
     expect run_command("site --from fri") == CommandResult { stdout: expected }
   })
 }
 
 test "but one that isn't a name is a mistake" with scenarios {
-  after_market(market.replace("spare kind=reader", "cider kind=reader was=old_till"), () => {
-    expect run_command("site {each("--from fri", "")}") == CommandResult {
-      exit_code: 1,
-      stderr: "festnet: line 17: \"old_till\" isn't a name: use up to 32 letters, digits and inner hyphens\n",
-    }
-  })
+  after_change(
+    market,
+    market.replace("spare kind=reader", "cider kind=reader was=old_till"),
+    () => {
+      expect run_command("site {each("--from fri", "")}") == CommandResult {
+        exit_code: 1,
+        stderr: "festnet: line 17: \"old_till\" isn't a name: use up to 32 letters, digits and inner hyphens\n",
+      }
+    },
+  )
 }
 
 test "two devices that were the same one are refused, but only with --from" with scenarios {
-  after_market(renamed_market().replace("was=SPARE", "was=reader-2"), () => {
+  after_change(market, renamed_market().replace("was=SPARE", "was=reader-2"), () => {
     expect run_command("site --from fri --out sat") == CommandResult {
       exit_code: 1,
       stderr: "festnet: devices cider and till-2 can't both be the earlier plan's reader-2: change one's was=\n",
@@ -669,7 +676,7 @@ test "names that were swapped aren't swapped back the next day" with scenarios {
   swapped = market
     .replace("device spare kind=reader", "device phone was=spare kind=reader")
     .replace("device phone kind=phone", "device spare was=phone kind=phone")
-  after_market(swapped, () => {
+  after_change(market, swapped, () => {
     expect run_command("site --from fri --out sat").stdout.contains(
       "Changes:\n  relabel spare as phone at bar Gi0/3\n  relabel phone as spare at bar Gi0/4\n  update bar\n\n"
     )
@@ -715,7 +722,7 @@ const harvest = """
   cable F4 from=stage to=gate fiber
   """
 
-fn after_harvest(text: Str, scene: fn()) {
+test "the report of a ring with a spur only warns of the spur" with scenarios {
   expected = """
     Harvest: 4 switches, 4 cables, 7 devices
 
@@ -737,8 +744,6 @@ fn after_harvest(text: Str, scene: fn()) {
     """
   with_site(harvest, () => {
     expect run_command("site --out fri") == CommandResult { stdout: expected }
-    write_file("site", text)
-    scene()
   })
 }
 
@@ -776,7 +781,7 @@ test "a card reader whose network moves to new cables is warned of" with scenari
 
     """
   added = "cable F5 from=core to=gate fiber\ncable F6 from=core to=gate fiber"
-  after_harvest("{harvest}\n{added}", () => {
+  after_change(harvest, "{harvest}\n{added}", () => {
     expect run_command("site --from fri --out sat") == CommandResult { stdout: expected }
     expect read_file("sat/report.txt") == expected
   })
@@ -815,7 +820,7 @@ test "so are those behind a ring whose two sides both move" with scenarios {
   text = harvest
     .replace("cable F1", "cable F1 from-port=Gi0/7")
     .replace("cable F3", "cable F3 from-port=Gi0/8")
-  after_harvest(text, () => {
+  after_change(harvest, text, () => {
     expect run_command("site --from fri") == CommandResult { stdout: expected }
   })
 }
@@ -845,7 +850,7 @@ test "but not if one side stays" with scenarios {
       F4 (stage to gate): reader-3
 
     """
-  after_harvest(harvest.replace("cable F3", "cable F3 from-port=Gi0/8"), () => {
+  after_change(harvest, harvest.replace("cable F3", "cable F3 from-port=Gi0/8"), () => {
     expect run_command("site --from fri") == CommandResult { stdout: expected }
   })
 }
@@ -857,7 +862,7 @@ fn swapped_back() -> Text {
 }
 
 test "swapping two names back is refused until I say what I meant" with scenarios {
-  after_harvest(swapped_back(), () => {
+  after_change(harvest, swapped_back(), () => {
     expect run_command("site --from fri --out sat") == CommandResult {
       exit_code: 1,
       stderr: "festnet: device right may or may not be the earlier plan's left: delete its row in renames-done.csv if it is, or its was= if it isn't\n",
@@ -897,7 +902,7 @@ test "raising a count doesn't take another tent's reader" with scenarios {
       F4 (stage to gate): reader-3
 
     """
-  after_harvest(harvest.replace("count=2", "count=3"), () => {
+  after_change(harvest, harvest.replace("count=2", "count=3"), () => {
     expect run_command("site --from fri") == CommandResult { stdout: expected }
   })
 }
@@ -906,7 +911,7 @@ test "two devices with the same was= are refused even if one keeps the name" wit
   text = harvest
     .replace("hotline kind=phone", "Hotline kind=phone was=hotline")
     .replace("tent stage", "device desk kind=phone was=hotline\ntent stage")
-  after_harvest(text, () => {
+  after_change(harvest, text, () => {
     expect run_command("site --from fri") == CommandResult {
       exit_code: 1,
       stderr: "festnet: devices desk and Hotline can't both be the earlier plan's hotline: change one's was=\n",
