@@ -1,98 +1,17 @@
 // These tests run the real main on a simulated machine.
-import server/scenarios {
-  CommandResult, check_all_or_nothing, check_concurrent, read_file, run_command, write_file,
-}
-import ./samples { fair, friday, saturday, sunday }
+import server/scenarios { CommandResult, read_file, run_command, write_file }
+import ./samples { fair, friday, harvest, market, saturday, sunday }
 
-fn with_site(text: Str, scene: fn()) {
+pub fn with_site(text: Str, scene: fn()) {
   scenarios.run(main, autostart: false, files: [("site", text)], scene)
 }
 
 // The plan of `before` is in the folder fri, and the site file has since been changed to `after`.
-fn after_change(before: Str, after: Str, scene: fn()) {
+pub fn after_change(before: Str, after: Str, scene: fn()) {
   with_site(before, () => {
     expect run_command("site --out fri").exit_code == 0
     write_file("site", after)
     scene()
-  })
-}
-
-test "the report lists switches, cables and uncovered cuts" with scenarios {
-  expected = """
-    Tom & Ann's Fair: 4 switches, 4 cables, 6 devices
-
-    Switch  Tent    Ports used  Power used
-    core    office  3 of 6      0 W of 60 W
-    stage   stage   3 of 6      0 W of 60 W
-    bar     bar     5 of 6      14 W of 60 W
-    gate    gate    3 of 6      7 W of 60 W
-
-    Cable  From         To           Networks
-    F1     core Te0/2   stage Te0/2  admin 99, pay 20 (backup), sound 30 (backup)
-    F2     stage Te0/1  bar Te0/2    admin 99 (backup), pay 20 (backup), sound 30
-    F3     bar Te0/1    core Te0/1   admin 99, pay 20, sound 30 (backup)
-    C4     bar Gi0/4    gate Gi0/4   admin 99, pay 20, sound 30
-
-    Cutting one of these cables takes other equipment offline:
-      C4 (bar to gate): speaker
-
-    WARNING: cutting one of these cables takes card readers offline, with no backup path:
-      C4 (bar to gate): tickets
-      the lead of tickets (tent booth to switch gate): tickets
-
-    """
-  with_site(fair, () => {
-    expect run_command("site") == CommandResult { stdout: expected }
-  })
-}
-
-test "a second cable to the gate covers its card reader" with scenarios {
-  with_site("{fair.replace("tent booth", "")}\ncable C5 from=core to=gate", () => {
-    expect run_command("site").stdout.ends_with(
-      "(backup)\n\nEvery card reader stays online if any one cable between tents or switches is cut.\n"
-    )
-  })
-}
-
-// Two cables join the switches, so only a device's own lead can fail it.
-const doubled = """
-  festival Doubled
-  network pay vlan=20 gateway=router
-  model m
-    ports Gi0/1-8
-  kind router network=pay
-  kind reader network=pay card-reader
-  cable C1 from=core to=bar
-  cable C2 from=core to=bar
-  tent office
-    switch core model=m
-  tent bar
-    switch bar model=m
-    device till kind=reader
-  """
-
-test "a card reader's lead from another tent is a cable that can be cut" with scenarios {
-  booth = "tent booth\ndevice tickets kind=reader switch=bar"
-  with_site("{doubled}\ndevice router kind=router\n{booth}", () => {
-    expect run_command("site").stdout
-      .ends_with("no backup path:\n  the lead of tickets (tent booth to switch bar): tickets\n")
-  })
-}
-
-test "so is a gateway's, and that takes the card readers in every tent" with scenarios {
-  with_site("{doubled}\ntent dish\ndevice router kind=router switch=core", () => {
-    expect run_command("site --out plan").stdout
-      .ends_with("no backup path:\n  the lead of router (tent dish to switch core): till\n")
-    expect read_file("plan/tents/bar.txt")
-        ?.ends_with("  the lead of router: CARD READERS go offline: till\n")
-      == true
-  })
-}
-
-test "a site with no marked card reader isn't called safe" with scenarios {
-  with_site(fair.replace("card-reader", ""), () => {
-    expect run_command("site").stdout
-      .ends_with("tickets\n\nNo device is marked as a card-reader.\n")
   })
 }
 
@@ -114,120 +33,12 @@ test "each failure has its message and exit code" with scenarios {
   })
 }
 
-const with_extra = "{fair}\ntent extra\nswitch extra model=small\ncable C5 from=core to=extra"
-
-test "a new plan replaces the whole of the old one" with scenarios {
-  with_site(with_extra, () => {
-    first = run_command("site --out plan")
-    expect first.exit_code == 0 and read_file("plan/report.txt") == first.stdout
-    expect read_file("plan/labels.csv")?.contains("C5 to extra") == true
-    expect read_file("plan/tents/extra.txt")?.contains("Switch extra") == true
-    expect read_file("plan/switches/extra.cfg")?.contains("hostname extra") == true
-    write_file("site", fair)
-    expect run_command("site --out plan").exit_code == 0
-    expect read_file("plan/switches/extra.cfg") is none
-      and read_file("plan/tents/extra.txt") is none
-    expect read_file("plan/switches/core.cfg")?.contains("C5") == false
-  })
-}
-
-test "a site that can't be planned leaves the old plan alone" with scenarios {
-  with_site(fair, () => {
-    first = run_command("site --out plan")
-    write_file("site", fair.replace("budget=60", "budget=10"))
-    expect run_command("site --out plan").exit_code == 1
-    expect read_file("plan/report.txt") == first.stdout
-  })
-}
-
-test "a folder with the technician's own file in it isn't replaced" with scenarios {
-  with_site(fair, () => {
-    own = each("notes.txt", "switches/old.cfg")
-    if each(true, false) { expect run_command("site --out plan").exit_code == 0 }
-    write_file("plan/{own}", "mine")
-    expect run_command("site --out plan") == CommandResult {
-      exit_code: 3,
-      stderr: "festnet: the output folder would be replaced, but festnet didn't write its \"{own}\"\n",
-    }
-
-    expect read_file("plan/{own}") == "mine"
-  })
-}
-
-test "a file that has the name of one of the plan's folders isn't taken for it" with scenarios {
-  with_site(fair, () => {
-    own = each("switches", "tents")
-    write_file("plan/{own}", fair)
-    expect run_command("{each("site", "plan/{own}"[..])} --out plan") == CommandResult {
-      exit_code: 3,
-      stderr: "festnet: the output folder would be replaced, but festnet didn't write its \"{own}\"\n",
-    }
-
-    expect read_file("plan/{own}") == fair
-  })
-}
-
-test "the site file isn't overwritten" with scenarios {
-  with_site(fair, () => {
-    expect run_command("site --out {each("site", ".")}").exit_code == 3
-    expect read_file("site") == fair
-  })
-}
-
-test "nor is one that was saved over a file of the last plan" with scenarios {
-  with_site(fair, () => {
-    own = each("report.txt", "tents/bar.txt", "switches/core.cfg")
-    expect run_command("site --out plan").exit_code == 0
-    write_file("plan/{own}", fair)
-    expect run_command("{each("", "./")}plan/{own} --out plan") == CommandResult {
-      exit_code: 3,
-      stderr: "festnet: the output folder would be replaced, but the site file is in it\n",
-    }
-
-    expect read_file("plan/{own}") == fair
-  })
-}
-
-// Two small plans that differ in every file that they share.
-const tiny = "festival One\nmodel m\ntent a\nswitch a model=m"
-const other_tiny = "festival Two\nmodel n\ntent a\nswitch a model=n"
-
-test "whatever fails, the folder holds the old plan or the new one" with scenarios {
-  with_site(tiny, () => {
-    expect run_command("site --out plan").exit_code == 0
-    write_file("site", other_tiny)
-    check_all_or_nothing("site --out plan")
-  })
-}
-
-test "two runs at once don't mix their plans" with scenarios {
-  with_site(tiny, () => {
-    write_file("other", other_tiny)
-    if each(true, false) { expect run_command("site --out plan").exit_code == 0 }
-    check_concurrent("site --out plan", "other --out plan", busy: ["busy"])
-  })
-}
-
 test "with --from, a new device doesn't move the others" with scenarios {
   after_change(friday, saturday(), () => {
     expect run_command("site --out fresh").exit_code == 0
     expect read_file("fresh/labels.csv")?.contains("Gi0/2,entry") == true
     expect run_command("site --from fri --out sat").exit_code == 0
     expect read_file("sat/labels.csv")?.contains("Gi0/1,entry") == true
-  })
-}
-
-test "the earlier plan's folder is never written" with scenarios {
-  after_change(friday, saturday(), () => {
-    labels = read_file("fri/labels.csv")
-    out = each("fri", "./fri", "fri/", "fri/sat", "fri/tents", "fri/tents/../sat")
-    expect run_command("site --from {each("fri", "./fri/")} --out {out}") == CommandResult {
-      exit_code: 3,
-      stderr: "festnet: the output folder can't be the earlier plan's folder, or inside it\n",
-    }
-
-    expect read_file("fri/labels.csv") == labels and read_file("fri/sat/labels.csv") is none
-    expect run_command("site --from fri --out friday").exit_code == 0
   })
 }
 
@@ -365,117 +176,6 @@ test "a new card reader that has to go on a less safe switch is reported" with s
     """
   after_change(friday, friday.replace("reader count=2", "reader count=3"), () => {
     expect run_command("site --from fri") == CommandResult { stdout: expected }
-  })
-}
-
-test "only the switches to update get a file for it, which goes with its plan" with scenarios {
-  after_change(friday, saturday(), () => {
-    expect run_command("site --from fri --out sat").exit_code == 0
-    for switch in ["core", "bar-1", "bar-2", "gate"] {
-      expect read_file("sat/switches/{switch}.cfg") is not none
-      expect (read_file("sat/updates/{switch}.cfg") is none) == switch.starts_with("bar")
-    }
-
-    for (switch, ports) in [("core", [3, 6]), ("gate", [2, 8])] {
-      update = read_file("sat/updates/{switch}.cfg") else ""
-      for port in 1..=8 { expect update.contains("Gi0/{port}") == ports.has(port) }
-    }
-
-    write_file("site", friday)
-    expect run_command("site {each("", "--from fri")} --out sat").exit_code == 0
-    expect read_file("sat/updates/core.cfg") is none
-  })
-}
-
-test "the technician's own file among the updates isn't lost" with scenarios {
-  after_change(friday, saturday(), () => {
-    from = each("", "--from fri")
-    expect run_command("site {from} --out sat").exit_code == 0
-    write_file("sat/updates/mine.cfg", "mine")
-    expect run_command("site --from fri --out sat").exit_code == 3
-    expect read_file("sat/updates/mine.cfg") == "mine"
-  })
-}
-
-test "nor is an earlier plan that's kept inside the output folder" with scenarios {
-  after_change(friday, friday, () => {
-    expect run_command("site --out fri/old").exit_code == 0
-    expect run_command("site --from fri/old --out fri").exit_code == 3
-    expect read_file("fri/old/labels.csv") is not none
-  })
-}
-
-// This is an update away from `tiny`.
-const renamed_tiny = "festival Two\nmodel m\ntent a\nswitch A model=m"
-
-test "whatever fails, the updates go with their own plan" with scenarios {
-  with_site(tiny, () => {
-    for folder in ["old", "plan"] { expect run_command("site --out {folder}").exit_code == 0 }
-    write_file("site", renamed_tiny)
-    check_all_or_nothing("site --from old --out plan")
-  })
-}
-
-test "two runs at once don't mix one's updates with the other's plan" with scenarios {
-  with_site(tiny, () => {
-    expect run_command("site --out old").exit_code == 0
-    write_file("other", renamed_tiny)
-    check_concurrent("other --from old --out plan", "site --from old --out plan", busy: ["busy"])
-  })
-}
-
-test "an earlier plan that's replaced as it's read isn't taken for a mix of the two"
-    with scenarios {
-  with_site("{tiny}\nswitch b model=m", () => {
-    expect run_command("site --out old").exit_code == 0
-    write_file("other", "{renamed_tiny}\nswitch B model=m")
-    check_concurrent("site --from old", "other --out old", busy: ["no such file"])
-  })
-}
-
-const market = """
-  festival "Market"
-  network pay vlan=20 gateway=router
-  network office vlan=40 gateway=router
-  model edge budget=67
-    ports Gi0/1-6 poe=30
-    ports Gi0/7-8 fiber
-  kind router tagged=pay,office
-  kind reader network=pay poe=7 card-reader
-  kind phone network=office poe=7
-  tent hq
-    switch core model=edge
-    device router kind=router
-    device desk kind=phone
-  tent bar
-    switch bar model=edge
-    device reader kind=reader count=2
-    device spare kind=reader
-    device phone kind=phone
-  cable F1 from=core to=bar fiber
-  """
-
-test "the report lists card readers apart from the other equipment that a cut takes"
-    with scenarios {
-  expected = """
-    Market: 2 switches, 1 cable, 6 devices
-
-    Switch  Tent  Ports used  Power used
-    core    hq    3 of 8      7 W of 67 W
-    bar     bar   5 of 8      28 W of 67 W
-
-    Cable  From        To         Networks
-    F1     core Gi0/8  bar Gi0/8  pay 20, office 40
-
-    Cutting one of these cables takes other equipment offline:
-      F1 (core to bar): phone
-
-    WARNING: cutting one of these cables takes card readers offline, with no backup path:
-      F1 (core to bar): reader-1, reader-2, spare
-
-    """
-  with_site(market, () => {
-    expect run_command("site --out fri") == CommandResult { stdout: expected }
   })
 }
 
@@ -689,61 +389,6 @@ test "names that were swapped aren't swapped back the next day" with scenarios {
     write_file("site", renamed_market())
     expect run_command("site --from fri --out sun").exit_code == 0
     expect read_file("sun/renames-done.csv") is none
-  })
-}
-
-const harvest = """
-  festival "Harvest"
-  network pay vlan=20 gateway=router
-  network office vlan=40 gateway=router
-  model edge budget=67
-    ports Gi0/1-6 poe=30
-    ports Gi0/7-12 fiber
-  kind router tagged=pay,office
-  kind reader network=pay poe=7 card-reader
-  kind phone network=office poe=7
-  tent hq
-    switch core model=edge
-    device router kind=router
-  tent stage
-    switch stage model=edge
-    device hotline kind=phone
-  tent bar
-    switch bar model=edge
-    device till kind=reader count=2 was=reader
-    device left kind=reader was=right
-    device right kind=phone was=left
-  tent gate
-    switch gate model=edge
-    device reader-3 kind=reader
-  cable F1 from=core to=stage fiber
-  cable F2 from=stage to=bar fiber
-  cable F3 from=core to=bar fiber
-  cable F4 from=stage to=gate fiber
-  """
-
-test "the report of a ring with a spur only warns of the spur" with scenarios {
-  expected = """
-    Harvest: 4 switches, 4 cables, 7 devices
-
-    Switch  Tent   Ports used  Power used
-    core    hq     3 of 12     0 W of 67 W
-    stage   stage  4 of 12     7 W of 67 W
-    bar     bar    6 of 12     28 W of 67 W
-    gate    gate   2 of 12     7 W of 67 W
-
-    Cable  From          To            Networks
-    F1     core Gi0/12   stage Gi0/12  pay 20, office 40
-    F2     stage Gi0/11  bar Gi0/12    pay 20 (backup), office 40 (backup)
-    F3     core Gi0/11   bar Gi0/11    pay 20, office 40
-    F4     stage Gi0/10  gate Gi0/12   pay 20
-
-    WARNING: cutting one of these cables takes card readers offline, with no backup path:
-      F4 (stage to gate): reader-3
-
-    """
-  with_site(harvest, () => {
-    expect run_command("site --out fri") == CommandResult { stdout: expected }
   })
 }
 

@@ -130,6 +130,60 @@ pub fn sunday() -> Text {
     .replace("cable F1", "{added}\ncable F0 from=core to=stage fiber\ncable F1")
 }
 
+// Two tents on one cable, with devices to rename.
+pub const market = """
+  festival "Market"
+  network pay vlan=20 gateway=router
+  network office vlan=40 gateway=router
+  model edge budget=67
+    ports Gi0/1-6 poe=30
+    ports Gi0/7-8 fiber
+  kind router tagged=pay,office
+  kind reader network=pay poe=7 card-reader
+  kind phone network=office poe=7
+  tent hq
+    switch core model=edge
+    device router kind=router
+    device desk kind=phone
+  tent bar
+    switch bar model=edge
+    device reader kind=reader count=2
+    device spare kind=reader
+    device phone kind=phone
+  cable F1 from=core to=bar fiber
+  """
+
+// A ring with a spur to the gate. Each of its was= is done as soon as it's planned.
+pub const harvest = """
+  festival "Harvest"
+  network pay vlan=20 gateway=router
+  network office vlan=40 gateway=router
+  model edge budget=67
+    ports Gi0/1-6 poe=30
+    ports Gi0/7-12 fiber
+  kind router tagged=pay,office
+  kind reader network=pay poe=7 card-reader
+  kind phone network=office poe=7
+  tent hq
+    switch core model=edge
+    device router kind=router
+  tent stage
+    switch stage model=edge
+    device hotline kind=phone
+  tent bar
+    switch bar model=edge
+    device till kind=reader count=2 was=reader
+    device left kind=reader was=right
+    device right kind=phone was=left
+  tent gate
+    switch gate model=edge
+    device reader-3 kind=reader
+  cable F1 from=core to=stage fiber
+  cable F2 from=stage to=bar fiber
+  cable F3 from=core to=bar fiber
+  cable F4 from=stage to=gate fiber
+  """
+
 // What a plan's folder would be read as.
 pub fn record_of(plan: Plan) -> Earlier {
   site = plan.site()
