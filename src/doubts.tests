@@ -1,30 +1,7 @@
 import ./changes { Changes }
 import ./replanning { replan }
-import ./samples { recorded }
+import ./samples { recorded, stall }
 import ./site_file
-
-// A site with these `device` lines, as in "a kind=reader was=b, b kind=phone switch=far".
-fn stall(devices: Str) -> Text {
-  start = """
-    festival Stall
-    network pay vlan=20 gateway=router
-    network office vlan=40 gateway=router
-    model m budget=90
-      ports Gi0/1-8 poe=30
-    kind router tagged=pay,office
-    kind reader network=pay poe=7
-    kind phone network=office poe=7
-    kind strong network=pay poe=30
-    kind tagged tagged=pay poe=7
-    cable c from=near to=far
-    tent hq
-      switch far model=m
-      device router kind=router
-    tent t
-      switch near model=m
-    """
-  start + devices.split_text(", ").map(device => "\ndevice {device}").join("")
-}
 
 // The first of the changes, or the doubt.
 fn outcome(before: Str, after: Str) -> Text {

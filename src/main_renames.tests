@@ -1,7 +1,7 @@
 // What the command does with `was=`.
 import server/scenarios { CommandResult, read_file, run_command, write_file }
 import ./main { after_change, with_site }
-import ./samples { harvest, market }
+import ./samples { harvest, market, stall }
 
 fn renamed_market() -> Text {
   market
@@ -280,22 +280,8 @@ test "two devices with the same was= are refused even if one keeps the name" wit
   })
 }
 
-const stall = """
-  festival "Stall"
-  network pay vlan=20 gateway=router
-  model mini budget=30
-    ports Gi0/1-3 poe=15.4
-  kind router network=pay
-  kind reader network=pay poe=7 card-reader
-  tent stall
-    switch s model=mini
-    device router kind=router
-    device cider kind=reader was=spare
-    device spare kind=reader
-  """
-
 test "a list of done renames that's cut short isn't believed" with scenarios {
-  with_site(stall, () => {
+  with_site(stall("cider kind=reader was=spare, spare kind=reader"), () => {
     expect run_command("site --out sat").exit_code == 0
     write_file("sat/renames-done.csv", "device,was\ncider,spa")
     expect run_command("site --from sat") == CommandResult {

@@ -2,12 +2,9 @@ import random
 import ./samples { chain, fair, ring }
 import ./site_file
 import ./small_sites { SmallSite }
+import ./wording { device_names }
 
 fn planned(text: Str) -> Plan { Plan(site_file.parse(text)) }
-
-fn device_names(plan: Plan, ids: [DeviceId]) -> Text {
-  ids.map(id => plan.site().devices[id].name).join(" ")
-}
 
 test "each cable carries what the tents beyond it need" {
   plan = planned("{fair}\ntent quiet\nswitch quiet model=small\ncable C5 from=core to=quiet")
@@ -22,7 +19,7 @@ test "each cable carries what the tents beyond it need" {
 test "only the cable with no way round and the booth's lead have outages" {
   plan = planned(fair)
   expect plan.outages.values().map(lost => device_names(plan, lost))
-    == ["", "", "", "speaker tickets", "tickets"]
+    == ["", "", "", "speaker, tickets", "tickets"]
   expect device_names(plan, plan.lost_readers(:cable(CableId(3)))) == "tickets"
   expect device_names(plan, plan.lost_others(:cable(CableId(3)))) == "speaker"
 }

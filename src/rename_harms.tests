@@ -5,7 +5,7 @@ import ./earlier { Earlier }
 import ./patching { Plug }
 import ./port_settings { Link, PortSettings }
 import ./replanning { locate, replan }
-import ./samples { record_of, recorded }
+import ./samples { record_of, recorded, stall }
 import ./site { DeviceId, Rename }
 import ./site_file
 
@@ -16,33 +16,18 @@ const names: List<Text> = ["a", "b", "c", "d", "e"]
 // Each of the others differs from a reader in one way.
 const kinds: List<Text> = ["reader", "phone", "strong", "tagged"]
 
-fn text_of(lines: [Line]) -> Text {
-  var text = """
-    festival Stalls
-    network pay vlan=20 gateway=router
-    network office vlan=40 gateway=router
-    model m budget=900
-      ports Gi0/1-24 poe=30
-    kind router tagged=pay,office
-    kind reader network=pay poe=7 card-reader
-    kind phone network=office poe=7
-    kind strong network=pay poe=30
-    kind tagged tagged=pay poe=7
-    cable c from=s0 to=s1
-
-    """
-  for tent in 0..2 {
-    text += "tent t{tent}\nswitch s{tent} model=m\n"
-    for line in lines.filter(each => each.tent == tent) {
-      text += "device {line.name} kind={line.kind}"
-      if line.was is some(was) { text += " was={was}" }
-      if line.count is some(count) { text += " count={count}" }
-      text += "\n"
-    }
-  }
-
-  "{text}device router kind=router"
+fn Line.text(self) -> Text {
+  var text = "{@name} kind={@kind}"
+  if @was is some(was) { text += " was={was}" }
+  if @count is some(count) { text += " count={count}" }
+  text
 }
+
+fn devices_in(lines: [Line], tent: Int) -> Text {
+  lines.filter(line => line.tent == tent).map(line => line.text()).join(", ")
+}
+
+fn text_of(lines: [Line]) -> Text { stall(devices_in(lines, 0), devices_in(lines, 1)) }
 
 fn draw_count(edit rng: random.Rng) -> Int? {
   if rng.chance(0.5) { 1 + rng.below(3) } else { none }

@@ -1,29 +1,19 @@
-import ./samples { recorded }
+import ./samples { recorded, stall }
 import ./site_file
 
-// A site with these `device` lines, as in "till count=2 was=reader, spare".
-fn stall(devices: Str) -> Text {
-  start = """
-    festival Stall
-    network pay vlan=20 gateway=router
-    model m
-      ports Gi0/1-24
-    kind k network=pay
-    tent t
-      switch s model=m
-      device router kind=k
-    """
-  start + devices.split_text(", ").map(device => "\ndevice {device} kind=k").join("")
+// A stall whose devices are all alike, as in "till count=2 was=reader, spare".
+fn readers(devices: Str) -> Text {
+  stall(devices.split_text(", ").map(device => "{device} kind=reader").join(", "))
 }
 
-// What each device after the router was called in a plan of `before`, or "new".
+// What each device but the router was called in a plan of `before`, or "new".
 fn origins(before: Str, after: Str) -> Text {
-  site = site_file.parse(stall(after))
-  earlier = recorded(stall(before))
+  site = site_file.parse(readers(after))
+  earlier = recorded(readers(before))
   check_renames(site, earlier) catch e { return e.message }
   matched = devices_by_earlier_name(site, earlier)
-  known = site_file.parse(stall(before)).devices.map(device => device.name)
-  site.device_ids()[1..]
+  known = site_file.parse(readers(before)).devices.map(device => device.name)
+  site.device_ids()[..site.devices.size - 1]
     .map(id => known.first_where(name => matched.get(name.lower_ascii()) == id) else "new")
     .join(" ")
 }
@@ -124,11 +114,11 @@ test "nor does a device that becomes a set take one that's still there" {
 
 test "only a site that has a device of the old name has renames to list" {
   devices = each("cider was=spare", "desk count=2 was=desk, desk", "a was=A", "a was=b, b-c")
-  expect repeatable_renames(site_file.parse(stall(devices))).is_empty()
+  expect repeatable_renames(site_file.parse(readers(devices))).is_empty()
 }
 
 test "or one that has it with a number" {
   devices = "a was=b{each("", " count=1")}, {each("b count=1", "B-7")}"
-  expect repeatable_renames(site_file.parse(stall(devices))).keys()
+  expect repeatable_renames(site_file.parse(readers(devices))).keys()
     == [Rename { name: "a", was: "b" }]
 }

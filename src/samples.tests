@@ -184,6 +184,35 @@ pub const harvest = """
   cable F4 from=stage to=gate fiber
   """
 
+// A site with these `device` lines in each of two tents, as in "a kind=reader was=b, b kind=phone".
+// The router is its last device.
+pub fn stall(near: Str, far: Str = "") -> Text {
+  """
+    festival Stall
+    network pay vlan=20 gateway=router
+    network office vlan=40 gateway=router
+    model m budget=900
+      ports Gi0/1-24 poe=30
+    kind router tagged=pay,office
+    kind reader network=pay poe=7 card-reader
+    kind phone network=office poe=7
+    kind strong network=pay poe=30
+    kind tagged tagged=pay poe=7
+    cable c from=near to=far
+    tent stall
+      switch near model=m
+      {device_lines(near)}
+    tent hq
+      switch far model=m
+      {device_lines(far)}
+      device router kind=router
+    """
+}
+
+fn device_lines(devices: Str) -> Text {
+  if devices.is_empty() { "" } else { "device {devices.replace(", ", "\ndevice ")}" }
+}
+
 // What a plan's folder would be read as.
 pub fn record_of(plan: Plan) -> Earlier {
   site = plan.site()
