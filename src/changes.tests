@@ -45,7 +45,7 @@ test "a change of case only updates descriptions" {
   expect listed(friday.replace("tent gate", "tent GATE")) == "No changes."
 }
 
-test "nor does it get a relabel line with was=" {
+test "a change of case gets no relabel line, even with was=" {
   expect listed(friday.replace("entry", "Entry was=entry")) == "Changes: / update gate"
 }
 

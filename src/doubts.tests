@@ -31,7 +31,7 @@ test "a was= stays done if taking it again would disturb its device too" {
   expect outcome(before, "b kind=phone was=a port=Gi0/5, a kind=phone").starts_with("move b")
 }
 
-test "a pin for something else counts as a move, of either port" {
+test "a pin for something else disturbs a device, in its own port or its old name's" {
   before = "b kind=reader was=a, a kind=reader"
   expect outcome(before, "{before}, c kind=phone port=Gi0/1") == doubt
   expect outcome(before, "{before}\ncable d from=near to=far from-port=Gi0/1") == doubt
@@ -46,7 +46,7 @@ test "a device that would be new is only in doubt if that leaves another to be u
   expect outcome(before, "{passed_along}, c kind=reader") == "plug b into near Gi0/4"
 }
 
-test "two that are done can't both take a device that's been given up" {
+test "two was= that are done can't both take a device that's been given up" {
   before = "a kind=reader count=1 was=x, b kind=reader count=1 was=x, x kind=reader count=2"
   grown = before.replace("count=1", "count=2")
   expect outcome(before, grown) == "plug a-2 into near Gi0/5"

@@ -106,13 +106,13 @@ test "labels and settings have to agree" {
     == "\"fri/labels.csv\": it disagrees with \"fri/switches/gate.cfg\" about port Gi0/1"
 }
 
-test "even if they agree, nothing is in two ports" {
+test "a device in two ports is refused, even if the labels and settings agree" {
   save(fair)
   for file in ["labels.csv", "switches/gate.cfg"] { change(file, "speaker", "DESK") }
   expect refusal() == "\"fri/labels.csv\": DESK is in two ports"
 }
 
-test "nor do the ends of a cable differ" {
+test "a cable whose ends differ is refused, even if the labels and settings agree" {
   save(fair)
   if each(true, false) {
     for file in ["labels.csv", "switches/gate.cfg"] { change(file, "C4 to bar", "C5 to bar") }
@@ -132,7 +132,7 @@ test "renames that are done are read back, with or without the manifest" {
   expect load("fri").renames_done.is_empty()
 }
 
-test "a list of them that's damaged or lost is named" {
+test "a list of done renames that's damaged or lost is named" {
   save(fair.replace("device till", "device till was=speaker"))
   (before, after) = each(("device,", "name,"), (",speaker", ""), ("till", "a b"), ("till", "\""))
   change("renames-done.csv", before, after)

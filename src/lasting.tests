@@ -31,7 +31,7 @@ test "a reader that's new or moves isn't listed, but one whose cable or gateway 
   expect warned(friday, friday.replace("device router", "device router port=Gi0/4")) == all_readers
 }
 
-test "so is one that joins a network, or whose gateway does" {
+test "a reader is warned of if it or its gateway has only just joined its network" {
   expect warned(friday, friday.replace("desk kind=laptop", "desk kind=reader")) == "desk"
   expect warned(friday, friday.replace("reader network=pay", "reader network=pay tagged=office"))
     == all_readers

@@ -39,7 +39,7 @@ test "a device that gains a tagged network keeps its untagged one throughout" {
     == "no spanning-tree bpduguard / spanning-tree portfast trunk / trunk allowed vlan 20,40 / trunk native vlan 20 / mode trunk / no access vlan / nonegotiate"
 }
 
-test "and so does one that loses it" {
+test "a device that loses a tagged network keeps its untagged one throughout" {
   expect steps(till([20, 40], 20), till([20], 20))
     == "access vlan 20 / no nonegotiate / mode access / spanning-tree bpduguard enable / spanning-tree portfast / no trunk allowed vlan / no trunk native vlan"
 }

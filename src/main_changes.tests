@@ -164,7 +164,7 @@ test "a card reader whose network moves to new cables is warned of" with scenari
   })
 }
 
-test "so are those behind a ring whose two sides both move" with scenarios {
+test "card readers behind a ring whose two sides both move are warned of" with scenarios {
   expected = """
     Harvest: 4 switches, 4 cables, 7 devices
 
@@ -202,7 +202,7 @@ test "so are those behind a ring whose two sides both move" with scenarios {
   })
 }
 
-test "but not if one side stays" with scenarios {
+test "card readers behind a ring aren't warned of if one side of it stays" with scenarios {
   expected = """
     Harvest: 4 switches, 4 cables, 7 devices
 

@@ -65,7 +65,8 @@ test "a card reader's lead from another tent is a cable that can be cut" with sc
   })
 }
 
-test "so is a gateway's, and that takes the card readers in every tent" with scenarios {
+test "cutting a gateway's lead from another tent takes the card readers in every tent"
+    with scenarios {
   with_site("{doubled}\ntent dish\ndevice router kind=router switch=core", () => {
     expect run_command("site --out plan").stdout
       .ends_with("no backup path:\n  the lead of router (tent dish to switch core): till\n")

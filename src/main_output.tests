@@ -65,7 +65,7 @@ test "the site file isn't overwritten" with scenarios {
   })
 }
 
-test "nor is one that was saved over a file of the last plan" with scenarios {
+test "a site file that was saved over a file of the last plan isn't overwritten" with scenarios {
   with_site(fair, () => {
     own = each("report.txt", "tents/bar.txt", "switches/core.cfg")
     expect run_command("site --out plan").exit_code == 0
@@ -122,7 +122,7 @@ test "the technician's own file among the updates isn't lost" with scenarios {
   })
 }
 
-test "nor is an earlier plan that's kept inside the output folder" with scenarios {
+test "an earlier plan that's kept inside the output folder isn't lost" with scenarios {
   after_change(friday, friday, () => {
     expect run_command("site --out fri/old").exit_code == 0
     expect run_command("site --from fri/old --out fri").exit_code == 3

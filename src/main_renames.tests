@@ -171,7 +171,7 @@ test "an old name that the earlier plan lacks is ignored" with scenarios {
   })
 }
 
-test "but one that isn't a name is a mistake" with scenarios {
+test "a was= that isn't a name is a mistake, with or without --from" with scenarios {
   after_change(
     market,
     market.replace("spare kind=reader", "cider kind=reader was=old_till"),

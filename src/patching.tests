@@ -43,7 +43,7 @@ test "a device gets the first of the weakest ports that will do" {
   expect patched("device a kind=plain count=6") == "Gi0/5 Gi0/6 Gi0/3 Gi0/4 Gi0/1 Gi0/2"
 }
 
-test "a cable gets the last of them" {
+test "a cable gets the last of the weakest ports that will do" {
   expect patched("cable a from=near to=far\ncable b from=near to=far fiber") == "Gi0/6 Te0/1"
 }
 
@@ -58,7 +58,7 @@ test "a pinned port is used if it suits and is free" {
     == "device a-2 doesn't fit on switch near: Gi0/3 is taken by device a-1"
 }
 
-test "ports run out" {
+test "a device is refused when its switch has no free port that will do" {
   expect patched("device a kind=phone count=5")
     == "device a-5 doesn't fit on switch near: it has no free copper port with 7 W"
 }

@@ -30,7 +30,7 @@ test "a counted set is renamed number by number" {
     == "reader {"new ".repeat(9)}reader-11"
 }
 
-test "its first was the plain name, but only if there's no other first" {
+test "the first of a set was the plain old name, unless the old name had a first too" {
   expect origins("desk", "desk count=2 was=desk") == "desk new"
   expect origins("desk, desk-2", "phone count=2 was=desk") == "desk desk-2"
   expect origins("desk, desk-1", "phone count=2 was=desk") == "desk-1 new"
@@ -68,7 +68,7 @@ test "two devices can't have been the same one, unless the earlier plan lacks it
   expect origins("a", "a was=x, b was=x") == "a new"
 }
 
-test "even if one's was= was left in from when it became a set" {
+test "two sets can't have been the same one, even if one's was= was left in" {
   wifi = "wifi count=2 was=wifi"
   expect origins(wifi, "{wifi}, foh count=2 was=wifi")
     .starts_with("devices wifi-1 and foh-1 can't both be")
@@ -85,12 +85,12 @@ test "a was= that's left in isn't done again" {
   expect origins(devices, devices) == names
 }
 
-test "even when the device that has the old name is removed, or renamed in its turn" {
+test "a was= stays done when the device that has the old name is removed or renamed" {
   expect origins("cider was=spare, spare", "Cider was=SPARE") == "cider"
   expect origins("cider was=spare, spare", "cider was=spare, pizza was=spare") == "cider spare"
 }
 
-test "but a changed was= is a new rename" {
+test "a changed was= is a new rename" {
   expect origins("cider was=spare, spare, b", "cider was=b, spare") == "b spare"
   expect origins("a was=b, b was=a", "c was=a, b was=a") == "a b"
 }
@@ -107,17 +107,17 @@ test "a set that grows only takes an old name that has been given up" {
   expect origins(before, "till count=2 was=reader, reader count=1") == "till-1 reader-2 reader-1"
 }
 
-test "nor does a device that becomes a set take one that's still there" {
+test "a renamed device that becomes a set doesn't take one that's still there" {
   expect origins("cider was=spare, spare count=2", "cider count=2 was=spare, spare count=2")
     == "new new spare-1 spare-2"
 }
 
-test "only a site that has a device of the old name has renames to list" {
+test "a rename isn't listed as done if no other device has the old name" {
   devices = each("cider was=spare", "desk count=2 was=desk, desk", "a was=A", "a was=b, b-c")
   expect repeatable_renames(site_file.parse(readers(devices))).is_empty()
 }
 
-test "or one that has it with a number" {
+test "a rename is listed as done if another device has the old name with a number" {
   devices = "a was=b{each("", " count=1")}, {each("b count=1", "B-7")}"
   expect repeatable_renames(site_file.parse(readers(devices))).keys()
     == [Rename { name: "a", was: "b" }]

@@ -25,7 +25,7 @@ test "nothing moves for a new device or cable, or for a change of order" {
     == ""
 }
 
-test "nor when a name's case or a port's spelling changes" {
+test "nothing moves when a name's case or a port's spelling changes" {
   (before, after) = each(
     ("entry", "Entry"),
     ("gate\n  switch gate", "gate\n  switch GATE"),
@@ -64,13 +64,13 @@ test "a plug moves if its port is gone, or no longer suits it" {
     == "cable F4 to core Gi0/4, cable F4 to gate Gi0/4"
 }
 
-test "or if its port is pinned for something else" {
+test "a plug moves if its port is pinned for something else" {
   expect moves("{friday}\ndevice printer kind=laptop port=Gi0/1") == "device entry to gate Gi0/2"
   expect moves("{friday}\ncable F5 from=core to=gate fiber to-port=Gi0/8")
     == "cable F4 to gate Gi0/7"
 }
 
-test "or if its own tent, switch or pin rules it out" {
+test "a plug moves if its own tent, switch or pin rules its port out" {
   expect moves("{friday.replace("device desk kind=laptop", "")}\ndevice desk kind=laptop")
     == "device desk to gate Gi0/2"
   expect moves(friday.replace("desk kind=laptop", "desk kind=laptop switch=gate"))
@@ -101,7 +101,7 @@ test "a site that only fits if something moves is refused, with what's in the wa
     == "{stuck}device ap doesn't fit on switch core: it has no free copper port with 30 W. A fresh plan would move device router from core Gi0/1, device desk from core Gi0/2"
 }
 
-test "one that doesn't fit at all is refused as it would be afresh" {
+test "a changed site that doesn't fit at all is refused as it would be afresh" {
   expect moves(friday.replace("office poe=7", "office poe=30").replace("budget=37", "budget=30"))
     == "tent bar: its devices need 74 W, and its switches have 60 W for them"
 }

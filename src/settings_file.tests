@@ -16,7 +16,7 @@ test "settings are read as they were written" (seed: u64) {
   }
 }
 
-test "so are a long list of networks, an empty one, and names that are also keywords" {
+test "a long list of networks, an empty one, and names that are keywords are read back" {
   vlans = List.filled_by(45, at => "{100 + at}")
   text = """
     {fair.replace(" management", "")}
@@ -43,7 +43,7 @@ test "a line that festnet doesn't write is refused wherever it is" {
   expect parse(lines.join("\n")) fails Mistake { .. }
 }
 
-test "so is a value that it doesn't write, and the line is named" {
+test "a value that festnet doesn't write is refused, and its line is named" {
   (before, after, line) = each(
     ("model small", "model sm@ll", 1),
     ("hostname bar", "hostname pub", 3),

@@ -72,7 +72,7 @@ test "a plug is on the sheets of its switch's tent and its device's" {
     == [plug, "no section", "no section", "no section", plug]
 }
 
-test "so is a relabel" {
+test "a relabel is on the sheets of its switch's tent and its device's" {
   relabel = "relabel tickets as raffle at gate Gi0/2"
   expect changes_by_tent(fair.replace("device tickets", "device raffle was=tickets"))
     == ["no section", "no section", "no section", relabel, relabel]
