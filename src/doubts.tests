@@ -53,3 +53,13 @@ test "two was= that are done can't both take a device that's been given up" {
   expect outcome(before, grown.replace("x kind=reader count=2", "x kind=reader count=1"))
     == "devices a-2 and b-2 can't both be the earlier plan's x-2"
 }
+
+test "of a doubt and two rivals, the one that's earlier in the site file is reported" {
+  rivals = "p kind=reader count=1 was=x, q kind=reader count=1 was=x, X kind=reader count=2"
+  grown = "p kind=reader count=2 was=x, q kind=reader count=2 was=x, X kind=reader count=1"
+  before = "{rivals}, a kind=reader was=b, b kind=phone was=a"
+  swapped_back = "b kind=reader was=a, a kind=phone was=b"
+  expect outcome(before, "{swapped_back}, {grown}") == doubt
+  expect outcome(before, "{grown}, {swapped_back}")
+    == "devices p-2 and q-2 can't both be the earlier plan's X-2"
+}

@@ -1,7 +1,7 @@
 // The changes that the command lists with --from, and the card readers that it warns of.
 import server/scenarios { CommandResult, read_file, run_command, write_file }
 import ./main { after_change }
-import ./samples { friday, harvest, saturday, sunday }
+import ./samples { friday, harvest, regatta, regatta_cuts, regatta_tables, saturday, sunday }
 
 test "with --from, a new device doesn't move the others" with scenarios {
   after_change(friday, saturday(), () => {
@@ -228,6 +228,72 @@ test "card readers behind a ring aren't warned of if one side of it stays" with 
 
     """
   after_change(harvest, harvest.replace("cable F3", "cable F3 from-port=Gi0/8"), () => {
+    expect run_command("site --from fri") == CommandResult { stdout: expected }
+  })
+}
+
+test "a new VLAN for the card readers' network warns of them all" with scenarios {
+  expected = """
+    {regatta_tables.replace("pay 20", "pay 21")}
+
+    Changes:
+      update core
+      update bar
+      update quay
+
+    WARNING: these card readers may go offline while the changes are made:
+      north, mid, south, till-1, reader-1, reader-2, tickets
+
+    {regatta_cuts}
+    """
+  after_change(regatta, regatta.replace("vlan=20", "vlan=21"), () => {
+    expect run_command("site --from fri") == CommandResult { stdout: expected }
+  })
+}
+
+test "a switch of another model is loaded, and its card readers are warned of" with scenarios {
+  text = """
+    {regatta.replace("quay model=edge", "quay model=spare")}
+    model spare budget=45
+      ports Gi0/1-2 poe=30
+      ports Gi0/3-4 poe=15.4
+      ports Gi0/5
+      ports Gi0/6-8 fiber
+    """
+  expected = """
+    {regatta_tables}
+
+    Changes:
+      load quay
+
+    WARNING: these card readers may go offline while the changes are made:
+      till-1, reader-1, reader-2, tickets
+
+    {regatta_cuts}
+    """
+  after_change(regatta, text, () => {
+    expect run_command("site --from fri") == CommandResult { stdout: expected }
+  })
+}
+
+test "a change of case in any sort of name only updates the switches" with scenarios {
+  text = regatta
+    .replace("device mast", "device Mast")
+    .replace("north kind=reader was=mid", "North kind=reader was=MID")
+    .replace("switch quay", "switch QUAY")
+    .replace("cable F3", "cable f3")
+  tables = regatta_tables.replace("quay    quay", "QUAY    quay").replace("quay Gi0", "QUAY Gi0")
+  expected = """
+    {tables.replace("F3", "f3")}
+
+    Changes:
+      update core
+      update bar
+      update QUAY
+
+    {regatta_cuts.replace("F3", "f3").replace("quay", "QUAY")}
+    """
+  after_change(regatta, text, () => {
     expect run_command("site --from fri") == CommandResult { stdout: expected }
   })
 }

@@ -1,7 +1,7 @@
 // What the command reports about cut cables.
 import server/scenarios { CommandResult, read_file, run_command }
-import ./main { with_site }
-import ./samples { fair, harvest, market }
+import ./main { after_change, with_site }
+import ./samples { fair, harvest, market, regatta, regatta_cuts, regatta_tables }
 
 test "the report lists switches, cables and uncovered cuts" with scenarios {
   expected = """
@@ -129,5 +129,30 @@ test "the report of a ring with a spur only warns of the spur" with scenarios {
     """
   with_site(harvest, () => {
     expect run_command("site --out fri") == CommandResult { stdout: expected }
+  })
+}
+
+test "a cut beyond a doubled cable lists every card reader that it takes" with scenarios {
+  with_site(regatta, () => {
+    expect run_command("site --out fri")
+      == CommandResult { stdout: "{regatta_tables}\n\n{regatta_cuts}" }
+  })
+}
+
+test "devices that are no longer card readers are listed as other equipment" with scenarios {
+  expected = """
+    {regatta_tables}
+
+    No changes.
+
+    Cutting one of these cables takes other equipment offline:
+      F3 (bar to quay): till-1, reader-1, reader-2, tickets
+      the lead of tickets (tent booth to switch quay): tickets
+
+    No device is marked as a card-reader.
+
+    """
+  after_change(regatta, regatta.replace(" card-reader", ""), () => {
+    expect run_command("site --from fri") == CommandResult { stdout: expected }
   })
 }

@@ -3,7 +3,7 @@ import server/scenarios {
   CommandResult, check_all_or_nothing, check_concurrent, read_file, run_command, write_file,
 }
 import ./main { after_change, with_site }
-import ./samples { fair, friday, saturday }
+import ./samples { fair, friday, regatta, saturday }
 
 const with_extra = "{fair}\ntent extra\nswitch extra model=small\ncable C5 from=core to=extra"
 
@@ -32,7 +32,7 @@ test "a site that can't be planned leaves the old plan alone" with scenarios {
 }
 
 test "a folder with the technician's own file in it isn't replaced" with scenarios {
-  with_site(fair, () => {
+  with_site(each(fair, regatta), () => {
     own = each("notes.txt", "switches/old.cfg")
     if each(true, false) { expect run_command("site --out plan").exit_code == 0 }
     write_file("plan/{own}", "mine")

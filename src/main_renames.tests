@@ -1,7 +1,7 @@
 // What the command does with `was=`.
 import server/scenarios { CommandResult, read_file, run_command, write_file }
 import ./main { after_change, with_site }
-import ./samples { harvest, market, stall }
+import ./samples { harvest, market, regatta, regatta_cuts, regatta_tables, stall }
 
 fn renamed_market() -> Text {
   market
@@ -291,5 +291,35 @@ test "a list of done renames that's cut short isn't believed" with scenarios {
 
     write_file("sat/renames-done.csv", "device,was\ncider,spare\n")
     expect run_command("site --from sat").stdout.contains("\nNo changes.\n")
+  })
+}
+
+test "passing names along a second time is refused" with scenarios {
+  text = regatta
+    .replace("device north", "device pier kind=reader was=north\ndevice north")
+    .replace("  device south kind=reader\n", "")
+  after_change(regatta, text, () => {
+    expect run_command("site --from fri") == CommandResult {
+      exit_code: 1,
+      stderr: "festnet: device north may or may not be the earlier plan's mid: delete its row in renames-done.csv if it is, or its was= if it isn't\n",
+    }
+  })
+}
+
+test "a set that grows takes the device that its old name's set has given up" with scenarios {
+  text = regatta
+    .replace("reader kind=reader count=2", "reader kind=reader count=1")
+    .replace("till kind=reader count=1", "till kind=reader count=2")
+  expected = """
+    {regatta_tables}
+
+    Changes:
+      relabel reader-2 as till-2 at quay Gi0/1
+      update quay
+
+    {regatta_cuts.replace("reader-1, reader-2", "till-2, reader-1")}
+    """
+  after_change(regatta, text, () => {
+    expect run_command("site --from fri") == CommandResult { stdout: expected }
   })
 }

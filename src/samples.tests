@@ -184,6 +184,61 @@ pub const harvest = """
   cable F4 from=stage to=gate fiber
   """
 
+// Its bar has passed three names along, and its quay has a set that took another set's name.
+pub const regatta = """
+  festival "Regatta"
+  network admin vlan=99 gateway=router management
+  network pay vlan=20 gateway=router
+  model edge budget=45
+    ports Gi0/1-2 poe=30
+    ports Gi0/3-4 poe=15.4
+    ports Gi0/5
+    ports Gi0/6-8 fiber
+  kind router network=admin tagged=pay
+  kind reader network=pay poe=7 card-reader
+  kind camera network=admin poe=30
+  tent hq
+    switch core model=edge
+    device router kind=router
+    device mast kind=camera
+  tent bar
+    switch bar model=edge
+    device north kind=reader was=mid
+    device mid kind=reader was=south
+    device south kind=reader
+  tent quay
+    switch quay model=edge
+    device till kind=reader count=1 was=reader
+    device reader kind=reader count=2
+  tent booth
+    device tickets kind=reader switch=quay
+  cable F1 from=core to=bar fiber
+  cable F2 from=core to=bar fiber
+  cable F3 from=bar to=quay fiber
+  """
+
+// The report of the regatta begins with these tables, and ends with these cuts.
+pub const regatta_tables = """
+  Regatta: 3 switches, 3 cables, 9 devices
+
+  Switch  Tent  Ports used  Power used
+  core    hq    4 of 8      30 W of 45 W
+  bar     bar   6 of 8      21 W of 45 W
+  quay    quay  5 of 8      28 W of 45 W
+
+  Cable  From        To          Networks
+  F1     core Gi0/8  bar Gi0/8   admin 99, pay 20
+  F2     core Gi0/7  bar Gi0/7   admin 99 (backup), pay 20 (backup)
+  F3     bar Gi0/6   quay Gi0/8  admin 99, pay 20
+  """
+
+pub const regatta_cuts = """
+  WARNING: cutting one of these cables takes card readers offline, with no backup path:
+    F3 (bar to quay): till-1, reader-1, reader-2, tickets
+    the lead of tickets (tent booth to switch quay): tickets
+
+  """
+
 // A site with these `device` lines in each of two tents, as in "a kind=reader was=b, b kind=phone".
 // The router is its last device.
 pub fn stall(near: Str, far: Str = "") -> Text {
