@@ -2,16 +2,33 @@
 import ./earlier { Earlier }
 import ./site { Device, DeviceId, Rename, Site, Unplannable }
 
-fn own_name(device: Device) -> Text { device.name.lower_ascii() }
+// The earlier device that a `was=` stands for. The technician may leave a `was=` in, so it's only
+// new until a plan lists it as done.
+pub type OldName = new(Text) | done(Text)
 
-fn own_names(site: Site) -> Set<Text> { Set.of(site.devices.map(device => own_name(device))) }
+// The names of a plan's devices, and the renames that it lists as done.
+pub data Roster { names: Set<Text>, done: Set<Rename> }
 
-fn names_in(earlier: Earlier) -> Set<Text> {
-  Set.of(earlier.labels.filter_map(label => {
+pub fn Roster.new(earlier: Earlier) -> Roster {
+  names = earlier.labels.filter_map(label => {
     :device(name) = label.occupant else return none
     name.lower_ascii()
-  }))
+  })
+
+  Roster { names: Set.of(names), done: earlier.renames_done }
 }
+
+// A `was=` that stands for its device's own name is never done, since it goes on saying which
+// device that is.
+pub fn Roster.old_name(self, device: Device) -> OldName? {
+  name = try find_old_name(device, @names)
+  is_listed = device.rename is some(rename) and @done.has(rename)
+  if is_listed and name != own_name(device) { :done(name) } else { :new(name) }
+}
+
+pub fn own_name(device: Device) -> Text { device.name.lower_ascii() }
+
+fn own_names(site: Site) -> Set<Text> { Set.of(site.devices.map(device => own_name(device))) }
 
 // The device that this one's `was=` stands for, in a plan that has these names. It may be itself.
 fn find_old_name(device: Device, names: Set<Text>) -> Text? {
@@ -35,7 +52,8 @@ fn set_name(device: Device) -> Text? {
 pub fn repeatable_renames(site: Site) -> Set<Rename> {
   // With these listed, no `was=` renames anything in the site's own plan.
   claim every device in site.devices {
-    if pending_name(device, own_names(site), result) is some(name) { name == own_name(device) }
+    roster = Roster { names: own_names(site), done: result }
+    if roster.old_name(device) is some(:new(name)) { name == own_name(device) }
   }
 
   names = own_names(site)
@@ -48,21 +66,12 @@ pub fn repeatable_renames(site: Site) -> Set<Rename> {
   }))
 }
 
-// The earlier device that this one's `was=` stands for, unless that's been done already. One
-// that stands for the device's own name is never done, since it goes on saying which device it is.
-fn pending_name(device: Device, names: Set<Text>, done: Set<Rename>) -> Text? {
-  name = try find_old_name(device, names)
-  is_done = device.rename is some(rename) and done.has(rename) and name != own_name(device)
-  if is_done { none } else { name }
-}
-
 // The earlier device that each `was=` that's done would stand for, if it were taken again.
 pub fn done_names(site: Site, earlier: Earlier) -> Map<DeviceId, Text> {
-  names = names_in(earlier)
+  roster = Roster(earlier)
   var found = Map<DeviceId, Text>()
   for id: DeviceId, device in site.devices {
-    name = find_old_name(device, names) else continue
-    if pending_name(device, names, earlier.renames_done) is none { found[id] = name }
+    if roster.old_name(device) is some(:done(name)) { found[id] = name }
   }
 
   found
@@ -85,10 +94,10 @@ fn Matching.pair_if_free(edit self, name: Str, id: DeviceId) {
 }
 
 // No new `was=` is on this device or stands for its name, and no other device has that name.
-spec fn is_left_alone(site: Site, names: Set<Text>, done: Set<Rename>, id: DeviceId) -> Bool {
+spec fn is_left_alone(site: Site, roster: Roster, id: DeviceId) -> Bool {
   device = site.devices.get(Int(id)) else return false
-  pending_name(device, names, done) is none and every at, other in site.devices {
-    pending_name(other, names, done) != own_name(device)
+  roster.old_name(device) is not some(:new(_)) and every at, other in site.devices {
+    roster.old_name(other) != OldName.new(own_name(device))
       and (at == Int(id) or own_name(other) != own_name(device))
   }
 }
@@ -97,15 +106,14 @@ spec fn is_left_alone(site: Site, names: Set<Text>, done: Set<Rename>, id: Devic
 spec fn follows_renames(
   devices: Map<Text, DeviceId>,
   site: Site,
-  names: Set<Text>,
-  done: Set<Rename>,
+  roster: Roster,
   count: Int,
 ) -> Bool {
   every at, device in site.devices {
-    if at < count and pending_name(device, names, done) is some(name) {
+    if at < count and roster.old_name(device) is some(:new(name)) {
       devices.get(name) is some(id)
         and site.devices.get(Int(id)) is some(heir)
-        and pending_name(heir, names, done) == name
+        and roster.old_name(heir) == OldName.new(name)
     }
   }
 }
@@ -113,12 +121,11 @@ spec fn follows_renames(
 spec fn keeps_own_names(
   devices: Map<Text, DeviceId>,
   site: Site,
-  names: Set<Text>,
-  done: Set<Rename>,
+  roster: Roster,
   count: Int,
 ) -> Bool {
   every id: DeviceId, device in site.devices {
-    if Int(id) < count and names.has(own_name(device)) and is_left_alone(site, names, done, id) {
+    if Int(id) < count and roster.names.has(own_name(device)) and is_left_alone(site, roster, id) {
       devices.get(own_name(device)) == id
     }
   }
@@ -132,44 +139,44 @@ pub fn devices_by_earlier_name(site: Site, earlier: Earlier) -> Map<Text, Device
   // A device is only taken for one that has its name, or that its `was=` stands for.
   claim every name, id in result {
     site.devices.get(Int(id)) is some(device)
-      and (name == own_name(device) or name == find_old_name(device, names_in(earlier)))
+      and (name == own_name(device) or name == find_old_name(device, Roster(earlier).names))
   }
 
   // An earlier device that a new `was=` stands for goes to one that has such a `was=`.
-  claim follows_renames(result, site, names_in(earlier), earlier.renames_done, site.devices.size)
+  claim follows_renames(result, site, Roster(earlier), site.devices.size)
 
   // A device goes by its own name, unless a new `was=` is about it or its name.
-  claim keeps_own_names(result, site, names_in(earlier), earlier.renames_done, site.devices.size)
+  claim keeps_own_names(result, site, Roster(earlier), site.devices.size)
 
-  (names, done) = (names_in(earlier), earlier.renames_done)
+  roster = Roster(earlier)
   var matching = Matching {}
   for id: DeviceId, device in site.devices {
     invariant every name, paired in matching.devices {
-      site.devices.get(Int(paired)) is some(heir) and pending_name(heir, names, done) == name
+      site.devices.get(Int(paired)) is some(heir) and roster.old_name(heir) == OldName.new(name)
     }
 
-    invariant follows_renames(matching.devices, site, names, done, Int(id))
+    invariant follows_renames(matching.devices, site, roster, Int(id))
 
-    if pending_name(device, names, done) is some(name) { matching.pair_if_free(name, id) }
+    if roster.old_name(device) is some(:new(name)) { matching.pair_if_free(name, id) }
   }
 
   for id: DeviceId, device in site.devices {
     invariant every name, paired in matching.devices {
       site.devices.get(Int(paired)) is some(heir)
-        and (pending_name(heir, names, done) == name or own_name(heir) == name)
+        and (roster.old_name(heir) == OldName.new(name) or own_name(heir) == name)
     }
 
-    invariant follows_renames(matching.devices, site, names, done, site.devices.size)
-    invariant keeps_own_names(matching.devices, site, names, done, Int(id))
+    invariant follows_renames(matching.devices, site, roster, site.devices.size)
+    invariant keeps_own_names(matching.devices, site, roster, Int(id))
 
-    if names.has(own_name(device)) { matching.pair_if_free(own_name(device), id) }
+    if roster.names.has(own_name(device)) { matching.pair_if_free(own_name(device), id) }
   }
 
   for id: DeviceId, device in site.devices {
-    invariant follows_renames(matching.devices, site, names, done, site.devices.size)
-    invariant keeps_own_names(matching.devices, site, names, done, site.devices.size)
+    invariant follows_renames(matching.devices, site, roster, site.devices.size)
+    invariant keeps_own_names(matching.devices, site, roster, site.devices.size)
 
-    if find_old_name(device, names) is some(name) { matching.pair_if_free(name, id) }
+    if roster.old_name(device) is some(:done(name)) { matching.pair_if_free(name, id) }
   }
 
   matching.devices
@@ -185,14 +192,14 @@ pub fn clash(site: Site, first: DeviceId, second: DeviceId, old_name: Str) -> Un
 pub fn check_renames(site: Site, earlier: Earlier) {
   // Each new `was=` is obeyed, or the site is refused.
   claim succeeds == every id: DeviceId, device in site.devices {
-    if pending_name(device, names_in(earlier), earlier.renames_done) is some(name) {
+    if Roster(earlier).old_name(device) is some(:new(name)) {
       devices_by_earlier_name(site, earlier).get(name) == id
     }
   }
 
-  (names, devices) = (names_in(earlier), devices_by_earlier_name(site, earlier))
+  (roster, devices) = (Roster(earlier), devices_by_earlier_name(site, earlier))
   for id: DeviceId, device in site.devices {
-    name = pending_name(device, names, earlier.renames_done) else continue
+    some(:new(name)) = roster.old_name(device) else continue
     if devices[name] != id { fail clash(site, devices[name], id, name) }
   }
 }
