@@ -1,9 +1,9 @@
 // What has to be done on the ground to get from an earlier plan to this one.
 import ./earlier { Earlier, Label }
 import ./lasting { lasting_networks, readers_at_risk }
+import ./matching { Former }
 import ./patching { Patching, Plug }
 import ./plan { Plan }
-import ./replanning { Former, locate }
 import ./site { DeviceId, Site, SwitchId, TentId }
 import ./switch_settings { Settings }
 import ./switch_update { action_for }
@@ -109,9 +109,9 @@ fn tents_of(earlier: Earlier, site: Site) -> Map<Text, TentId> {
   tents
 }
 
-pub fn Changes.new(earlier: Earlier, plan: Plan) -> Changes {
+pub fn Changes.new(earlier: Earlier, plan: Plan, formers: [Former]) -> Changes {
   // A crew that does just what's listed leaves nothing in a port that isn't set up for it,
-  claim every former in locate(plan.site(), earlier) {
+  claim every former in formers {
     result.unplugs.has(former.label)
       or (former.plug is some(plug)
         and (plan.patching.sockets.get(plug) == former.socket
@@ -120,11 +120,11 @@ pub fn Changes.new(earlier: Earlier, plan: Plan) -> Changes {
 
   // forgets nothing that's new,
   claim every plug, _ in plan.patching.sockets {
-    result.plugs.has(plug) or any former in locate(plan.site(), earlier) { former.plug == plug }
+    result.plugs.has(plug) or any former in formers { former.plug == plug }
   }
 
   // and leaves no device under its old name.
-  claim every former in locate(plan.site(), earlier) {
+  claim every former in formers {
     every relabel: Relabel {
       if needs_relabel(plan.patching, former, relabel) { result.relabels.has(relabel) }
     }
@@ -139,7 +139,6 @@ pub fn Changes.new(earlier: Earlier, plan: Plan) -> Changes {
     }
   }
 
-  formers = locate(plan.site(), earlier)
   lasting = lasting_networks(earlier, plan, formers, loads)
   Changes {
     unplugs: unplugs_of(formers),

@@ -4,9 +4,8 @@ import ./site_file
 
 // The report's lines for a change from Friday's site, joined by " /".
 fn listed(text: Str) -> Text {
-  earlier = recorded(friday)
-  plan = replan(site_file.parse(text), earlier)
-  Changes(earlier, plan).report_section(plan).trim().replace("\n ", " /")
+  (plan, changes) = replan(site_file.parse(text), recorded(friday))
+  changes.report_section(plan).trim().replace("\n ", " /")
 }
 
 test "a cable that now goes to another switch is unplugged and plugged" {
@@ -65,8 +64,8 @@ test "relabels come between plugs and loads, in the new labels' order and spelli
 
 test "the old name is spelled as the earlier labels have it" {
   earlier = recorded(friday.replace("entry", "EnTry"))
-  plan = replan(site_file.parse(friday.replace("entry", "door was=ENTRY")), earlier)
-  expect Changes(earlier, plan).report_section(plan)
+  (plan, changes) = replan(site_file.parse(friday.replace("entry", "door was=ENTRY")), earlier)
+  expect changes.report_section(plan)
     == "Changes:\n  relabel EnTry as door at gate Gi0/1\n  update gate\n"
 }
 

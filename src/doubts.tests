@@ -1,4 +1,3 @@
-import ./changes { Changes }
 import ./replanning { replan }
 import ./samples { recorded, stall }
 import ./site_file
@@ -6,8 +5,8 @@ import ./site_file
 // The first of the changes, or the doubt.
 fn outcome(before: Str, after: Str) -> Text {
   (site, earlier) = (site_file.parse(stall(after)), recorded(stall(before)))
-  plan = replan(site, earlier) catch e { return e.message.cut(':').0 }
-  Changes(earlier, plan).report_section(plan).trim_prefix("Changes:").trim().cut('\n').0
+  (plan, changes) = replan(site, earlier) catch e { return e.message.cut(':').0 }
+  changes.report_section(plan).trim_prefix("Changes:").trim().cut('\n').0
 }
 
 const doubt = "device b may or may not be the earlier plan's a"

@@ -44,6 +44,13 @@ pub fn Earlier.port_of(self, label: Label) -> read PortSettings {
   settings.ports.first_where(port => port.name == label.port) else panic("so has its port")
 }
 
+// How the labels spell the device that has this name in lower case.
+pub fn Earlier.spelling_of(self, device: Str) -> Text {
+  label = @labels.first_where(each => each.identity() == :device(device))
+    else panic("the earlier plan has this device")
+  label.occupant.description()
+}
+
 const labels_file = "labels.csv"
 
 fn settings_name(switch: Str) -> Text { "switches/{switch}.cfg" }

@@ -1,9 +1,9 @@
 // Which card readers have a path to their gateways that lasts while a change is made.
 import ./earlier { Earlier }
+import ./matching { Former }
 import ./patching { Plug }
 import ./paths { Paths, leads, max_hops, search }
 import ./plan { Plan }
-import ./replanning { Former }
 import ./site { CableId, DeviceId, NetworkId, Site, SwitchId, Vlan }
 
 // Each plug that keeps its port, with the networks that it has there from start to end.

@@ -1,4 +1,3 @@
-import ./changes { Changes }
 import ./replanning { replan }
 import ./samples { friday, recorded, ring, wiring }
 import ./site_file
@@ -6,8 +5,8 @@ import ./wording { device_names }
 
 fn warned(before: Str, after: Str) -> Text {
   earlier = recorded(before)
-  plan = replan(site_file.parse(after), earlier)
-  device_names(plan, Changes(earlier, plan).readers_at_risk)
+  (plan, changes) = replan(site_file.parse(after), earlier)
+  device_names(plan, changes.readers_at_risk)
 }
 
 const all_readers = "till-1, till-2, entry"

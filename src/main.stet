@@ -59,8 +59,7 @@ fn make_plan(options: Options) -> (Plan, Changes?) {
   from = options.from else return (Plan(site), none)
   previous = read_earlier(from.path())
   if options.out is some(out) { check_apart(out.path(), from.path()) }
-  plan = replan(site, previous)
-  changes = Changes(previous, plan)
+  (plan, changes) = replan(site, previous)
   (plan, changes)
 }
 

@@ -1,10 +1,10 @@
 // What `was=` must never do to a live device, on random sites whose few names keep coming back.
 import random
-import ./changes { Changes }
 import ./earlier { Earlier }
+import ./matching { formers_of }
 import ./patching { Plug }
 import ./port_settings { Link, PortSettings }
-import ./replanning { locate, replan }
+import ./replanning { replan }
 import ./samples { record_of, recorded, stall }
 import ./site { DeviceId, Rename }
 import ./site_file
@@ -54,8 +54,7 @@ fn settings_without_names(record: Earlier) -> List<PortSettings> {
 
 // Returns false if the site is refused.
 fn renames_quietly(lines: [Line], earlier: Earlier) -> Bool {
-  plan = replan(site_file.parse(text_of(lines)), earlier) catch _ { return false }
-  changes = Changes(earlier, plan)
+  (plan, changes) = replan(site_file.parse(text_of(lines)), earlier) catch _ { return false }
   expect changes.unplugs.is_empty() and changes.moves.is_empty() and changes.plugs.is_empty()
   expect settings_without_names(record_of(plan)) == settings_without_names(earlier)
   true
@@ -104,7 +103,7 @@ test "a was= that's left in takes no device that's still there, whatever its cou
 
     site = site_file.parse(text_of(lines))
     var is_any_gone = false
-    for former in locate(site, earlier) {
+    for former in formers_of(site, earlier) {
       :device(name) = former.label.occupant else continue
       match site.devices.find_where(device => device.name == name) {
         some(at) => expect former.plug == Plug.device(DeviceId(at))
@@ -145,7 +144,7 @@ test "of two devices whose was= stand for the same one, neither is picked by a g
     site = site_file.parse(text_of(lines))
     _ = replan(site, earlier) catch _ { continue }
     var origins = Map<Text, Text>()
-    for former in locate(site, earlier) {
+    for former in formers_of(site, earlier) {
       if former.plug is some(:device(id)) {
         origins[site.devices[id].name] = former.label.occupant.description()
       }

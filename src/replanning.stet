@@ -1,48 +1,13 @@
 // Plans a site round what an earlier plan plugged in.
-import ./doubts { check_doubts }
-import ./earlier { Earlier, Identity, Label }
+import ./changes { Changes }
+import ./doubts { Doubts }
+import ./earlier { Earlier }
+import ./matching { Former, Matching }
 import ./patching { Plug, Socket }
 import ./plan { Plan }
-import ./port_names { is_same_port }
-import ./renames { check_renames, devices_by_earlier_name }
-import ./site { CableId, Side, Site, SwitchId, Unplannable }
+import ./renames { Roster }
+import ./site { Site, Unplannable }
 import ./wording { socket_name }
-
-// An earlier label, with what it stands for in the site as it is now. Either part may be gone.
-pub data Former { label: Label, plug: Plug?, socket: Socket? }
-
-fn plugs_by_identity(site: Site, earlier: Earlier) -> Map<Identity, Plug> {
-  var plugs = Map<Identity, Plug>()
-  for name, id in devices_by_earlier_name(site, earlier) { plugs[:device(name)] = :device(id) }
-  for id: CableId, cable in site.cables {
-    for side in Side.all {
-      switch = site.switches[cable.end(side).switch]
-      plugs[Identity.of_cable_end(cable.name, switch.name)] = :cable(id, side)
-    }
-  }
-
-  plugs
-}
-
-fn find_socket(site: Site, switches: Map<Text, SwitchId>, label: Label) -> Socket? {
-  switch = try switches.get(label.switch.lower_ascii())
-  ports = site.switches[switch].ports
-
-  // Comparing spellings is slow, and they seldom change.
-  port = ports.find_where(each => each.name == label.port)
-    else try ports.find_where(each => is_same_port(each.name, label.port))
-  Socket { switch, port }
-}
-
-pub fn locate(site: Site, earlier: Earlier) -> List<Former> {
-  plugs = plugs_by_identity(site, earlier)
-  switches = Map.of(site.switch_ids(), id => (site.switches[id].name.lower_ascii(), id))
-  earlier.labels.map(label => Former {
-    label,
-    plug: plugs.get(label.identity()),
-    socket: find_socket(site, switches, label),
-  })
-}
 
 // Whether a plug that has to stay in this port has a different sort of place in a fresh plan. A
 // port that's just like it on the same switch would make no room for anything.
@@ -72,17 +37,38 @@ fn blame_what_stays(obstacle: Unplannable, held: Map<Plug, Socket>, fresh: Plan)
   Unplannable { ..obstacle, message }
 }
 
-// If the site can't be planned afresh either, it fails as that does.
-pub fn replan(site: Site, earlier: Earlier) -> Plan {
-  claim if succeeds { check_renames returned _ and check_doubts returned _ }
+// One loop makes both checks, so that the first device that's at fault is the one that's named.
+fn check_done_renames(site: Site, earlier: Earlier, matching: Matching, formers: [Former]) {
+  doubts = Doubts(site, matching, formers)
+  for id, _ in matching.done {
+    matching.check_no_rival(site, earlier, id)
+    doubts.check(site, earlier, id)
+  }
+}
 
-  check_renames(site, earlier)
-  formers = locate(site, earlier)
-  check_doubts(site, earlier, formers)
+// If the site can't be planned afresh either, it fails as that does.
+pub fn replan(site: Site, earlier: Earlier) -> (Plan, Changes) {
+  claim if succeeds { Matching.new returned _ and check_done_renames returned _ }
+
+  // The changes are worked out from all that the earlier labels stand for in this plan's site.
+  claim before Changes.new(_, planned, located) {
+    planned.patching.site == site
+      and any Matching.new(for_site, roster) returned matched {
+        for_site == site
+          and roster == Roster(earlier)
+          and located == matched.locate(site, earlier.labels)
+      }
+  }
+
+  matching = Matching(site, Roster(earlier))
+  formers = matching.locate(site, earlier.labels)
+  check_done_renames(site, earlier, matching, formers)
   var held = Map<Plug, Socket>()
   for former in formers {
     if former.plug is some(plug) and former.socket is some(socket) { held[plug] = socket }
   }
 
-  Plan(site, held) catch obstacle { fail blame_what_stays(obstacle, held, Plan(site)) }
+  plan = Plan(site, held) catch obstacle { fail blame_what_stays(obstacle, held, Plan(site)) }
+  changes = Changes(earlier, plan, formers)
+  (plan, changes)
 }

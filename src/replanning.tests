@@ -1,3 +1,4 @@
+import ./matching { formers_of }
 import ./samples { friday, record_of, recorded, saturday }
 import ./site { DeviceId }
 import ./site_file
@@ -6,8 +7,8 @@ import ./small_sites { Places, SmallSite }
 // Where Friday's plugs have gone that aren't where they were.
 fn moves(text: Str) -> Text {
   (site, before) = (site_file.parse(text), recorded(friday))
-  plan = replan(site, before) catch e { return e.message }
-  locate(site, before)
+  (plan, _) = replan(site, before) catch e { return e.message }
+  formers_of(site, before)
     .filter_map(former => {
       plug = try former.plug
       socket = plan.patching.socket_of(plug)
@@ -34,7 +35,7 @@ test "nothing moves when a name's case or a port's spelling changes" {
     ("Gi0", "GigabitEthernet0"),
   )
   site = site_file.parse(saturday().replace(before, after))
-  expect locate(site, recorded(friday))
+  expect formers_of(site, recorded(friday))
     .all(former => former.plug is not none and former.socket is not none)
   expect moves(saturday().replace(before, after)) == ""
 }
@@ -42,15 +43,15 @@ test "nothing moves when a name's case or a port's spelling changes" {
 test "a renamed device stays, or moves, by the usual rules" {
   renamed = saturday().replace("device entry", "device door was=entry")
   expect moves(renamed) == ""
-  expect replan(site_file.parse(renamed), recorded(friday)).patching.sockets
-    == replan(site_file.parse(saturday()), recorded(friday)).patching.sockets
+  expect replan(site_file.parse(renamed), recorded(friday)).0.patching.sockets
+    == replan(site_file.parse(saturday()), recorded(friday)).0.patching.sockets
   expect moves(renamed.replace("was=entry", "was=entry port=Gi0/4")) == "device door to gate Gi0/4"
 }
 
 test "if a new spelling makes two ports one, the first of their plugs keeps it" {
   two = friday.replace("Gi0/1-4 poe=30", "Te0/1 poe=30\nports Tw0/1 poe=30\nports Gi0/3-4 poe=30")
   site = site_file.parse(friday.replace("Gi0/1-4 poe=30", "Gi0/2-4 poe=30\nports T0/1 poe=30"))
-  plan = replan(site, recorded(two))
+  (plan, _) = replan(site, recorded(two))
   expect [0, 1].map(at => socket_name(plan, plan.patching.socket_of(:device(DeviceId(at)))))
     == ["core T0/1", "core Gi0/2"]
 }
@@ -132,7 +133,7 @@ fn try_change(seed: u64) -> Text {
   next = small.changed(~seed)
   pinned = next.pinned_to(places_in(before))
   possible = pinned.arrangements()
-  after = replan(site_of(next), record_of(before)) catch e {
+  (after, _) = replan(site_of(next), record_of(before)) catch e {
     expect possible.is_empty()
     fits_afresh = not next.arrangements().is_empty()
     expect e.message.contains("without moving") == fits_afresh

@@ -268,6 +268,11 @@ fn device_lines(devices: Str) -> Text {
   if devices.is_empty() { "" } else { "device {devices.replace(", ", "\ndevice ")}" }
 }
 
+// A stall whose devices are all alike, as in "till count=2 was=reader, spare".
+pub fn readers(devices: Str) -> Text {
+  stall(devices.split_text(", ").map(device => "{device} kind=reader").join(", "))
+}
+
 // What a plan's folder would be read as.
 pub fn record_of(plan: Plan) -> Earlier {
   site = plan.site()

@@ -5,7 +5,7 @@ import ./site_file
 // What happens to a switch when the site changes from one of these to the other.
 fn change(before: Str, after: Str, switch: Str) -> Text {
   earlier = recorded(before)
-  later = record_of(replan(site_file.parse(after), earlier))
+  later = record_of(replan(site_file.parse(after), earlier).0)
   match action_for(earlier.switches[switch], later.switches[switch]) {
     :leave => "leave"
     :load => "load"

@@ -50,9 +50,7 @@ test "a tent on the ring is told that it's covered" {
 
 // What each tent's sheet has under "Changes:", after a change to the fair.
 fn changes_by_tent(text: Str) -> List<Text> {
-  earlier = recorded(fair)
-  plan = replan(site_file.parse(text), earlier)
-  changes = Changes(earlier, plan)
+  (plan, changes) = replan(site_file.parse(text), recorded(fair))
   List.filled_by(plan.site().tents.size, tent => {
     page = write(plan, changes, TentId(tent))
     (_, some(rest)) = page.cut_text("\n\nChanges:\n  ") else return "no section"
