@@ -2,8 +2,8 @@
 import ./earlier { Earlier, Identity }
 import ./matching { Former, Matching }
 import ./patching { Plug, Socket }
+import ./plan_folder
 import ./port_settings { Link }
-import ./renames_file
 import ./site { DeviceId, Site, Unplannable }
 import ./switch_settings { device_link }
 
@@ -75,7 +75,7 @@ pub fn Doubts.check(self, site: Site, earlier: Earlier, id: DeviceId) {
   if is_in_doubt {
     old_name = meant.label.occupant.description()
     doubt = "device {site.devices[id].name} may or may not be the earlier plan's {old_name}"
-    advice = "delete its row in {renames_file.file_name} if it is, or its was= if it isn't"
+    advice = "delete its row in {plan_folder.renames_done} if it is, or its was= if it isn't"
     fail Unplannable { message: "{doubt}: {advice}", switches: [] }
   }
 }

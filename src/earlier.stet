@@ -2,7 +2,7 @@
 import csv
 import io
 import ./labels
-import ./output { manifest }
+import ./plan_folder { listed_files, settings_files }
 import ./port_settings { Link, PortSettings }
 import ./renames_file
 import ./settings_file
@@ -51,31 +51,13 @@ pub fn Earlier.spelling_of(self, device: Str) -> Text {
   label.occupant.description()
 }
 
-const labels_file = "labels.csv"
-
-fn settings_name(switch: Str) -> Text { "switches/{switch}.cfg" }
-
 fn unusable(folder: io.Folder, file: Str, problem: Str) -> Unusable {
   Unusable { message: "\"{folder.name_of(file)}\": {problem}" }
 }
 
 fn disagreement(folder: io.Folder, switch: Str, port: Str) -> Unusable {
-  file = folder.name_of(settings_name(switch))
-  unusable(folder, labels_file, "it disagrees with \"{file}\" about port {port}")
-}
-
-// The manifest is a hidden file, so a copy of the folder may lack it.
-fn listed_files(folder: io.Folder) -> List<Text> {
-  listed = folder.read_text(manifest) catch io.Error { reason: :missing, .. } { "" }
-  listed.lines().map(line => "{line}")
-}
-
-// Only the manifest shows that a file is missing for a switch that has nothing plugged in.
-fn settings_files(folder: io.Folder) -> List<Text> {
-  found = folder.list_names("switches").map(name => "switches/{name}")
-  Set.of(listed_files(folder) + found).keys().filter(file => {
-    file.starts_with("switches/") and file.ends_with(".cfg") and not file.contains("/.")
-  })
+  file = folder.name_of(plan_folder.settings(switch))
+  unusable(folder, plan_folder.labels, "it disagrees with \"{file}\" about port {port}")
 }
 
 fn read_switches(folder: io.Folder) -> Map<Text, Settings> {
@@ -87,7 +69,7 @@ fn read_switches(folder: io.Folder) -> Map<Text, Settings> {
     }
 
     key = settings.name.lower_ascii()
-    if file != settings_name(settings.name) or switches.has(key) {
+    if file != plan_folder.settings(settings.name) or switches.has(key) {
       fail unusable(folder, file, "the settings of switch {settings.name} don't belong here")
     }
 
@@ -138,18 +120,19 @@ fn links_in_use(switches: Map<Text, Settings>) -> Links {
 
 // Every port that's on has one label, which says what its settings do.
 fn read_labels(folder: io.Folder, switches: Map<Text, Settings>, links: Links) -> List<Label> {
-  text = folder.read_text(labels_file)
-  rows = csv.rows(text, ',') catch e { fail unusable(folder, labels_file, "{e}") }
-  if rows.first() != labels.columns { fail unusable(folder, labels_file, "its first row is wrong") }
+  file = plan_folder.labels
+  text = folder.read_text(file)
+  rows = csv.rows(text, ',') catch e { fail unusable(folder, file, "{e}") }
+  if rows.first() != labels.columns { fail unusable(folder, file, "its first row is wrong") }
   var found = List<Label>(), unlabeled = copy links
   for index, row in rows[1..] {
     if row is not [tent, switch, port, label, networks]
         or read_occupant(label) is not some(occupant) {
-      fail unusable(folder, labels_file, "row {index + 2} isn't a label")
+      fail unusable(folder, file, "row {index + 2} isn't a label")
     }
 
     settings = switches.get(switch.lower_ascii())
-      else fail unusable(folder, settings_name(switch), "{labels_file} needs it, but it's missing")
+      else fail unusable(folder, plan_folder.settings(switch), "{file} needs it, but it's missing")
     link = unlabeled.swap_remove((switch, port)) else fail disagreement(folder, switch, port)
     if tent != settings.tent
         or link.description != occupant.description()
@@ -169,7 +152,7 @@ fn check_plugs(folder: io.Folder, found: [Label], links: Links) {
   var seen = Set<Identity>()
   for label in found {
     if not seen.add(label.identity()) {
-      fail unusable(folder, labels_file, "{label.occupant.description()} is in two ports")
+      fail unusable(folder, plan_folder.labels, "{label.occupant.description()} is in two ports")
     }
 
     :cable(name, switch, port) = label.occupant else continue
@@ -183,7 +166,7 @@ fn check_plugs(folder: io.Folder, found: [Label], links: Links) {
 
 // Most plans have no such file.
 fn read_renames_done(folder: io.Folder) -> Set<Rename> {
-  file = renames_file.file_name
+  file = plan_folder.renames_done
   if not listed_files(folder).has(file) and not folder.exists(file) { return Set() }
   text = folder.read_text(file)
   if not text.ends_with("\n") {

@@ -1,5 +1,6 @@
 import system { FakeDisk }
 import unix
+import ./output
 import ./plan { Plan }
 import ./samples { fair }
 import ./site_file

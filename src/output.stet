@@ -6,15 +6,13 @@ import system
 import ./changes { Changes }
 import ./labels
 import ./plan { Plan }
+import ./plan_folder { listed_files, manifest, manifest_text, subfolders_for }
 import ./renames { repeatable_renames }
 import ./renames_file
 import ./report
 import ./site { SwitchId, TentId }
 import ./switch_settings
 import ./tent_sheet
-
-// Lists the files that a run wrote, so that the next can tell them from the technician's own.
-pub const manifest = ".festnet-files"
 
 data File { name: Text, text: Text }
 
@@ -24,43 +22,38 @@ pub data ForeignFile { name: Text }
 // The folder holds the site file, which is never just an edit to the last plan.
 pub data HoldsSiteFile {}
 
-// Only a plan that has updates has a folder for them.
-fn subfolders_for(files: [Text]) -> List<Text> {
-  has_updates = files.any(name => name.starts_with("updates/"))
-  if has_updates { ["switches", "tents", "updates"] } else { ["switches", "tents"] }
-}
-
 fn files_of(plan: Plan, changes: Changes?) -> List<File> {
   var files: List<File> = [
-    File { name: "report.txt", text: report.write(plan, changes) },
-    File { name: "labels.csv", text: labels.write(plan) },
+    File { name: plan_folder.report, text: report.write(plan, changes) },
+    File { name: plan_folder.labels, text: labels.write(plan) },
   ]
   for id: SwitchId, switch in plan.site().switches {
-    files.push(File { name: "switches/{switch.name}.cfg", text: switch_settings.write(plan, id) })
+    text = switch_settings.write(plan, id)
+    files.push(File { name: plan_folder.settings(switch.name), text })
   }
 
   for id: TentId, tent in plan.site().tents {
-    files.push(File { name: "tents/{tent.name}.txt", text: tent_sheet.write(plan, changes, id) })
+    text = tent_sheet.write(plan, changes, id)
+    files.push(File { name: plan_folder.sheet(tent.name), text })
   }
 
   done = repeatable_renames(plan.site())
   if not done.is_empty() {
-    files.push(File { name: renames_file.file_name, text: renames_file.write(done) })
+    files.push(File { name: plan_folder.renames_done, text: renames_file.write(done) })
   }
 
   if changes is some(listed) {
     for id, text in listed.updates {
-      files.push(File { name: "updates/{plan.site().switches[id].name}.cfg", text })
+      files.push(File { name: plan_folder.update(plan.site().switches[id].name), text })
     }
   }
 
-  files + [File { name: manifest, text: files.map(file => "{file.name}\n").join("") }]
+  files + [File { name: manifest, text: manifest_text(files.map(file => file.name)) }]
 }
 
 fn check_is_ours(path: Path, site_file: Path) {
   folder = io.Folder.open_to_read(path) catch io.Error { reason: :missing, .. } { return }
-  listed = folder.read_text(manifest) catch io.Error { reason: :missing, .. } { "" }
-  our_files = Set<Text>.of(listed.lines().map(line => "{line}") + [manifest])
+  our_files = Set<Text>.of(listed_files(folder) + [manifest])
   subfolders = subfolders_for(our_files.keys())
   site = io.stat(site_file)
   for entry in folder.walk(enter: name => subfolders.has(name)) {

@@ -3,8 +3,6 @@ import csv
 import ./names { is_name }
 import ./site { Rename }
 
-pub const file_name = "renames-done.csv"
-
 const columns: List<Text> = ["device", "was"]
 
 pub fn write(renames: Set<Rename>) -> Text {
