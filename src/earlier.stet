@@ -2,14 +2,13 @@
 import csv
 import io
 import ./labels
+import ./occupant { Occupant }
 import ./plan_folder { listed_files, settings_files }
 import ./port_settings { Link, PortSettings }
 import ./renames_file
 import ./settings_file
 import ./site { Rename }
 import ./switch_settings { Settings }
-
-pub type Occupant = device(name: Text) | cable(name: Text, far_switch: Text, far_port: Text)
 
 pub data Label { switch: Text, port: Text, occupant: Occupant }
 
@@ -79,21 +78,6 @@ fn read_switches(folder: io.Folder) -> Map<Text, Settings> {
   switches
 }
 
-fn read_occupant(text: Str) -> Occupant? {
-  match text.split(' ').list() {
-    [name] => :device(name)
-    [name, "to", switch, port] => :cable(name, switch, port)
-    else => none
-  }
-}
-
-pub fn Occupant.description(self) -> Text {
-  match self {
-    :device(name) => name
-    :cable(name, switch, port) => "cable {name} to {switch} {port}"
-  }
-}
-
 // Whether a label's list of networks, such as "pay 20, sound 30", is what this port is set up for.
 fn lists_networks(listed: Str, link: Link, settings: Settings) -> Bool {
   vlans = link.vlans()
@@ -127,7 +111,7 @@ fn read_labels(folder: io.Folder, switches: Map<Text, Settings>, links: Links) -
   var found = List<Label>(), unlabeled = copy links
   for index, row in rows[1..] {
     if row is not [tent, switch, port, label, networks]
-        or read_occupant(label) is not some(occupant) {
+        or Occupant.from_label(label) is not some(occupant) {
       fail unusable(folder, file, "row {index + 2} isn't a label")
     }
 

@@ -3,7 +3,7 @@ import csv
 import ./patching { Socket }
 import ./plan { Plan }
 import ./site { SwitchId }
-import ./wording { cable_end_name, network_names }
+import ./wording { network_names, occupant_of }
 
 pub const columns: List<Text> = ["tent", "switch", "port", "label", "networks"]
 
@@ -16,12 +16,7 @@ pub fn write(plan: Plan) -> Text {
     for position, port in switch.ports {
       socket = Socket { switch: id, port: position }
       plug = plan.patching.plugs.get(socket) else continue
-      label: Text = match plug {
-        :device(device) => site.devices[device].name
-        :cable(cable, side) =>
-          "{site.cables[cable].name} to {cable_end_name(plan, cable, side.opposite())}"
-      }
-
+      label = occupant_of(plan, plug).label()
       networks = network_names(plan, plan.networks_at(socket))
       writer.write_row([site.tents[switch.tent].name, switch.name, port.name, label, networks])
     }

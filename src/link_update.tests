@@ -9,7 +9,7 @@ fn steps(before: Link, after: Link) -> Text {
 }
 
 fn cable(vlans: [Vlan], backups: [Vlan] = []) -> Link {
-  Link.for_cable("F1", "bar Gi0/8", vlans, backups)
+  Link.for_cable("cable F1 to bar Gi0/8", vlans, backups)
 }
 
 fn till(vlans: [Vlan], untagged: Vlan?) -> Link { Link.for_device("till", vlans, untagged) }

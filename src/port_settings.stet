@@ -66,8 +66,8 @@ pub fn Link.for_device(name: Str, vlans: [Vlan], untagged: Vlan?) -> Link {
   }
 }
 
-pub fn Link.for_cable(name: Str, far_end: Str, vlans: [Vlan], backups: [Vlan]) -> Link {
-  Link { ..trunk("cable {name} to {far_end}", vlans), has_cost: true, backups: Set.of(backups) }
+pub fn Link.for_cable(description: Str, vlans: [Vlan], backups: [Vlan]) -> Link {
+  Link { ..trunk(description, vlans), has_cost: true, backups: Set.of(backups) }
 }
 
 pub fn Link.vlans(self) -> Set<Vlan> {

@@ -1,5 +1,6 @@
 // Sites for tests, and a plain way to tell what's connected in them.
-import ./earlier { Earlier, Label, Occupant }
+import ./earlier { Earlier, Label }
+import ./occupant { Occupant }
 import ./patching { Socket }
 import ./plan { Plan }
 import ./renames { repeatable_renames }

@@ -1,6 +1,7 @@
 // Reads back the settings that were written for a switch. Whatever makes no sense is left out as
 // it's read, and is then found by writing the settings again and comparing the two.
 import ./names { is_name }
+import ./occupant { Occupant }
 import ./port_names { expand_range }
 import ./port_settings { Link, PortSettings }
 import ./site { PortPower, Vlan }
@@ -34,12 +35,13 @@ fn read_link(block: Block) -> Link? {
   allowed = block.values(" switchport trunk allowed vlan ")
     .flat_map(list => list.trim_prefix("add ").split(',').filter_map(each => read_vlan(each)))
   vlans = Set.of(allowed).keys()
-  match description.words().list() {
-    ["cable", name, "to", switch, port] if is_name(name) => {
+  occupant = try Occupant.from_description(description)
+  match occupant {
+    :cable(_, _, _) => {
       dearer = block.values(" spanning-tree vlan ").filter_map(rest => read_vlan(rest.cut(' ').0))
-      Link.for_cable(name, "{switch} {port}", vlans, dearer.filter(vlan => vlans.has(vlan)))
+      Link.for_cable(occupant.description(), vlans, dearer.filter(vlan => vlans.has(vlan)))
     }
-    [name] if is_name(name) => {
+    :device(name) => {
       if block.value(" switchport access vlan ") is some(digits)
           and read_vlan(digits) is some(vlan) {
         return Link.for_device(name, [vlan], vlan)
@@ -48,7 +50,6 @@ fn read_link(block: Block) -> Link? {
       native = block.value(" switchport trunk native vlan ")
       Link.for_device(name, vlans, vlans.first_where(vlan => native == "{vlan}"))
     }
-    else => none
   }
 }
 

@@ -3,7 +3,7 @@ import ./patching { Socket }
 import ./plan { Plan }
 import ./port_settings { Link, PortSettings, interface_lines }
 import ./site { Device, NetworkId, PortPower, Site, SwitchId, Vlan }
-import ./wording { cable_end_name }
+import ./wording { occupant_of }
 
 // The gateway's switch is the root of a network's spanning tree.
 pub data NetworkSettings { vlan: Vlan, name: Text, is_root: Bool, is_management: Bool }
@@ -65,11 +65,10 @@ fn settings_at(plan: Plan, socket: Socket) -> PortSettings {
     some(:cable(id, side)) => {
       networks = plan.networks_at(socket)
       vlans = networks.map(network => site.networks[network].vlan)
-      far_end = cable_end_name(plan, id, side.opposite())
       backups = networks
         .filter(network => not plan.routes[network].main.has(id))
         .map(network => site.networks[network].vlan)
-      Link.for_cable(site.cables[id].name, far_end, vlans, backups)
+      Link.for_cable(occupant_of(plan, :cable(id, side)).description(), vlans, backups)
     }
     none => Link {}
   }

@@ -1,5 +1,6 @@
 // How the parts of a plan are put into words, so that every output says them the same way.
-import ./patching { Socket }
+import ./occupant { Occupant }
+import ./patching { Plug, Socket }
 import ./plan { Cut, Plan }
 import ./site { CableId, DeviceId, NetworkId, Side, SwitchId, Watts, show_watts }
 
@@ -11,6 +12,18 @@ pub fn socket_name(plan: Plan, socket: Socket) -> Text {
 
 pub fn cable_end_name(plan: Plan, cable: CableId, side: Side) -> Text {
   socket_name(plan, plan.patching.socket_of(:cable(cable, side)))
+}
+
+pub fn occupant_of(plan: Plan, plug: Plug) -> Occupant {
+  site = plan.site()
+  match plug {
+    :device(id) => :device(site.devices[id].name)
+    :cable(id, side) => {
+      far = plan.patching.socket_of(:cable(id, side.opposite()))
+      switch = site.switches[far.switch]
+      :cable(site.cables[id].name, switch.name, switch.ports[far.port].name)
+    }
+  }
 }
 
 pub fn cut_name(plan: Plan, cut: Cut) -> Text {
