@@ -90,6 +90,9 @@ pub fn PortSettings.commands(self) -> List<Command> {
   commands + [:on(@link.is_on)]
 }
 
+// IOS counts power in milliwatts, and a PortPower's units are tenths of a watt.
+pub fn milliwatts(power: PortPower) -> Int { power.units * 100 }
+
 fn allowed_lines(vlans: Set<Vlan>, first_verb: Str, later_verb: Str) -> List<Text> {
   var lines = List<Text>()
   for chunk in vlans.keys().sorted().map(vlan => "{vlan}").chunks(vlans_per_line) {
@@ -128,7 +131,7 @@ fn Command.lines(self) -> List<Text> {
     :add_backups(vlans) => vlans.map(vlan => "spanning-tree vlan {vlan} cost {backup_cost}")
     :remove_backups(vlans) => vlans.map(vlan => "no spanning-tree vlan {vlan} cost")
     :power(some(power)) if power == 0 => ["power inline never"]
-    :power(some(power)) => ["power inline static max {power.units * 100}"]
+    :power(some(power)) => ["power inline static max {milliwatts(power)}"]
     :power(none) => ["power inline auto"]
   }
 }

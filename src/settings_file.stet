@@ -3,11 +3,13 @@
 import ./names { is_name }
 import ./occupant { Occupant }
 import ./port_names { expand_range }
-import ./port_settings { Link, PortSettings }
+import ./port_settings { Link, PortSettings, milliwatts }
 import ./site { PortPower, Vlan }
 import ./site_file { class_powers }
-import ./statements { Mistake }
-import ./switch_settings { NetworkSettings, Settings }
+import ./switch_settings { NetworkSettings, Settings, root_priority }
+
+// Where a file differs from any that festnet would write.
+pub data Damage { line: Int, message: Text }
 
 // A network's lines, or a port's.
 type Block { lines: List<Str> }
@@ -25,7 +27,7 @@ fn read_network(block: Block) -> NetworkSettings? {
   vlan = try read_vlan(try block.value("vlan "))
   name = try block.value(" name ")
   if not is_name(name) { return none }
-  is_root = block.value("spanning-tree vlan {vlan} priority ") == "4096"
+  is_root = block.value("spanning-tree vlan {vlan} priority ") == "{root_priority}"
   NetworkSettings { vlan, name, is_root, is_management: block.lines.has("interface Vlan{vlan}") }
 }
 
@@ -56,7 +58,7 @@ fn read_link(block: Block) -> Link? {
 fn read_power(block: Block, link: Link) -> PortPower? {
   setting = try block.value(" power inline ")
   is_for_device = link.portfast is not none
-  class_powers.first_where(power => is_for_device and setting == "static max {power.units * 100}")
+  class_powers.first_where(power => is_for_device and setting == "static max {milliwatts(power)}")
     else 0
 }
 
@@ -100,13 +102,11 @@ fn blocks_of(lines: [(Int, Str)]) -> List<Block> {
   blocks
 }
 
-fn stray(line: Int) -> Mistake {
-  Mistake { line, message: "festnet wouldn't write this here" }
-}
+fn stray(line: Int) -> Damage { Damage { line, message: "festnet wouldn't write this here" } }
 
 pub fn parse(text: Str) -> Settings {
   lines = significant_lines(text)
-  (_, heading) = lines.first() else fail Mistake { line: 1, message: "the file is empty" }
+  (_, heading) = lines.first() else fail Damage { line: 1, message: "the file is empty" }
   var settings = read_heading(heading) else fail stray(1)
   var vlans = Set<Vlan>(), ports = Set<Text>()
   for block in blocks_of(lines) {
@@ -124,7 +124,7 @@ pub fn parse(text: Str) -> Settings {
   }
 
   if lines.size < expected.size {
-    fail Mistake { line: lines[lines.size - 1].0, message: "the file ends too soon" }
+    fail Damage { line: lines[lines.size - 1].0, message: "the file ends too soon" }
   }
 
   settings

@@ -40,7 +40,7 @@ test "a line that festnet doesn't write is refused wherever it is" {
   var lines = bar().text().lines()
   at = each(0..lines.size + 1)
   lines.insert(at, each("ip routing", " speed 100"))
-  expect parse(lines.join("\n")) fails Mistake { .. }
+  expect parse(lines.join("\n")) fails Damage { .. }
 }
 
 test "a value that festnet doesn't write is refused, and its line is named" {
@@ -56,7 +56,7 @@ test "a value that festnet doesn't write is refused, and its line is named" {
     ("Gi0/2", "Gi0/2-3", 39),
     ("vlan 30 cost", "vlan 31 cost", 71),
   )
-  expect parse(bar().text().replace(before, after)) fails Mistake {
+  expect parse(bar().text().replace(before, after)) fails Damage {
     line: line,
     message: "festnet wouldn't write this here",
   }
@@ -64,7 +64,7 @@ test "a value that festnet doesn't write is refused, and its line is named" {
 
 test "a file that's cut short is refused" {
   lines = bar().text().lines()
-  expect parse(lines[..each(0..lines.size)].join("\n")) fails Mistake { .. }
+  expect parse(lines[..each(0..lines.size)].join("\n")) fails Damage { .. }
 }
 
 test "a damaged file is refused, or says what's read from it" (at: u16, removed: u8, added: Text) {

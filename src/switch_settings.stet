@@ -5,6 +5,10 @@ import ./port_settings { Link, PortSettings, interface_lines }
 import ./site { Device, NetworkId, PortPower, Site, SwitchId, Vlan }
 import ./wording { occupant_of }
 
+// The switch with the lowest priority becomes a tree's root. IOS only takes multiples of 4096.
+pub const root_priority = 4096
+const default_priority = 32768
+
 // The gateway's switch is the root of a network's spanning tree.
 pub data NetworkSettings { vlan: Vlan, name: Text, is_root: Bool, is_management: Bool }
 
@@ -101,7 +105,7 @@ pub fn Settings.text(self) -> Text {
 pub fn NetworkSettings.name_lines(self) -> List<Text> { ["vlan {@vlan}", " name {@name}"] }
 
 pub fn NetworkSettings.priority_line(self) -> Text {
-  "spanning-tree vlan {@vlan} priority {if @is_root { 4096 } else { 32768 }}"
+  "spanning-tree vlan {@vlan} priority {if @is_root { root_priority } else { default_priority }}"
 }
 
 pub fn NetworkSettings.address_lines(self) -> List<Text> {
