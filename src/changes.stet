@@ -7,7 +7,6 @@ import ./plan { Plan }
 import ./site { DeviceId, Site, SwitchId, TentId }
 import ./switch_settings { Settings }
 import ./switch_update { action_for }
-import ./wording { socket_name }
 
 pub data Move { plug: Plug, from: Label }
 pub data Relabel { device: DeviceId, old_name: Text }
@@ -150,66 +149,4 @@ pub fn Changes.new(earlier: Earlier, plan: Plan, formers: [Former]) -> Changes {
     tents: tents_of(earlier, plan.site()),
     readers_at_risk: readers_at_risk(plan, lasting),
   }
-}
-
-fn plug_name(plan: Plan, plug: Plug) -> Text {
-  if plug is :device(id) { plan.site().devices[id].name } else { plug.describe(plan.site()) }
-}
-
-fn unplug_line(label: Label) -> Text {
-  name: Text = match label.occupant {
-    :device(device) => device
-    :cable(cable, _, _) => "cable {cable}"
-  }
-
-  "unplug {name} from {label.switch} {label.port}"
-}
-
-fn move_line(plan: Plan, move: Move) -> Text {
-  goal = socket_name(plan, plan.patching.socket_of(move.plug))
-  "move {plug_name(plan, move.plug)} from {move.from.switch} {move.from.port} to {goal}"
-}
-
-fn plug_line(plan: Plan, plug: Plug) -> Text {
-  "plug {plug_name(plan, plug)} into {socket_name(plan, plan.patching.socket_of(plug))}"
-}
-
-fn relabel_line(plan: Plan, relabel: Relabel) -> Text {
-  plug = Plug.device(relabel.device)
-  place = socket_name(plan, plan.patching.socket_of(plug))
-  "relabel {relabel.old_name} as {plug_name(plan, plug)} at {place}"
-}
-
-fn section(lines: [Text]) -> Text { "Changes:\n{lines.map(line => "  {line}\n").join("")}" }
-
-pub fn Changes.report_section(self, plan: Plan) -> Text {
-  site = plan.site()
-  lines = @unplugs.map(label => unplug_line(label))
-    + @moves.map(move => move_line(plan, move))
-    + @plugs.map(plug => plug_line(plan, plug))
-    + @relabels.map(relabel => relabel_line(plan, relabel))
-    + @loads.map(id => "load {site.switches[id].name}")
-    + @updates.keys().map(id => "update {site.switches[id].name}")
-  if lines.is_empty() { "No changes.\n" } else { section(lines) }
-}
-
-fn ends_up_in(plan: Plan, plug: Plug, tent: TentId) -> Bool {
-  site = plan.site()
-  site.switches[plan.patching.socket_of(plug).switch].tent == tent
-    or (plug is :device(id) and site.devices[id].tent == tent)
-}
-
-fn Changes.was_in(self, label: Label, tent: TentId) -> Bool {
-  @tents.get(label.switch.lower_ascii()) == tent
-}
-
-// The lines that touch this tent's switches or devices, or nothing if there are none.
-pub fn Changes.sheet_section(self, plan: Plan, tent: TentId) -> Text {
-  moves = @moves.filter(move => @was_in(move.from, tent) or ends_up_in(plan, move.plug, tent))
-  relabels = @relabels.filter(relabel => ends_up_in(plan, :device(relabel.device), tent))
-  lines = @unplugs.filter(label => @was_in(label, tent)).map(label => unplug_line(label))
-    + moves.map(move => move_line(plan, move))
-    + @plugs.filter(plug => ends_up_in(plan, plug, tent)).map(plug => plug_line(plan, plug))
-    + relabels.map(relabel => relabel_line(plan, relabel))
-  if lines.is_empty() { "" } else { section(lines) }
 }

@@ -1,3 +1,4 @@
+import ./change_wording { report_section }
 import ./replanning { replan }
 import ./samples { friday, recorded }
 import ./site_file
@@ -5,7 +6,7 @@ import ./site_file
 // The report's lines for a change from Friday's site, joined by " /".
 fn listed(text: Str) -> Text {
   (plan, changes) = replan(site_file.parse(text), recorded(friday))
-  changes.report_section(plan).trim().replace("\n ", " /")
+  report_section(plan, changes).trim().replace("\n ", " /")
 }
 
 test "a cable that now goes to another switch is unplugged and plugged" {
@@ -65,7 +66,7 @@ test "relabels come between plugs and loads, in the new labels' order and spelli
 test "the old name is spelled as the earlier labels have it" {
   earlier = recorded(friday.replace("entry", "EnTry"))
   (plan, changes) = replan(site_file.parse(friday.replace("entry", "door was=ENTRY")), earlier)
-  expect changes.report_section(plan)
+  expect report_section(plan, changes)
     == "Changes:\n  relabel EnTry as door at gate Gi0/1\n  update gate\n"
 }
 

@@ -1,3 +1,4 @@
+import ./change_wording { report_section }
 import ./replanning { replan }
 import ./samples { recorded, stall }
 import ./site_file
@@ -6,7 +7,7 @@ import ./site_file
 fn outcome(before: Str, after: Str) -> Text {
   (site, earlier) = (site_file.parse(stall(after)), recorded(stall(before)))
   (plan, changes) = replan(site, earlier) catch e { return e.message.cut(':').0 }
-  changes.report_section(plan).trim_prefix("Changes:").trim().cut('\n').0
+  report_section(plan, changes).trim_prefix("Changes:").trim().cut('\n').0
 }
 
 const doubt = "device b may or may not be the earlier plan's a"

@@ -1,6 +1,7 @@
 // The technician's summary of a plan. It ends with the cuts that no backup path covers, so that
 // those stay on the screen.
 import unicode
+import ./change_wording { offline_warning, report_section }
 import ./changes { Changes }
 import ./patching { Socket }
 import ./plan { Cut, Plan }
@@ -12,8 +13,8 @@ pub fn write(plan: Plan, changes: Changes?) -> Text {
     heading(plan),
     switch_table(plan),
     cable_table(plan),
-    changes?.report_section(plan) else "",
-    change_risks(plan, changes),
+    changes.map(listed => report_section(plan, listed)) else "",
+    changes.map(listed => offline_warning(plan, listed)) else "",
     other_risks(plan),
     reader_risks(plan),
   ]
@@ -57,12 +58,6 @@ fn cable_table(plan: Plan) -> Text {
   }
 
   unicode.format_table(rows, [])
-}
-
-fn change_risks(plan: Plan, changes: Changes?) -> Text {
-  if changes is not some(listed) or listed.readers_at_risk.is_empty() { return "" }
-  readers = device_names(plan, listed.readers_at_risk)
-  "WARNING: these card readers may go offline while the changes are made:\n  {readers}\n"
 }
 
 // Where a cable or a lead runs.

@@ -1,5 +1,6 @@
 // The sheet that's printed for one tent's crew: what to plug in where, and what a cut would cost.
 import unicode
+import ./change_wording { sheet_section }
 import ./changes { Changes }
 import ./patching { Socket }
 import ./plan { Plan }
@@ -10,7 +11,7 @@ pub fn write(plan: Plan, changes: Changes?, tent: TentId) -> Text {
   site = plan.site()
   devices = site.device_ids().filter(id => site.devices[id].tent == tent)
   var sections: List<Text> = ["{site.tents[tent].title}\n{site.title}\n"]
-  if changes is some(listed) { sections.push(listed.sheet_section(plan, tent)) }
+  if changes is some(listed) { sections.push(sheet_section(plan, listed, tent)) }
   for switch in site.switches_in(tent) { sections.push(switch_section(plan, switch)) }
   sections += [
     cable_section(plan, tent),
