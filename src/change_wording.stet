@@ -49,8 +49,8 @@ pub fn report_section(plan: Plan, changes: Changes) -> Text {
 
 // Nothing, if every card reader that keeps its port has a lasting path.
 pub fn offline_warning(plan: Plan, changes: Changes) -> Text {
-  if changes.readers_at_risk.is_empty() { return "" }
-  readers = device_names(plan, changes.readers_at_risk)
+  if changes.readers_without_lasting_path.is_empty() { return "" }
+  readers = device_names(plan, changes.readers_without_lasting_path)
   "WARNING: these card readers may go offline while the changes are made:\n  {readers}\n"
 }
 

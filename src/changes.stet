@@ -1,6 +1,6 @@
 // What has to be done on the ground to get from an earlier plan to this one.
 import ./earlier { Earlier, Label }
-import ./lasting { lasting_networks, readers_at_risk }
+import ./lasting { lasting_networks, readers_without_lasting_path }
 import ./matching { Former }
 import ./patching { Patching, Plug }
 import ./plan { Plan }
@@ -19,8 +19,8 @@ pub data Changes {
   relabels: List<Relabel>,
   loads: List<SwitchId>,
   updates: Map<SwitchId, Text>,
-  tents: Map<Text, TentId>,         // Whose crew sees to each switch, under its name in lower case.
-  readers_at_risk: List<DeviceId>,  // They keep their ports, but may go offline meanwhile.
+  tents: Map<Text, TentId>,  // Whose crew sees to each switch, under its name in lower case.
+  readers_without_lasting_path: List<DeviceId>,  // Of those that keep their ports.
 }
 
 fn label_order(patching: Patching, plug: Plug) -> (Int, Int) {
@@ -47,7 +47,7 @@ fn moves_of(patching: Patching, formers: [Former]) -> List<Move> {
 
   var moves = List<Move>()
   for former in formers {
-    if former.plug is some(plug) and patching.sockets.get(plug) != former.socket {
+    if former.plug is some(plug) and not former.keeps_port(patching) {
       moves.push(Move { plug, from: former.label })
     }
   }
@@ -85,7 +85,7 @@ fn relabels_of(patching: Patching, formers: [Former]) -> List<Relabel> {
   for former in formers {
     if former.plug is some(:device(device))
         and former.label.occupant is :device(old_name)
-        and patching.sockets.get(:device(device)) == former.socket
+        and former.keeps_port(patching)
         and not old_name.equals_no_case_ascii(patching.site.devices[device].name) {
       relabels.push(Relabel { device, old_name })
     }
@@ -147,6 +147,6 @@ pub fn Changes.new(earlier: Earlier, plan: Plan, formers: [Former]) -> Changes {
     loads,
     updates,
     tents: tents_of(earlier, plan.site()),
-    readers_at_risk: readers_at_risk(plan, lasting),
+    readers_without_lasting_path: readers_without_lasting_path(plan, lasting),
   }
 }

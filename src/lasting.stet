@@ -42,7 +42,7 @@ pub fn lasting_networks(
   var lasting = Lasting()
   for former in formers {
     plug = former.plug else continue
-    if plan.patching.sockets.get(plug) != former.socket { continue }
+    if not former.keeps_port(plan.patching) { continue }
     socket = plan.patching.socket_of(plug)
     had = earlier.port_of(former.label).link.vlans().difference(renumbered)
     lasting[plug] = if loads.has(socket.switch) {
@@ -88,16 +88,16 @@ spec fn has_lasting_path(plan: Plan, lasting: Lasting, device: DeviceId, id: Net
     and has_lasting_chain(plan, lasting, device, id)
 }
 
-spec fn is_at_risk(plan: Plan, lasting: Lasting, id: DeviceId) -> Bool {
+spec fn is_reader_to_warn_of(plan: Plan, lasting: Lasting, id: DeviceId) -> Bool {
   device = plan.patching.site.devices.get(Int(id)) else return false
   device.kind.is_card_reader
     and lasting.has(:device(id))
     and any network in device.kind.networks { not has_lasting_path(plan, lasting, id, network) }
 }
 
-// In the order of the site file.
-pub fn readers_at_risk(plan: Plan, lasting: Lasting) -> List<DeviceId> {
-  claim every id: DeviceId { result.has(id) == is_at_risk(plan, lasting, id) }
+// Those that keep their ports but have no lasting path, in the order of the site file.
+pub fn readers_without_lasting_path(plan: Plan, lasting: Lasting) -> List<DeviceId> {
+  claim every id: DeviceId { result.has(id) == is_reader_to_warn_of(plan, lasting, id) }
 
   site = plan.site()
   var reach = SideTable<NetworkId, Paths>()

@@ -6,7 +6,7 @@ import ./wording { device_names }
 fn warned(before: Str, after: Str) -> Text {
   earlier = recorded(before)
   (plan, changes) = replan(site_file.parse(after), earlier)
-  device_names(plan, changes.readers_at_risk)
+  device_names(plan, changes.readers_without_lasting_path)
 }
 
 const all_readers = "till-1, till-2, entry"

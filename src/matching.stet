@@ -1,13 +1,18 @@
 // Works out which of the site's plugs and ports each of an earlier plan's labels stands for. Names
 // here are in lower case.
 import ./earlier { Earlier, Identity, Label }
-import ./patching { Plug, Socket }
+import ./patching { Patching, Plug, Socket }
 import ./port_names { is_same_port }
 import ./renames { OldName, Roster, own_name }
 import ./site { CableId, DeviceId, Side, Site, SwitchId, Unplannable }
 
 // An earlier label, with what it stands for in the site as it is now. Either part may be gone.
 pub data Former { label: Label, plug: Plug?, socket: Socket? }
+
+// Whether its plug is still in the site, and has the same port in this patching.
+pub fn Former.keeps_port(self, patching: Patching) -> Bool {
+  @plug is some(plug) and patching.sockets.get(plug) == @socket
+}
 
 // `devices` has the device that each earlier one is now, under its earlier name. `done` has the
 // name that each `was=` that's done stands for, in the order of the site file.

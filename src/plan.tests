@@ -161,7 +161,7 @@ fn second_cables(switches: [Int]) -> Text {
   switches.map(at => "cable again{at} from=core to=s{at} fiber\n").join("")
 }
 
-fn readers_at_risk(plan: Plan) -> Text {
+fn readers_lost_to_cuts(plan: Plan) -> Text {
   device_names(plan, plan.outages.keys().flat_map(cut => plan.lost_readers(cut)))
 }
 
@@ -185,7 +185,7 @@ test "card readers keep their backup path when other devices need the first safe
       device laptop kind=laptop count=23
       """,
   )
-  expect readers_at_risk(plan) == ""
+  expect readers_lost_to_cuts(plan) == ""
 }
 
 test "one card reader's choice between two safe switches doesn't put another at risk" {
@@ -198,7 +198,7 @@ test "one card reader's choice between two safe switches doesn't put another at 
     ],
     second_cables([0, 1]) + "device till kind=reader count=2\ndevice wifi kind=wifi",
   )
-  expect readers_at_risk(plan) == ""
+  expect readers_lost_to_cuts(plan) == ""
 }
 
 // The kinds of device in `fed_tent`, with their power in tenths of a watt.
@@ -251,5 +251,5 @@ fn roomy_tent(seed: u64) -> Plan {
 }
 
 test "a large tent with safe room for every card reader puts none at risk" (seed: u64) {
-  expect readers_at_risk(roomy_tent(seed)) == ""
+  expect readers_lost_to_cuts(roomy_tent(seed)) == ""
 }

@@ -15,8 +15,8 @@ pub fn write(plan: Plan, changes: Changes?) -> Text {
     cable_table(plan),
     changes.map(listed => report_section(plan, listed)) else "",
     changes.map(listed => offline_warning(plan, listed)) else "",
-    other_risks(plan),
-    reader_risks(plan),
+    cuts_that_lose_others(plan),
+    cuts_that_lose_readers(plan),
   ]
     .filter(section => not section.is_empty())
     .join("\n")
@@ -76,7 +76,7 @@ fn span(plan: Plan, cut: Cut) -> Text {
 }
 
 // A line for each cut that loses any of the devices that `lost` picks.
-fn risk_lines(plan: Plan, lost: fn(Cut) -> List<DeviceId>) -> Text {
+fn cut_lines(plan: Plan, lost: fn(Cut) -> List<DeviceId>) -> Text {
   var lines = ""
   for cut, _ in plan.outages {
     devices = lost(cut)
@@ -87,18 +87,18 @@ fn risk_lines(plan: Plan, lost: fn(Cut) -> List<DeviceId>) -> Text {
   lines
 }
 
-fn other_risks(plan: Plan) -> Text {
-  lines = risk_lines(plan, cut => plan.lost_others(cut))
+fn cuts_that_lose_others(plan: Plan) -> Text {
+  lines = cut_lines(plan, cut => plan.lost_others(cut))
   if lines.is_empty() { return "" }
   "Cutting one of these cables takes other equipment offline:\n{lines}"
 }
 
-fn reader_risks(plan: Plan) -> Text {
+fn cuts_that_lose_readers(plan: Plan) -> Text {
   if not plan.site().devices.any(device => device.kind.is_card_reader) {
     return "No device is marked as a card-reader.\n"
   }
 
-  lines = risk_lines(plan, cut => plan.lost_readers(cut))
+  lines = cut_lines(plan, cut => plan.lost_readers(cut))
   if lines.is_empty() {
     return "Every card reader stays online if any one cable between tents or switches is cut.\n"
   }
