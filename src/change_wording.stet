@@ -1,6 +1,7 @@
 // How the changes are put into words, in the report and on the tents' sheets.
 import ./changes { Changes, Move, Relabel }
 import ./earlier { Label }
+import ./name_key { NameKey }
 import ./patching { Plug }
 import ./plan { Plan }
 import ./site { TentId }
@@ -61,7 +62,7 @@ fn ends_up_in(plan: Plan, plug: Plug, tent: TentId) -> Bool {
 }
 
 fn was_in(changes: Changes, label: Label, tent: TentId) -> Bool {
-  changes.tents.get(label.switch.lower_ascii()) == tent
+  changes.tents.get(NameKey(label.switch)) == tent
 }
 
 // The lines that touch this tent's switches or devices, or nothing if there are none.

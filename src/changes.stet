@@ -2,6 +2,7 @@
 import ./earlier { Earlier, Label }
 import ./lasting { lasting_networks, readers_without_lasting_path }
 import ./matching { Former }
+import ./name_key { NameKey, is_same_name }
 import ./patching { Patching, Plug }
 import ./plan { Plan }
 import ./site { DeviceId, Site, SwitchId, TentId }
@@ -19,7 +20,7 @@ pub data Changes {
   relabels: List<Relabel>,
   loads: List<SwitchId>,
   updates: Map<SwitchId, Text>,
-  tents: Map<Text, TentId>,  // Whose crew sees to each switch, under its name in lower case.
+  tents: Map<NameKey, TentId>,                   // Whose crew sees to each switch.
   readers_without_lasting_path: List<DeviceId>,  // Of those that keep their ports.
 }
 
@@ -86,7 +87,7 @@ fn relabels_of(patching: Patching, formers: [Former]) -> List<Relabel> {
     if former.plug is some(:device(device))
         and former.label.occupant is :device(old_name)
         and former.keeps_port(patching)
-        and not old_name.equals_no_case_ascii(patching.site.devices[device].name) {
+        and not is_same_name(old_name, patching.site.devices[device].name) {
       relabels.push(Relabel { device, old_name })
     }
   }
@@ -95,12 +96,11 @@ fn relabels_of(patching: Patching, formers: [Former]) -> List<Relabel> {
 }
 
 // A switch that's gone is left to the tent that it was in, if that's still there.
-fn tents_of(earlier: Earlier, site: Site) -> Map<Text, TentId> {
-  var tents = Map.of(site.switches, switch => (switch.name.lower_ascii(), switch.tent))
+fn tents_of(earlier: Earlier, site: Site) -> Map<NameKey, TentId> {
+  var tents = Map.of(site.switches, switch => (NameKey(switch.name), switch.tent))
   for name, settings in earlier.switches {
     if not tents.has(name)
-        and site.tents.find_where(tent => tent.name.equals_no_case_ascii(settings.tent))
-          is some(at) {
+        and site.tents.find_where(tent => is_same_name(tent.name, settings.tent)) is some(at) {
       tents[name] = TentId(at)
     }
   }

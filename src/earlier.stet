@@ -2,6 +2,7 @@
 import csv
 import io
 import ./labels
+import ./name_key { NameKey }
 import ./occupant { Occupant }
 import ./plan_folder { listed_files, settings_files }
 import ./port_settings { Link, PortSettings }
@@ -13,38 +14,37 @@ import ./switch_settings { Settings }
 pub data Label { switch: Text, port: Text, occupant: Occupant }
 
 // What a plug is known by from one plan to the next.
-pub type Identity = device(Text) | cable_end(cable: Text, switch: Text)
+pub type Identity = device(NameKey) | cable_end(cable: NameKey, switch: NameKey)
 
-// The switches are listed under their names in lower case.
-pub data Earlier { labels: List<Label>, switches: Map<Text, Settings>, renames_done: Set<Rename> }
+pub data Earlier {
+  labels: List<Label>,
+  switches: Map<NameKey, Settings>,
+  renames_done: Set<Rename>,
+}
 
 // The message names the folder or the file.
 pub data Unusable { message: Text }
 
-pub fn Identity.of_device(name: Str) -> Identity { :device(name.lower_ascii()) }
-
 pub fn Identity.of_cable_end(cable: Str, switch: Str) -> Identity {
-  :cable_end(cable.lower_ascii(), switch.lower_ascii())
+  :cable_end(NameKey(cable), NameKey(switch))
 }
 
 pub fn Label.identity(self) -> Identity {
   match @occupant {
-    :device(name) => Identity.of_device(name)
+    :device(name) => :device(NameKey(name))
     :cable(name, _, _) => Identity.of_cable_end(name, @switch)
   }
 }
 
-pub fn Earlier.settings_of(self, switch: Str) -> read Settings? {
-  @switches.get(switch.lower_ascii())
-}
+pub fn Earlier.settings_of(self, switch: Str) -> read Settings? { @switches.get(NameKey(switch)) }
 
 pub fn Earlier.port_of(self, label: Label) -> read PortSettings {
   settings = @settings_of(label.switch) else panic("a label's switch has settings")
   settings.ports.first_where(port => port.name == label.port) else panic("so has its port")
 }
 
-// How the labels spell the device that has this name in lower case.
-pub fn Earlier.spelling_of(self, device: Str) -> Text {
+// How the labels spell this device's name.
+pub fn Earlier.spelling_of(self, device: NameKey) -> Text {
   label = @labels.first_where(each => each.identity() == :device(device))
     else panic("the earlier plan has this device")
   label.occupant.description()
@@ -59,15 +59,15 @@ fn disagreement(folder: io.Folder, switch: Str, port: Str) -> Unusable {
   unusable(folder, plan_folder.labels, "it disagrees with \"{file}\" about port {port}")
 }
 
-fn read_switches(folder: io.Folder) -> Map<Text, Settings> {
-  var switches = Map<Text, Settings>()
+fn read_switches(folder: io.Folder) -> Map<NameKey, Settings> {
+  var switches = Map<NameKey, Settings>()
   for file in settings_files(folder) {
     text = folder.read_text(file)
     settings = settings_file.parse(text) catch e {
       fail unusable(folder, file, "line {e.line}: {e.message}")
     }
 
-    key = settings.name.lower_ascii()
+    key = NameKey(settings.name)
     if file != plan_folder.settings(settings.name) or switches.has(key) {
       fail unusable(folder, file, "the settings of switch {settings.name} don't belong here")
     }
@@ -88,14 +88,19 @@ fn lists_networks(listed: Str, link: Link, settings: Settings) -> Bool {
     and listed.split_text(", ").map(each => "{each}").sorted() == expected.sorted()
 }
 
-// Each port that's switched on, under the names of its switch and itself.
-type Links = Map<(Text, Text), Link>
+// A label has to name its port just as the settings do, case included.
+data PortSpelling { switch: Text, port: Text }
 
-fn links_in_use(switches: Map<Text, Settings>) -> Links {
+// Each port that's switched on.
+type Links = Map<PortSpelling, Link>
+
+fn links_in_use(switches: Map<NameKey, Settings>) -> Links {
   var links = Links()
   for _, settings in switches {
     for port in settings.ports {
-      if port.link.is_on { links[(settings.name, port.name)] = port.link }
+      if port.link.is_on {
+        links[PortSpelling { switch: settings.name, port: port.name }] = port.link
+      }
     }
   }
 
@@ -103,7 +108,7 @@ fn links_in_use(switches: Map<Text, Settings>) -> Links {
 }
 
 // Every port that's on has one label, which says what its settings do.
-fn read_labels(folder: io.Folder, switches: Map<Text, Settings>, links: Links) -> List<Label> {
+fn read_labels(folder: io.Folder, switches: Map<NameKey, Settings>, links: Links) -> List<Label> {
   file = plan_folder.labels
   text = folder.read_text(file)
   rows = csv.rows(text, ',') catch e { fail unusable(folder, file, "{e}") }
@@ -115,9 +120,10 @@ fn read_labels(folder: io.Folder, switches: Map<Text, Settings>, links: Links) -
       fail unusable(folder, file, "row {index + 2} isn't a label")
     }
 
-    settings = switches.get(switch.lower_ascii())
+    settings = switches.get(NameKey(switch))
       else fail unusable(folder, plan_folder.settings(switch), "{file} needs it, but it's missing")
-    link = unlabeled.swap_remove((switch, port)) else fail disagreement(folder, switch, port)
+    link = unlabeled.swap_remove(PortSpelling { switch, port })
+      else fail disagreement(folder, switch, port)
     if tent != settings.tent
         or link.description != occupant.description()
         or not lists_networks(networks, link, settings) {
@@ -127,7 +133,10 @@ fn read_labels(folder: io.Folder, switches: Map<Text, Settings>, links: Links) -
     found.push(Label { switch, port, occupant })
   }
 
-  if unlabeled.keys().first() is some((switch, port)) { fail disagreement(folder, switch, port) }
+  if unlabeled.keys().first() is some(PortSpelling { switch, port }) {
+    fail disagreement(folder, switch, port)
+  }
+
   found
 }
 
@@ -140,9 +149,10 @@ fn check_plugs(folder: io.Folder, found: [Label], links: Links) {
     }
 
     :cable(name, switch, port) = label.occupant else continue
-    if links.get((switch, port)) is not some(far)
+    near = links[PortSpelling { switch: label.switch, port: label.port }]
+    if links.get(PortSpelling { switch, port }) is not some(far)
         or far.description != Occupant.cable(name, label.switch, label.port).description()
-        or far.vlans() != links[(label.switch, label.port)].vlans() {
+        or far.vlans() != near.vlans() {
       fail disagreement(folder, switch, port)
     }
   }

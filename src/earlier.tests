@@ -25,7 +25,7 @@ fn refusal() -> Text {
 test "a plan's folder gives its labels in order, and each switch's settings" {
   save(fair)
   earlier = load("fri")
-  expect earlier.switches.keys() == ["core", "stage", "bar", "gate"]
+  expect earlier.switches.keys().map(key => key.lower_case) == ["core", "stage", "bar", "gate"]
   expect earlier.labels.size == 14
     and earlier.labels.last_items(2) == [
       Label { switch: "gate", port: "Gi0/2", occupant: :device("tickets") },
@@ -128,7 +128,8 @@ test "a cable whose ends differ is refused, even if the labels and settings agre
 test "renames that are done are read back, with or without the manifest" {
   save(fair.replace("device till", "device Till was=Speaker"))
   if each(true, false) { io.remove("fri/.festnet-files") }
-  expect load("fri").renames_done.keys() == [Rename { name: "till", was: "speaker" }]
+  expect load("fri").renames_done.keys()
+    == [Rename { name: NameKey("till"), was: NameKey("speaker") }]
   change("renames-done.csv", "till,speaker\r\n", "")
   expect load("fri").renames_done.is_empty()
 }

@@ -1,6 +1,7 @@
 // Which card readers have a path to their gateways that lasts while a change is made.
 import ./earlier { Earlier }
 import ./matching { Former }
+import ./name_key { NameKey }
 import ./patching { Plug }
 import ./paths { Paths, leads, max_hops, search }
 import ./plan { Plan }
@@ -12,11 +13,11 @@ pub type Lasting = Map<Plug, List<NetworkId>>
 // The old and new numbers of each network whose VLAN has changed. A port that has one of these in
 // both plans doesn't have the same network.
 fn renumbered_vlans(earlier: Earlier, site: Site) -> Set<Vlan> {
-  vlans = Map.of(site.networks, network => (network.name.lower_ascii(), network.vlan))
+  vlans = Map.of(site.networks, network => (NameKey(network.name), network.vlan))
   var renumbered = Set<Vlan>()
   for _, settings in earlier.switches {
     for network in settings.networks {
-      if vlans.get(network.name.lower_ascii()) is some(vlan) and vlan != network.vlan {
+      if vlans.get(NameKey(network.name)) is some(vlan) and vlan != network.vlan {
         renumbered.extend([vlan, network.vlan])
       }
     }

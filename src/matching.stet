@@ -1,6 +1,6 @@
-// Works out which of the site's plugs and ports each of an earlier plan's labels stands for. Names
-// here are in lower case.
+// Works out which of the site's plugs and ports each of an earlier plan's labels stands for.
 import ./earlier { Earlier, Identity, Label }
+import ./name_key { NameKey }
 import ./patching { Patching, Plug, Socket }
 import ./port_names { is_same_port }
 import ./renames { OldName, Roster, own_name }
@@ -17,8 +17,8 @@ pub fn Former.keeps_port(self, patching: Patching) -> Bool {
 // `devices` has the device that each earlier one is now, under its earlier name. `done` has the
 // name that each `was=` that's done stands for, in the order of the site file.
 pub type Matching {
-  pub readonly devices: Map<Text, DeviceId> = Map(),
-  pub readonly done: Map<DeviceId, Text> = Map(),
+  pub readonly devices: Map<NameKey, DeviceId> = Map(),
+  pub readonly done: Map<DeviceId, NameKey> = Map(),
   matched: Set<DeviceId> = Set(),
 }
   // No device is taken for two earlier ones, which would leave one of them plugged in and unlisted.
@@ -30,12 +30,12 @@ pub type Matching {
     @matched.has(id) == any _, paired in @devices { paired == id }
   }
 
-fn Matching.pair_if_free(edit self, name: Str, id: DeviceId) {
+fn Matching.pair_if_free(edit self, name: NameKey, id: DeviceId) {
   if not @devices.has(name) and @matched.add(id) { @devices[name] = id }
 }
 
 // The device has a new `was=` that stands for this name.
-spec fn is_renamed_from(site: Site, roster: Roster, id: DeviceId, name: Text) -> Bool {
+spec fn is_renamed_from(site: Site, roster: Roster, id: DeviceId, name: NameKey) -> Bool {
   site.devices.get(Int(id)) is some(device) and roster.old_name(device) == OldName.new(name)
 }
 
@@ -93,7 +93,7 @@ pub fn Matching.new(site: Site, roster: Roster) -> Matching {
     }
   }
 
-  var matching = Matching {}, done = Map<DeviceId, Text>()
+  var matching = Matching {}, done = Map<DeviceId, NameKey>()
   for id: DeviceId, device in site.devices {
     invariant every name, paired in matching.devices {
       Int(paired) < id and is_renamed_from(site, roster, paired, name)
@@ -107,7 +107,10 @@ pub fn Matching.new(site: Site, roster: Roster) -> Matching {
 
     match roster.old_name(device) {
       some(:new(name)) => {
-        if matching.devices.get(name) is some(rival) { fail clash(site, rival, id, name) }
+        if matching.devices.get(name) is some(rival) {
+          fail clash(site, rival, id, name.lower_case)
+        }
+
         matching.pair_if_free(name, id)
       }
       some(:done(name)) => done[id] = name
@@ -167,8 +170,8 @@ fn Matching.plugs_by_identity(self, site: Site) -> Map<Identity, Plug> {
   plugs
 }
 
-fn find_socket(site: Site, switches: Map<Text, SwitchId>, label: Label) -> Socket? {
-  switch = try switches.get(label.switch.lower_ascii())
+fn find_socket(site: Site, switches: Map<NameKey, SwitchId>, label: Label) -> Socket? {
+  switch = try switches.get(NameKey(label.switch))
   ports = site.switches[switch].ports
 
   // Comparing spellings is slow, and they seldom change.
@@ -179,7 +182,7 @@ fn find_socket(site: Site, switches: Map<Text, SwitchId>, label: Label) -> Socke
 
 pub fn Matching.locate(self, site: Site, labels: [Label]) -> List<Former> {
   plugs = @plugs_by_identity(site)
-  switches = Map.of(site.switch_ids(), id => (site.switches[id].name.lower_ascii(), id))
+  switches = Map.of(site.switch_ids(), id => (NameKey(site.switches[id].name), id))
   labels.map(label => Former {
     label,
     plug: plugs.get(label.identity()),

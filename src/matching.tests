@@ -12,7 +12,7 @@ fn origins(before: Str, after: Str) -> Text {
   matching = Matching(site, Roster(earlier)) catch e { return e.message }
   known = site_file.parse(readers(before)).devices.map(device => device.name)
   site.device_ids()[..site.devices.size - 1]
-    .map(id => known.first_where(name => matching.devices.get(name.lower_ascii()) == id) else "new")
+    .map(id => known.first_where(name => matching.devices.get(NameKey(name)) == id) else "new")
     .join(" ")
 }
 

@@ -1,10 +1,11 @@
 // The names of one sort of thing in a site file, each with its position. Names become host names
 // and file names, so they're plain ASCII, and case doesn't tell two of them apart.
+import ./name_key { NameKey }
 import ./statements { Keyword, Statement }
 
 const max_name_size = 32  // The longest name that a switch accepts for a VLAN.
 
-pub type Names { keyword: Keyword, positions: Map<Text, Size> = Map() }
+pub type Names { keyword: Keyword, positions: Map<NameKey, Size> = Map() }
 
 pub fn Names.new(keyword: Keyword) -> Names { Names { keyword } }
 
@@ -34,7 +35,7 @@ pub fn check_name(statement: Statement, name: Str) {
 
 pub fn Names.declare(edit self, statement: Statement, name: Str) {
   check_name(statement, name)
-  key = name.lower_ascii()
+  key = NameKey(name)
   if @positions.has(key) {
     fail statement.mistake("there's already a {@keyword.name} {name}")
   }
@@ -43,6 +44,5 @@ pub fn Names.declare(edit self, statement: Statement, name: Str) {
 }
 
 pub fn Names.find(self, statement: Statement, name: Str) -> Size {
-  @positions.get(name.lower_ascii())
-    else fail statement.mistake("there's no {@keyword.name} \"{name}\"")
+  @positions.get(NameKey(name)) else fail statement.mistake("there's no {@keyword.name} \"{name}\"")
 }

@@ -1,4 +1,6 @@
 // The names of a switch's ports, which can be spelled in several ways.
+import ./name_key { NameKey }
+
 type PortNumber = Int where 0 <= it <= 999
 
 fn port_number(digits: Str) -> PortNumber? { PortNumber.of(try digits.parse_digits(10)) }
@@ -16,17 +18,19 @@ pub fn expand_range(range: Str) -> List<Text>? {
 }
 
 // The type and the numbers in a port's name, such as "gi" and ["1", "0", "9"] for Gi1/0/9.
-fn port_parts(name: Str) -> (Text, List<Text>) {
+fn port_parts(key: NameKey) -> (Str, List<Text>) {
+  name = key.lower_case
   at = name.bytes.find_where(byte => not byte.is_letter()) else panic("it ends in a number")
   numbers: List<Text> = name[at..].split('/').map(part => {
-    if part.to_int() is some(number) { "{number}" } else { part.lower_ascii() }
+    if part.to_int() is some(number) { "{number}" } else { part }
   })
 
-  (name[..at].lower_ascii(), numbers)
+  (name[..at], numbers)
 }
 
 // A switch lets a port's type be cut short, so Gi0/1 is also Gig0/1 and GigabitEthernet0/1.
 pub fn is_same_port(name: Str, other: Str) -> Bool {
-  ((start, numbers), (other_start, other_numbers)) = (port_parts(name), port_parts(other))
+  (key, other_key) = (NameKey(name), NameKey(other))
+  ((start, numbers), (other_start, other_numbers)) = (port_parts(key), port_parts(other_key))
   numbers == other_numbers and (start.starts_with(other_start) or other_start.starts_with(start))
 }

@@ -2,6 +2,7 @@
 import random
 import ./earlier { Earlier }
 import ./matching { formers_of }
+import ./name_key { NameKey }
 import ./patching { Plug }
 import ./port_settings { Link, PortSettings }
 import ./replanning { replan }
@@ -44,7 +45,9 @@ fn draw_lines(edit rng: random.Rng) -> List<Line> {
   })
 }
 
-fn rename_of(line: Line) -> Rename? { Rename { name: line.name, was: try line.was } }
+fn rename_of(line: Line) -> Rename? {
+  Rename { name: NameKey(line.name), was: NameKey(try line.was) }
+}
 
 fn settings_without_names(record: Earlier) -> List<PortSettings> {
   record.switches.values()
@@ -70,8 +73,8 @@ test "renaming alone interrupts nothing, and is only refused for a was= that's g
     yesterday = lines.filter_map(line => rename_of(line))
     for at, name in rng.sample(names, lines.size) {
       if name == lines[at].name { continue }
-      rename = Rename { name, was: lines[at].name }
-      lines[at] = Line { ..lines[at], name, was: rename.was }
+      rename = Rename { name: NameKey(name), was: NameKey(lines[at].name) }
+      lines[at] = Line { ..lines[at], name, was: lines[at].name }
       if yesterday.has(rename) { repeated.add(rename) }
     }
 

@@ -1,18 +1,19 @@
-// What a `was=` stands for, and whether it's new or done. Names here are in lower case.
+// What a `was=` stands for, and whether it's new or done.
 import ./earlier { Earlier }
+import ./name_key { NameKey }
 import ./site { Device, Rename, Site }
 
 // The earlier device that a `was=` stands for. The technician may leave a `was=` in, so it's only
 // new until a plan lists it as done.
-pub type OldName = new(Text) | done(Text)
+pub type OldName = new(NameKey) | done(NameKey)
 
 // The names of a plan's devices, and the renames that it lists as done.
-pub data Roster { names: Set<Text>, done: Set<Rename> }
+pub data Roster { names: Set<NameKey>, done: Set<Rename> }
 
 pub fn Roster.new(earlier: Earlier) -> Roster {
   names = earlier.labels.filter_map(label => {
     :device(name) = label.occupant else return none
-    name.lower_ascii()
+    NameKey(name)
   })
 
   Roster { names: Set.of(names), done: earlier.renames_done }
@@ -26,24 +27,24 @@ pub fn Roster.old_name(self, device: Device) -> OldName? {
   if is_listed and name != own_name(device) { :done(name) } else { :new(name) }
 }
 
-pub fn own_name(device: Device) -> Text { device.name.lower_ascii() }
+pub fn own_name(device: Device) -> NameKey { NameKey(device.name) }
 
-fn own_names(site: Site) -> Set<Text> { Set.of(site.devices.map(device => own_name(device))) }
+fn own_names(site: Site) -> Set<NameKey> { Set.of(site.devices.map(device => own_name(device))) }
 
 // The device that this one's `was=` stands for, in a plan that has these names. It may be itself.
-fn find_old_name(device: Device, names: Set<Text>) -> Text? {
+fn find_old_name(device: Device, names: Set<NameKey>) -> NameKey? {
   rename = try device.rename
-  number = device.name[rename.name.size..]  // Such as "-2", or nothing without `count=`.
-  numbered = "{rename.was}{number}"
+  number = device.name[rename.name.lower_case.size..]  // Such as "-2", or nothing without `count=`.
+  numbered = NameKey("{rename.was.lower_case}{number}")
   name = if number == "-1" and not names.has(numbered) { rename.was } else { numbered }
   if names.has(name) { name } else { none }
 }
 
 // Such as "reader" for reader-11, whether or not its number came from `count=`.
-fn set_name(device: Device) -> Text? {
+fn set_name(device: Device) -> NameKey? {
   (name, number) = device.name.cut_last('-')
   _ = try (try number).parse_digits(10)
-  name.lower_ascii()
+  NameKey(name)
 }
 
 // The renames that a later run would do again, with this `count=` or any other, because this site

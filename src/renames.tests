@@ -9,5 +9,5 @@ test "a rename isn't listed as done if no other device has the old name" {
 test "a rename is listed as done if another device has the old name with a number" {
   devices = "a was=b{each("", " count=1")}, {each("b count=1", "B-7")}"
   expect repeatable_renames(site_file.parse(readers(devices))).keys()
-    == [Rename { name: "a", was: "b" }]
+    == [Rename { name: NameKey("a"), was: NameKey("b") }]
 }

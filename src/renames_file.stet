@@ -1,5 +1,6 @@
 // The file in which a plan lists the renames that mustn't be done again.
 import csv
+import ./name_key { NameKey }
 import ./names { is_name }
 import ./site { Rename }
 
@@ -8,7 +9,10 @@ const columns: List<Text> = ["device", "was"]
 pub fn write(renames: Set<Rename>) -> Text {
   var writer = csv.Writer.for_programs(',')
   writer.write_row(columns)
-  for rename in renames { writer.write_row([rename.name, rename.was]) }
+  for rename in renames {
+    writer.write_row([rename.name.lower_case, rename.was.lower_case])
+  }
+
   writer.take_text()
 }
 
@@ -18,7 +22,7 @@ pub fn parse(text: Str) -> Set<Rename>? {
   var renames = Set<Rename>()
   for row in rows[1..] {
     if row is not [name, was] or not is_name(name) or not is_name(was) { return none }
-    renames.add(Rename { name: name.lower_ascii(), was: was.lower_ascii() })
+    renames.add(Rename { name: NameKey(name), was: NameKey(was) })
   }
 
   renames

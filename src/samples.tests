@@ -1,5 +1,6 @@
 // Sites for tests, and a plain way to tell what's connected in them.
 import ./earlier { Earlier, Label }
+import ./name_key { NameKey }
 import ./occupant { Occupant }
 import ./patching { Socket }
 import ./plan { Plan }
@@ -294,8 +295,7 @@ pub fn record_of(plan: Plan) -> Earlier {
     }
   }
 
-  switches =
-    Map.of(site.switch_ids(), id => (site.switches[id].name.lower_ascii(), Settings(plan, id)))
+  switches = Map.of(site.switch_ids(), id => (NameKey(site.switches[id].name), Settings(plan, id)))
   Earlier { labels, switches, renames_done: repeatable_renames(site) }
 }
 

@@ -1,5 +1,6 @@
 // Reads back the settings that were written for a switch. Whatever makes no sense is left out as
 // it's read, and is then found by writing the settings again and comparing the two.
+import ./name_key { NameKey }
 import ./names { is_name }
 import ./occupant { Occupant }
 import ./port_names { expand_range }
@@ -108,11 +109,11 @@ pub fn parse(text: Str) -> Settings {
   lines = significant_lines(text)
   (_, heading) = lines.first() else fail Damage { line: 1, message: "the file is empty" }
   var settings = read_heading(heading) else fail stray(1)
-  var vlans = Set<Vlan>(), ports = Set<Text>()
+  var vlans = Set<Vlan>(), ports = Set<NameKey>()
   for block in blocks_of(lines) {
     if read_network(block) is some(network) and vlans.add(network.vlan) {
       settings.networks.push(network)
-    } else if read_port(block) is some(port) and ports.add(port.name.lower_ascii()) {
+    } else if read_port(block) is some(port) and ports.add(NameKey(port.name)) {
       settings.ports.push(port)
     }
   }

@@ -1,4 +1,5 @@
 // What the technician has described, with every name looked up.
+import ./name_key { NameKey }
 
 pub type Watts = Decimal(1)
 
@@ -45,8 +46,8 @@ pub data Kind {
   is_card_reader: Bool,
 }
 
-// A `device` line's name and its `was=`, in lower case. Neither has the number that `count=` adds.
-pub data Rename { name: Text, was: Text }
+// A `device` line's name and its `was=`. Neither has the number that `count=` adds.
+pub data Rename { name: NameKey, was: NameKey }
 
 pub data Device {
   name: Text,

@@ -1,5 +1,6 @@
 // Reads a site file, whose format is in README.md. A name may be used above the line that declares
 // it.
+import ./name_key { NameKey, is_same_name }
 import ./names { Names, check_name }
 import ./site {
   Budget, Cable, CableEnd, Device, DeviceId, Kind, Medium, Network, NetworkId, Port, PortPower,
@@ -131,7 +132,7 @@ fn read_switches(statements: [Statement]) -> List<Switch> {
 // The port that this option chooses, if the statement has it.
 fn read_port(statement: Statement, option: Str, switch: Switch) -> Size? {
   name = try statement.option(option)
-  switch.ports.find_where(port => port.name.equals_no_case_ascii(name))
+  switch.ports.find_where(port => is_same_name(port.name, name))
     else fail statement.mistake("switch {switch.name} has no port \"{name}\"")
 }
 
@@ -183,7 +184,7 @@ fn counted_names(device: Statement) -> List<Text> {
 fn read_rename(device: Statement) -> Rename? {
   was = try device.option("was")
   check_name(device, was)
-  Rename { name: device.subject.lower_ascii(), was: was.lower_ascii() }
+  Rename { name: NameKey(device.subject), was: NameKey(was) }
 }
 
 fn allowed_switches(

@@ -140,7 +140,7 @@ test "kinds and devices are checked" {
 
 test "was= is a name, and only a device has it" {
   site = parse(base.replace("till kind=reader", "Till was=Reader kind=reader"))
-  rename = Rename { name: "till", was: "reader" }
+  rename = Rename { name: NameKey("till"), was: NameKey("reader") }
   expect site.devices.map(device => device.rename) == [none, rename, rename]
   bad = each("old_till", "-a", "café", "a,b", "a".repeat(33)[..])
   expect complaint("device a kind=reader was={bad}").starts_with("\"{bad}\" isn't a name")

@@ -1,5 +1,6 @@
 // What to paste into a running switch, to take it from one plan's settings to another's.
 import ./link_update { link_commands }
+import ./name_key { NameKey, is_same_name }
 import ./port_settings { PortSettings, interface_lines }
 import ./power_update { PowerChange, power_order }
 import ./switch_settings { NetworkSettings, Settings }
@@ -8,9 +9,9 @@ pub type Action = leave | load | update(script: Text)
 
 // The earlier settings of each of the ports, or none if it isn't the same model of switch.
 fn earlier_ports(before: Settings, after: Settings) -> List<PortSettings>? {
-  by_name = Map.of(before.ports, port => (port.name.lower_ascii(), port))
-  found = after.ports.filter_map(port => by_name.get(port.name.lower_ascii()))
-  is_same = before.model.equals_no_case_ascii(after.model)
+  by_name = Map.of(before.ports, port => (NameKey(port.name), port))
+  found = after.ports.filter_map(port => by_name.get(NameKey(port.name)))
+  is_same = is_same_name(before.model, after.model)
     and found.size == before.ports.size
     and found.size == after.ports.size
   if is_same { found } else { none }

@@ -6,7 +6,7 @@ import ./site_file
 fn change(before: Str, after: Str, switch: Str) -> Text {
   earlier = recorded(before)
   later = record_of(replan(site_file.parse(after), earlier).0)
-  match action_for(earlier.switches[switch], later.switches[switch]) {
+  match action_for(earlier.switches[NameKey(switch)], later.switches[NameKey(switch)]) {
     :leave => "leave"
     :load => "load"
     :update(script) =>
