@@ -257,7 +257,7 @@ its management network's. Otherwise the site is refused.
   the steps above for each change, with the switches in a random order, and looks after each switch,
   or after some 30 of them in a very large change.
 - That renaming alone never interrupts a device, from the site file to the updates, and that a `was=`
-  that's left in does nothing more. test/renames.py renames, swaps and reuses names day after day,
+  that's left in does nothing more. test/audit_renames.py renames, swaps and reuses names day after day,
   and audits each plan. On a day of renames alone, an update may only set descriptions.
   src/rename_harms.tests draws small sites with `count=` and with the very same `was=` a second time.
   Renaming alone has to disturb nothing or be refused, and a `was=` that's left in can't take a device

@@ -2,7 +2,7 @@
 import random
 from collections import defaultdict
 
-from changes import plugs_of
+from check_changes import plugs_of
 from festivals import MAX_HOPS, vlans_of
 
 

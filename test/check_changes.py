@@ -1,4 +1,5 @@
-"""For audit.py: checks rules 8, 9 and 11 on an Installation planned with --from another."""
+"""For audit.py: checks rules 8, 9 and 11, on the changes that are listed and the updates that are
+written for an Installation planned with --from another."""
 import re
 from copy import deepcopy
 from pathlib import Path

@@ -6,7 +6,7 @@ import subprocess
 from pathlib import Path
 
 from audit import audit
-from changes import audit_only_renamed, doubts
+from check_changes import audit_only_renamed, doubts
 from festivals import branching
 from next_day import next_day
 
