@@ -13,7 +13,7 @@ import check_warning
 from installation import Installation
 
 
-def audit(site, try_dropping=True, earlier=None):
+def audit(site, try_dropping=True, earlier=None, is_only_renamed=False):
     """`earlier` is what the last audit returned, if this plan is to be a change to that one."""
     Path("site").write_text(site.text())
     command = [os.environ["PROGRAM"], "site", "--out", "plan"]
@@ -23,12 +23,12 @@ def audit(site, try_dropping=True, earlier=None):
         command += ["--from", "earlier"]
     report = subprocess.run(command, check=True, stdout=subprocess.PIPE, text=True).stdout
     built = Installation(site)
+    main, lost = check_settings.audit(built, try_dropping)
+    changes, warned = None, []
     if earlier:
-        built.changes = check_changes.audit(earlier, built)
-        built.at_risk = check_warning.audit(earlier, built, report)
-    check_settings.audit(built, try_dropping)
-    check_papers.audit_report(built, report)
-    check_papers.audit_labels(built)
-    for tent in site.titles:
-        check_papers.audit_sheet(built, tent)
+        changes = check_changes.audit(earlier, built)
+        warned = check_warning.audit(earlier, built, changes, report)
+    if is_only_renamed:
+        check_changes.audit_only_renamed(changes)
+    check_papers.audit(built, check_papers.Findings(main, lost, changes, warned), report)
     return built

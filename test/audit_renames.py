@@ -6,7 +6,7 @@ import subprocess
 from pathlib import Path
 
 from audit import audit
-from check_changes import audit_only_renamed, doubts
+from check_changes import doubts
 from festivals import branching
 from next_day import next_day
 
@@ -30,11 +30,9 @@ for seed in range(15):
     built = audit(branching(rng, rng.randint(4, 6), 3, rng.randrange(6)), try_dropping=False)
     for count, renames in (0, ALL), (0, 0), (20, 20), (0, 20), (20, 0), (0, 0):
         site = settle_doubts(next_day(built, rng, count, renames), built)
-        built = audit(site, try_dropping=False, earlier=built)
-        if count == 0:
-            audit_only_renamed(built)
+        built = audit(site, try_dropping=False, earlier=built, is_only_renamed=count == 0)
 
 print("every device of a very large festival")
 built = audit(branching(random.Random(1), 360, 30, 180), try_dropping=False)
 site = next_day(built, random.Random(1), 0, ALL)
-audit_only_renamed(audit(site, try_dropping=False, earlier=built))
+audit(site, try_dropping=False, earlier=built, is_only_renamed=True)

@@ -7,15 +7,6 @@ from pathlib import Path
 from festivals import vlans_of
 
 
-def plugs_of(built):
-    """Each socket that's in use, in the labels' order, under what its plug is known by."""
-    found = {}
-    for (switch, port), settings in built.in_use.items():
-        words = settings.description.split()
-        found[" ".join(words[:2]), switch if words[1:] else None] = switch, port
-    return found
-
-
 def must_stay(site, name, socket, pins):
     switch, port = socket
     if name in site.devices:
@@ -52,19 +43,18 @@ def doubts(earlier, site):
 
 def plug_lines(earlier, built):
     """Rule 8. Returns the lines that are due, each with the tents that it touches."""
-    site, before, after = built.site, plugs_of(earlier), plugs_of(built)
-    pins = pins_of(site)
+    site, former = built.site, built.former_sockets(earlier)
+    pins, accounted_for = pins_of(site), set(former.values())
 
     def tents(name, *sockets):
         own = {site.devices[name].tent} if name in site.devices else set()
         return own | {site.switches[switch].tent for switch, _ in sockets}
 
-    renamed = {(name, None): before.pop((old, None)) for name, old in site.old_names.items()}
     unplugs = {f"unplug {key[0]} from {' '.join(socket)}": tents(None, socket)
-               for key, socket in before.items() if key not in after or key in renamed}
+               for key, socket in earlier.plugs.items() if socket not in accounted_for}
     moves, plugs, relabels = {}, {}, {}
-    for key, socket in after.items():
-        name, was = key[0], renamed.get(key) or before.get(key)
+    for key, socket in built.plugs.items():
+        name, was = key[0], former.get(key)
         if not was:
             plugs[f"plug {name} into {' '.join(socket)}"] = tents(name, socket)
         elif was != socket:
@@ -107,9 +97,9 @@ def audit_update(text, before, after):
     assert running.state() == after.state()
 
 
-def audit_only_renamed(built):
+def audit_only_renamed(changes):
     """Rule 11: nobody pulls a plug, and no switch is told anything but descriptions."""
-    assert {line.split()[0] for line in built.changes} <= {"relabel", "update"}
+    assert {line.split()[0] for line in changes} <= {"relabel", "update"}
     for path in Path("plan").glob("updates/*"):
         words = {line.split()[0] for line in path.read_text().splitlines()}
         assert words == {"!", "interface", "description", "end"}

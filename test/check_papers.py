@@ -1,27 +1,36 @@
 """For audit.py: checks every line of the report, the labels and the tent sheets against an
 Installation, which is what the switches' settings were found to do."""
 import csv
+from collections import namedtuple
 from pathlib import Path
 
 from festivals import network_name
 
+# What the other checks found, and the papers have to say.
+Findings = namedtuple("Findings", [
+    "main",  # The networks that use each cable while none is cut.
+    "lost",  # The devices that each cut takes offline.
+    "changes",  # Each line that's due, with the tents that it touches, or None without --from.
+    "warned",  # The card readers that may go offline while those changes are made.
+])
+
 
 def expect_lines(name, text, expected):
     """Blank lines and the widths of columns aren't compared."""
-    found = [" ".join(line.split()) for line in text.splitlines() if line.strip()]
-    for line, wanted in zip(found, expected):
+    lines = [" ".join(line.split()) for line in text.splitlines() if line.strip()]
+    for line, wanted in zip(lines, expected):
         assert line == wanted, f"{name} has {line!r} in place of {wanted!r}"
-    assert len(found) == len(expected), f"{name} has {len(found)} lines, and not {len(expected)}"
+    assert len(lines) == len(expected), f"{name} has {len(lines)} lines, and not {len(expected)}"
 
 
 def networks(vlans, note=lambda vlan: ""):
     return ", ".join(f"{network_name(vlan)} {vlan}{note(vlan)}" for vlan in vlans) or "none"
 
 
-def cable_networks(built, cable):
+def cable_networks(built, found, cable):
     """A backup is a cable that spanning tree gives no work while nothing is cut."""
     return networks(sorted(built.carried(cable)),
-                    lambda vlan: "" if vlan in built.main[cable] else " (backup)")
+                    lambda vlan: "" if vlan in found.main[cable] else " (backup)")
 
 
 def device_networks(built, device):
@@ -37,8 +46,8 @@ def ends_of(built, cable):
     return [built.ends[cable][end.switch] for end in built.site.cables[cable].ends]
 
 
-def lost_names(built, cut, devices, is_reader):
-    return ", ".join(name for name in devices if name in built.lost[cut]
+def lost_names(built, found, cut, devices, is_reader):
+    return ", ".join(name for name in devices if name in found.lost[cut]
                      and built.site.kind(name).is_card_reader == is_reader)
 
 
@@ -46,7 +55,7 @@ def section(heading, lines):
     return [heading, *lines] if lines else []
 
 
-def audit_report(built, report):
+def audit_report(built, found, report):
     """Rule 4."""
     site = built.site
     expected = [f"Generated: {len(site.switches)} switches, {len(site.cables)} cables, "
@@ -59,20 +68,20 @@ def audit_report(built, report):
     expected.append("Cable From To Networks")
     for cable in site.cables:
         start, end = ends_of(built, cable)
-        expected.append(" ".join([cable, *start, *end, cable_networks(built, cable)]))
+        expected.append(" ".join([cable, *start, *end, cable_networks(built, found, cable)]))
 
-    if built.changes is not None:
-        expected += section("Changes:", list(built.changes)) or ["No changes."]
-    if built.at_risk:
+    if found.changes is not None:
+        expected += section("Changes:", list(found.changes)) or ["No changes."]
+    if found.warned:
         expected += ["WARNING: these card readers may go offline while the changes are made:",
-                     ", ".join(built.at_risk)]
+                     ", ".join(found.warned)]
 
     devices = [name for tent in site.titles for name in site.devices_in(tent)]
     spans = {cut: f"{a.switch} to {b.switch}" for cut, (_, (a, b)) in site.cables.items()}
     for cut, device in built.leads.items():
         spans[cut] = f"tent {site.devices[device].tent} to switch {built.sockets[device][0]}"
     others, readers = ([f"{cut} ({span}): {names}" for cut, span in spans.items()
-                        if (names := lost_names(built, cut, devices, is_reader))]
+                        if (names := lost_names(built, found, cut, devices, is_reader))]
                        for is_reader in (False, True))
     expected += section("Cutting one of these cables takes other equipment offline:", others)
     if readers:
@@ -118,7 +127,7 @@ def checklist(built, switch):
     return lines
 
 
-def audit_sheet(built, tent):
+def audit_sheet(built, found, tent):
     """A crew that follows this plugs each thing into the port that was set up for it."""
     site = built.site
     switches, devices = site.switches_in(tent), site.devices_in(tent)
@@ -131,14 +140,14 @@ def audit_sheet(built, tent):
         near, far = sorted(ends_of(built, name), key=lambda socket: socket[0] not in switches)
         if near[0] in switches:
             cables += [f"{name} ({cable.medium}) from {' '.join(near)} to {whereabouts(far)}",
-                       f"networks: {cable_networks(built, name)}"]
+                       f"networks: {cable_networks(built, found, name)}"]
     for name in *site.cables, *built.leads:
         for is_reader, loss in (True, "CARD READERS go"), (False, "other equipment goes"):
-            if built.lost[name] and (names := lost_names(built, name, devices, is_reader)):
+            if found.lost[name] and (names := lost_names(built, found, name, devices, is_reader)):
                 cuts.append(f"{name}: {loss} offline: {names}")
 
     expected = [site.titles[tent], "Generated"]
-    changes = built.changes or {}
+    changes = found.changes or {}
     expected += section("Changes:", [line for line, tents in changes.items() if tent in tents])
     expected += [line for switch in switches for line in checklist(built, switch)]
     expected += section("Cables", cables)
@@ -151,3 +160,10 @@ def audit_sheet(built, tent):
                         "between tents or switches is cut.")
     path = Path(f"plan/tents/{tent}.txt")
     expect_lines(path, path.read_text(), expected)
+
+
+def audit(built, found, report):
+    audit_report(built, found, report)
+    audit_labels(built)
+    for tent in built.site.titles:
+        audit_sheet(built, found, tent)

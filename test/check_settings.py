@@ -85,8 +85,9 @@ def audit_root(built, vlan, root):
 
 
 def audit_network(built, vlan, try_dropping):
-    """Rules 5 and 6, for the paths that spanning tree would choose."""
-    site = built.site
+    """Rules 5 and 6, for the paths that spanning tree would choose. Returns the cables that it uses
+    while none is cut, and the devices that each cut takes off this network."""
+    site, main, lost = built.site, set(), {}
     users = {name: switch for name, (switch, _) in built.sockets.items()
              if vlan in vlans_of(site.kind(name))}
     members = set(site.switches if site.is_managed and vlan == MANAGEMENT else users.values())
@@ -101,7 +102,7 @@ def audit_network(built, vlan, try_dropping):
         assert hops[switch] == shortest[switch]
         while switch != root:
             [(cable, switch)] = uplinks[switch]
-            built.main[cable].add(vlan)
+            main.add(cable)
 
     # After a cut they still favor the fewest hops, or a way round could end up too long.
     survivors = {}
@@ -113,26 +114,35 @@ def audit_network(built, vlan, try_dropping):
     for cut, left in survivors.items():
         if left != members:
             assert left == members & distances(everything, root, [cut]).keys()
-            built.lost[cut] |= {name for name, switch in users.items() if switch not in left}
+            lost[cut] = {name for name, switch in users.items() if switch not in left}
 
     # A device has only one lead, and so has the gateway that they all need.
     for cut, device in built.leads.items():
         if device in users:
-            built.lost[cut] |= users.keys() if device == site.gateways[vlan] else {device}
+            lost[cut] = users.keys() if device == site.gateways[vlan] else {device}
 
     for spare in cables if try_dropping else []:
         leaner = distances(graph, root, [spare])
         assert any(leaner.get(switch) != shortest[switch] for switch in members) or any(
             not left <= distances(graph, root, [cut, spare]).keys()
             for cut, left in survivors.items())
+    return main, lost
 
 
 def audit(built, try_dropping):
+    """Returns the networks that use each cable while none is cut, and the devices that each cut
+    takes offline."""
     for name in built.site.switches:
         audit_switch(built, name)
     for name in built.site.devices:
         audit_device(built, name)
     for name in built.site.cables:
         audit_cable(built, name)
+    main, lost = defaultdict(set), defaultdict(set)
     for vlan in built.site.gateways:
-        audit_network(built, vlan, try_dropping)
+        cables, outages = audit_network(built, vlan, try_dropping)
+        for cable in cables:
+            main[cable].add(vlan)
+        for cut, devices in outages.items():
+            lost[cut].update(devices)
+    return main, lost

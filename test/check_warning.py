@@ -2,15 +2,7 @@
 import random
 from collections import defaultdict
 
-from check_changes import plugs_of
 from festivals import MAX_HOPS, vlans_of
-
-
-def kept_sockets(earlier, built):
-    """Those whose plug is the same in both plans, under whatever name."""
-    before = plugs_of(earlier)
-    before |= {(name, None): before.pop((old, None)) for name, old in built.site.old_names.items()}
-    return {socket for key, socket in plugs_of(built).items() if before.get(key) == socket}
 
 
 def offline(built, readers, live):
@@ -33,7 +25,7 @@ def offline(built, readers, live):
     return lost
 
 
-def moments(earlier, built, kept):
+def moments(earlier, built, changes, kept):
     """What's live as a crew follows README.md, and sees to the switches in any order. A very long
     job is only looked at now and then."""
     plugged = kept.union(*(
@@ -41,7 +33,7 @@ def moments(earlier, built, kept):
         if name not in earlier.ends and not earlier.in_use.keys() & set(ends.values())))
     live = {socket: earlier.in_use[socket].vlans() for socket in kept}
     yield live
-    jobs = [line.split() for line in built.changes if line.startswith(("load", "update"))]
+    jobs = [line.split() for line in changes if line.startswith(("load", "update"))]
     random.Random(len(jobs)).shuffle(jobs)
     for at, (job, switch) in enumerate(jobs):
         is_watched = at % (len(jobs) // 30 + 1) == 0
@@ -52,17 +44,18 @@ def moments(earlier, built, kept):
             yield live
 
 
-def audit(earlier, built, report):
-    """Returns the readers that the warning has to list."""
-    site, kept = built.site, kept_sockets(earlier, built)
+def audit(earlier, built, changes, report):
+    """`changes` has the lines that are due. Returns the readers that the warning has to list."""
+    site, former = built.site, built.former_sockets(earlier)
+    kept = {socket for plug, socket in former.items() if built.plugs[plug] == socket}
     readers = [name for tent in site.titles for name in site.devices_in(tent)
                if site.kind(name).is_card_reader and built.sockets[name] in kept]
     warning = report.partition("while the changes are made:\n")[2].partition("\n")[0]
-    for live in moments(earlier, built, kept):
+    for live in moments(earlier, built, changes, kept):
         unwarned = offline(built, readers, live) - set(warning.strip().split(", "))
         assert not unwarned, f"{sorted(unwarned)} went offline with no warning"
 
     lasting = {socket: earlier.in_use[socket].vlans() & built.in_use[socket].vlans()
-               for socket in kept if f"load {socket[0]}" not in built.changes}
+               for socket in kept if f"load {socket[0]}" not in changes}
     at_risk = offline(built, readers, lasting)
     return [name for name in readers if name in at_risk]

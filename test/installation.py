@@ -28,15 +28,21 @@ class Installation:
                       for tent in site.titles for name in site.devices_in(tent)
                       if site.switches[self.sockets[name][0]].tent != tent}
 
-        self.changes = None  # With --from, each line that's due, and the tents that it touches.
-        self.at_risk = []  # The card readers that may go offline while those changes are made.
-
-        # These are filled in as each network is audited.
-        self.main = defaultdict(set)  # The networks that use each cable while none is cut.
-        self.lost = defaultdict(set)  # The devices that each cut takes offline.
+        # Each socket that's in use, in the labels' order, under what its plug is known by.
+        self.plugs = {}
+        for (switch, port), settings in self.in_use.items():
+            words = settings.description.split()
+            self.plugs[" ".join(words[:2]), switch if words[1:] else None] = switch, port
 
     def carried(self, cable):
         return self.in_use[next(iter(self.ends[cable].values()))].vlans()
 
     def watts(self, switch):
         return round(sum(port.watts or 0 for port in self.switches[switch].ports.values()), 1)
+
+    def former_sockets(self, earlier):
+        """The socket that each of these plugs had in the earlier plan, under whatever name."""
+        before = dict(earlier.plugs)
+        before |= {(name, None): before.pop((old, None))
+                   for name, old in self.site.old_names.items()}
+        return {plug: socket for plug, socket in before.items() if plug in self.plugs}
