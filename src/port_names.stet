@@ -1,5 +1,5 @@
 // The names of a switch's ports, which can be spelled in several ways.
-import ./name_key { NameKey }
+import ./name_key { is_same_name }
 
 type PortNumber = Int where 0 <= it <= 999
 
@@ -17,20 +17,25 @@ pub fn expand_range(range: Str) -> List<Text>? {
   List.filled_by(last - first + 1, offset => "{start[..prefix_size]}{first + offset}")
 }
 
-// The type and the numbers in a port's name, such as "gi" and ["1", "0", "9"] for Gi1/0/9.
-fn port_parts(key: NameKey) -> (Str, List<Text>) {
-  name = key.lower_case
+// The type and the numbers in a port's name, such as "Gi" and ["1", "0", "9"] for Gi1/0/9.
+fn port_parts(name: Str) -> (Str, List<Str>) {
   at = name.bytes.find_where(byte => not byte.is_letter()) else panic("it ends in a number")
-  numbers: List<Text> = name[at..].split('/').map(part => {
-    if part.to_int() is some(number) { "{number}" } else { part }
-  })
-
-  (name[..at], numbers)
+  (name[..at], name[at..].split('/').list())
 }
 
 // A switch lets a port's type be cut short, so Gi0/1 is also Gig0/1 and GigabitEthernet0/1.
+fn is_same_type(start: Str, other: Str) -> Bool {
+  size = min(start.size, other.size)
+  is_same_name(start[..size], other[..size])
+}
+
+fn is_same_number(part: Str, other: Str) -> Bool {
+  if part.to_int() is some(number) { other.to_int() == number } else { is_same_name(part, other) }
+}
+
 pub fn is_same_port(name: Str, other: Str) -> Bool {
-  (key, other_key) = (NameKey(name), NameKey(other))
-  ((start, numbers), (other_start, other_numbers)) = (port_parts(key), port_parts(other_key))
-  numbers == other_numbers and (start.starts_with(other_start) or other_start.starts_with(start))
+  ((start, numbers), (other_start, other_numbers)) = (port_parts(name), port_parts(other))
+  is_same_type(start, other_start)
+    and numbers.size == other_numbers.size
+    and every at, number in numbers { is_same_number(number, other_numbers[at]) }
 }

@@ -72,6 +72,11 @@ test "a port can't be listed again under a longer name" {
     == "model edge already has a port GigabitEthernet0/11"
 }
 
+test "a port's name may have letters among its numbers, whose case doesn't count" {
+  expect complaint("model m\nports Gi0/a1\nports gi00/A1") == "model m already has a port gi00/A1"
+  expect complaint("model m\nports Gi0/a1\nports Gi0/{each("b1", "1", "a1/1")}") == "accepted"
+}
+
 // A switch takes the start of a port's type for the whole of it, and reads the rest as numbers.
 fn spellings(port_type: Str, slot: Int) -> List<Text> {
   [port_type[..2], port_type[..3], port_type].flat_map(start => {
