@@ -1,9 +1,13 @@
 # festnet
 
-Turns a list of a festival's switches, cables and devices into settings for every switch, port
-labels and a sheet for each tent. It keeps each switch within its power budget, puts each network
-only on the cables that it or its backup paths need, and warns of every cable whose cut would take a
-card reader offline.
+festnet plans the network of a festival. You describe the switches, the cables between tents and the
+devices in a site file. It gives each device a port within its switch's power budget, and puts each
+network only on the cables that it or its backup paths need. It then writes the switches' settings,
+the port labels and a sheet for each tent, and warns of any cut that would take a card reader offline.
+
+## Planning a site
+
+Build the program, and plan the example:
 
     stet build
     tmp/main examples/green-fields.site --out plan
@@ -13,121 +17,24 @@ That prints a report, which ends:
     WARNING: cutting one of these cables takes card readers offline, with no backup path:
       F7 (core to gate): gate-reader-1, gate-reader-2
 
-Without `--out`, it only prints the report. With it, it also writes:
+Without `--out`, it only prints the report. With it, it also writes these files:
 
 | File | What it holds |
 |-|-|
-| `report.txt` | The report: each switch's ports and power, each cable's networks, and the uncovered cuts |
+| `report.txt` | Each switch's ports and power, each cable's networks, and the uncovered cuts |
 | `switches/NAME.cfg` | One switch's settings, for Cisco IOS with Rapid PVST+ |
 | `labels.csv` | A label for each port that's in use |
 | `tents/NAME.txt` | A checklist to print for that tent's crew |
 | `updates/NAME.cfg` | With `--from`, what to paste into a running switch whose settings change |
-| `renames-done.csv` | Only if a device has the name that another's `was=` gives, with or without a number, a list for the next `--from` |
+| `renames-done.csv` | The renames that mustn't be done again, if there are any |
 
 Give the plan a folder of its own, inside one that exists. Each run replaces the whole folder, edits
-included, but refuses to if it holds the site file, or a file, folder or link that festnet didn't
-write.
+included, but refuses to if it holds the site file or anything that festnet didn't write. Erase each
+switch first, and load its settings through the console port, since they reset every port.
 
-The exit code is 0 for a plan, even one with warnings, 1 for a site that's wrong or can't be planned,
-2 for a bad command line, a file that can't be read or an earlier plan that's damaged, and 3 if the
-output can't be written.
-
-## Changing a plan that's plugged in
-
-`--from` names the folder of the plan that's on the switches now. Whatever is plugged in then stays
-where it is, and the rest is placed round it.
-
-1. Plan the site, load `friday/switches/` and plug everything in.
-
-       cp examples/green-fields.site my.site
-       tmp/main my.site --out friday
-
-2. A trader turns up. In my.site, raise `office-phone` to `count=4` and `gate-reader` to `count=3`,
-   and plan it into a new folder.
-
-       tmp/main my.site --from friday --out saturday
-
-   After its tables, the report says what to do. Each tent's sheet repeats the lines about its plugs.
-
-       Changes:
-         plug office-phone-4 into core Gi1/0/7
-         plug gate-reader-3 into gate Gi1/0/3
-         update core
-         update gate
-
-3. Pull out anything that has an `unplug` or a `move` line, since its port may be set up for
-   something else. Here there's nothing.
-4. Plug in each new cable whose two ports were both unused, which means that no `unplug` or `move`
-   line takes anything out of them. An update may move a network onto it.
-5. For each `update`, enter `configure terminal` on that switch's console, paste in its file, such as
-   `saturday/updates/gate.cfg`, and save with `write memory`. For each `load`, which is a switch
-   that's new or has another model or port names, erase it and load its file from
-   `saturday/switches/`. Everything on that switch is offline meanwhile.
-6. Plug in whatever else has a `move` or a `plug` line, and label it all from `saturday/labels.csv`.
-   Whatever has a `relabel` line stays plugged in, and only needs its new label.
-7. Keep `saturday`. It's now the record of what's on the switches, so the next change is
-   `--from saturday`.
-
-**A network that's rerouted may drop between one switch's update and the next,** because a cable only
-carries it while both ends list it. That can follow from a new or removed cable, a moved gateway or a
-new VLAN number, and from a new or removed device too. Compare the two reports' cable tables, and if a
-network leaves a cable or changes its VLAN, paste the updates in quick succession, at a quiet time.
-
-For card readers, the report tells you, straight after the changes. The exit code is still 0.
-
-    WARNING: these card readers may go offline while the changes are made:
-      gate-reader-1, gate-reader-2
-
-It lists each reader that keeps its port but, for one of its networks, has no lasting path to the
-gateway. A path lasts if the reader, the gateway and both ends of each cable keep their ports, all
-those ports have that network with the same VLAN in both plans, and no switch on it gets `load`. A
-reader that isn't listed can still pause while spanning tree finds that path. Nor is it listed if you
-only change its own or its gateway's power, or whether their network is tagged.
-
-A device is known by its name, and a cable's end by its cable's and switch's names, ignoring case. So
-renaming one unplugs it, and plugs in a new one, unless it's a device with `was=`. Each keeps its port
-unless that port is gone, no longer suits it or is pinned for something else, or its own tent,
-`switch=` or pin rules it out. A card reader stays even if a safer switch has room.
-
-If the site only fits when something else moves, festnet exits with 1 and says what's in the way. To
-move that, give it a `switch=` or a `port=`. `--out` can't be the earlier folder or lie inside it.
-
-### Renaming a device
-
-Give it `was=`, with the name that the earlier plan has for it. Case doesn't matter. In the example,
-
-    device stage-wifi kind=wifi count=2 was=stage-wifi
-    device till kind=reader count=10 was=bar-reader
-
-leave the access point and the ten readers where they are, and only change their ports' descriptions:
-
-    Changes:
-      plug stage-wifi-2 into stage Gi1/0/4
-      relabel stage-wifi as stage-wifi-1 at stage Gi1/0/3
-      relabel bar-reader-1 as till-1 at bar-1 Gi1/0/1
-      relabel bar-reader-2 as till-2 at bar-1 Gi1/0/2
-      ...
-
-- With `count=`, NAME-1 was OLD-1, NAME-2 was OLD-2, and so on. If the earlier plan has no OLD-1,
-  NAME-1 was plain OLD. A line without `count=` can take one of a set, as in `was=bar-reader-2`.
-- A renamed device keeps its port by the usual rules. If it has to move, it only gets a `move` line,
-  under its new name. A change of case alone gets no `relabel` line.
-- If the earlier plan has no such device, the device goes by its own name, so you can leave `was=` in.
-  Without `--from` it doesn't affect the plan.
-- Another device may take the old name, and two may swap names. The plan then lists those lines in
-  `renames-done.csv`, with or without `--from`, so that the next run doesn't rename them again. Keep
-  that file with the plan. If you do mean the very same `was=` again, as when you swap two names
-  back, first delete its row.
-- That goes for the old name with a number too, so raising or adding `count=` never takes a device
-  that's still in the site file. Beside a `bar-reader-11`, `till` with `count=11` gets a new till-11.
-- If a `was=` that's listed would leave its device's port, networks and power as they are if it were
-  taken again, but going by its own name wouldn't, festnet exits with 1. Delete the row if you meant
-  it again, or else the `was=`. Two alike devices that are swapped back show no change, so their
-  labels stay as they were.
-- If that file's last line has no ending, it's been cut short, and festnet exits with 2. A whole row
-  that's missing can't be noticed, and its `was=` then acts again.
-- Two devices can't have been the same one, so that exits with 1, even if one of them keeps the name.
-- If you rename a gateway, change `gateway=` too. Switches and cables can't be renamed this way.
+The exit code is 0 for a plan, even one with warnings, and 1 for a site that's wrong or can't be
+planned. It's 2 for a bad command line, a file that can't be read or a damaged earlier plan, and 3 if
+the output can't be written.
 
 ## The site file
 
@@ -172,101 +79,116 @@ them. Otherwise the order is free. Anything that isn't marked `fiber` is copper.
 - A gateway in a tent with several switches needs `switch=`.
 - If `switch=` is in another tent, the device's own lead counts as a cable that may be cut. It has no
   backup, so it's always reported.
-- The same site file always gives the same plan, but a change to it can move other things to new
-  ports. Once things are plugged in and labeled, use `--from`.
+
+## Changing a plan that's plugged in
+
+The same site file always gives the same plan, but a change to it can move other things to new ports.
+So once things are plugged in, name their plan's folder with `--from`. They then stay where they are,
+and the rest is placed round them. Here, the example gains a phone and a card reader:
+
+    sed '/office-phone/s/=3/=4/; /gate-reader/s/=2/=3/' examples/green-fields.site > my.site
+    tmp/main my.site --from plan --out saturday
+
+The report says what to do, and each tent's sheet repeats the lines about its plugs:
+
+    Changes:
+      plug office-phone-4 into core Gi1/0/7
+      plug gate-reader-3 into gate Gi1/0/3
+      update core
+      update gate
+
+1. Pull out anything that has an `unplug` or a `move` line.
+2. Plug in each new cable whose two ports were both unused, since an update may move a network onto it.
+3. For each `update`, enter `configure terminal` on that switch's console, paste in its file from
+   `saturday/updates/`, and save with `write memory`. For each `load`, erase the switch and load its
+   file from `saturday/switches/`. Everything on a switch is offline while it's loaded.
+4. Plug in whatever else has a `move` or a `plug` line, and label it from `saturday/labels.csv`.
+   Whatever has a `relabel` line stays plugged in, and only needs its new label.
+5. Keep the whole of `saturday`. It's now your record, so the next change is `--from saturday`.
+
+If a card reader keeps its port but no path to its gateway lasts through those steps, you're warned:
+
+    WARNING: these card readers may go offline while the changes are made:
+      gate-reader-1, gate-reader-2
+
+If the site only fits when something else moves, festnet exits with 1 and says what's in the way. To
+move that, give it a `switch=` or a `port=`.
+
+A device is known by its name, ignoring case, so a new name unplugs it and plugs in a new one. To
+rename it where it is, give its earlier name with `was=`. This line turns bar-reader-1 into till-1,
+bar-reader-2 into till-2, and so on, and only changes their labels and their ports' descriptions:
+
+    device till kind=reader count=10 was=bar-reader
+
+You can leave `was=` in afterwards, give the old name to another device, or swap two names. To use the
+very same `was=` a second time, as when you swap two names back, first delete its row in
+`renames-done.csv`. NOTES.md has the finer rules.
+
+## Limits
+
+- **Neither the settings nor the updates have ever been on a real switch.** Try both on one of yours
+  before the festival. It has to run a spanning tree for each of its networks, and small ones stop
+  at 64.
 - Spanning tree doesn't work across more than 39 cables, so a longer path doesn't count as a path.
+- The search can miss a safer switch for a card reader without saying so, though the reader's risks
+  are still reported. It has also given up on a tent that fits, with 4.1% of the power spare.
+- A network that's rerouted may drop between one switch's update and the next. That can follow from a
+  new or removed cable or device, a moved gateway or a new VLAN number, and even from reordering the
+  `cable` lines. If the two reports' cable tables differ, paste the updates quickly, at a quiet time.
+- The warning about a change is only about card readers' lasting paths. A change of power or tagging
+  alone gets none, nor does a new `gateway=` to which a path lasts. A reader that isn't listed can
+  still pause while spanning tree finds its path.
+- No line lists a device that changes booth but keeps its `switch=`, or the far label of a moved cable.
+- `--out` replaces a plan even if it's your only record of what's on the switches. A file that you save
+  into the folder during a run may be lost too.
+- An indented comment in the earlier settings is refused.
+- A `was=` acts again if its line is taken out for a day, or if its record in `renames-done.csv` isn't
+  copied with the plan. Switches and cables can't be renamed with `was=`.
 
-Load full settings through the console port, since they reset every port. Erase a switch that has an
-earlier plan first, or its old networks stay and its old power settings can crowd out the new. Check
-that your switches can run a spanning tree for each of their networks: small ones stop at 64.
+## What's proved and what's only tested
 
-## How far to trust it
+The proofs begin after the files are read, and end before any text is written. They show that a path
+is open, and not that spanning tree will find it, or that a device stays online during a change.
 
-**Proved of every plan,** with or without `--from`. These are about the finished network, and a path
-here has at most 39 cables.
+**This is proved of every plan:**
 - Both ends of a cable have the same list of networks.
-- Every device and cable end has exactly one port, and no port is given out twice. The port is on an
-  allowed switch, is of the right medium, can supply the power, and is the pinned one if there is one.
-- The devices on a switch never need more power than its budget.
-- For each cable, the plan lists exactly the card readers and other devices that, with it cut, would
-  have no path to a gateway over cables that carry that gateway's network. For each lead between
-  tents, it lists exactly that lead's device and those whose gateway it is.
-- A network reaches each switch that needs it in as few cables as the cabling allows. After any one
-  cut, it still reaches each of those that the remaining cables can. So a device only goes offline
-  for want of a cable, and never for want of a setting.
-- A network is on no cable that it could do without. Taking it off any one would lengthen its path
-  to a switch that needs it, or leave such a switch stranded by a cut that's covered now. So it never
-  goes down a dead end to a switch that has no use for it.
+- Every device and cable end has exactly one suitable port, and no port is given out twice. A switch
+  is never over its power budget, and only refuses something new for want of such a port or of power.
+- The plan lists exactly the devices that each cut, of a cable or of a lead between tents, would part
+  from a gateway.
+- A network reaches each switch that needs it in as few cables as the cabling allows, and takes any way
+  round a cut that the cabling has. It's on no cable that it could do without.
 
-It's also proved that a switch only refuses something new when it has no free port that suits, or too
-little power left. Other refusals are only tested.
+**This is proved of a change,** given which port each thing had:
+- Something with no pin of its own stays in a port that's still allowed and suits it, unless something
+  else is pinned there, or a new spelling has made two ports one.
+- The unplugs are exactly what's gone, the moves what's in another port, the plugs what's new, and the
+  relabels the devices that stay under another name.
+- On festnet's own model of a port, its update ends in the new settings. A port that's on in both plans
+  stays on, and keeps the networks that both give it.
+- Power changes on just the ports where the plans differ, and is taken back before any is given. So
+  there's never more set aside than in the greater of the two plans.
+- You're warned of exactly the card readers that keep their ports and lack a lasting path, given which
+  networks last on each port.
+- Each new `was=` is obeyed, unless two stand for one device, and then the site is refused. Any other
+  device is the earlier one of its own name, unless a new `was=` takes that. None is taken for two
+  earlier ones, or for one that has neither its name nor its old name. A `was=` that stands for another
+  device of its own plan is listed as done.
 
-**Proved of a change.** Working out from the earlier labels which port each thing had is only tested.
-- Something with no pin of its own stays in its port if that's still allowed and suits it, unless the
-  port goes to something that's pinned there, or a new spelling has made two ports one.
-- The unplugs are exactly what's gone, the moves exactly what's in another port, and the plugs
-  exactly what's new. The relabels are exactly the devices that stay under another name.
-- A port's update commands, apart from power, end in its new settings, and there are none if those
-  haven't changed. A port that's on in both plans stays on throughout, and keeps every network that
-  both give it, untagged if both have it so. That's on festnet's own model of a port.
-- Power changes on just the ports where the plans differ, and all that's taken back comes before any
-  that's given. At no point is more set aside than the greater of the two plans' totals.
-- The card readers that you're warned of are exactly those that keep their ports and lack a lasting
-  path. Working out which networks last on each port, from the two plans and the loads, is only tested.
-
-None of that says that a device stays online while a change is under way. Even if its port stays up,
-its network may leave an old cable before the new path is set up and plugged in.
-
-**Proved of renaming.** A `was=` is new unless the earlier plan's `renames-done.csv` lists it, and one
-that stands for its device's own name is always new. Telling whether it's new, and which name it
-stands for with its case and `count=`, is only tested.
-- No device is taken for two earlier ones, or for one that has neither its name nor its old name.
-- A device with a new `was=` is the earlier one that it names, if there is one. If two name the same
-  one, the site is refused.
-- Any other device is the earlier one of its own name, if there is one and no new `was=` names that.
-- If a `was=` names another device in the same plan, the plan lists it as done. That it's also listed
-  for a name that it would only stand for with another `count=` is only tested.
-
-The proofs begin after the site file is read, and end before any text is written. They take each
-device's switch as given, and don't say that it was the best choice. They show that a path is open,
-and not that spanning tree will find it. They share the limit on a path's length with the code, so
-that it's 39 is only tested.
-
-**Checked on every run:** every device reaches its gateways while no cable is cut, and every switch
+**This is checked on every run:** with no cable cut, every device reaches its gateways, and every switch
 its management network's. Otherwise the site is refused.
 
-**Only tested:**
-- Reading the site file, and turning the plan into settings, labels, sheets and the report.
-  test/audit.py reads the written settings back as a switch would, and checks every line of the
-  labels, the sheets and the report against them. Its generated festivals mix models, media, pinned
-  ports and kinds of device. The largest has 618 switches and 4,912 devices, and takes about two
-  seconds to plan.
-- That the root, timers and costs in the settings make spanning tree use the main cables, and find
-  the backups after each cut. The audit works that out with its own model of spanning tree, which
-  shares the belief that 39 cables is the limit. Which cables are marked "(backup)" is checked there.
-- That a whole site is only refused when it doesn't fit, or when the search says that it gave up, and
-  that no card reader could be on a safer switch unless another were on a less safe one. Both are
-  compared with every arrangement of small generated sites, of up to 4 switches and 7 devices. Tents
-  of up to 10 switches have to be planned with no reader at risk, if that can be done with a tenth of
-  each switch's ports and power to spare.
-- Reading the earlier folder, matching its names, choosing `load` or `update`, and putting an update
-  together as text, with its networks and management addresses. The audit changes its festivals day
-  after day, pastes each update into its model of a running switch, and checks the ports, networks
-  and power after every line. The result has to equal a fresh load. It checks the listed changes too.
-- That a card reader that keeps its port only loses its path if you were warned. The audit follows
-  the steps above for each change, with the switches in a random order, and looks after each switch,
-  or after some 30 of them in a very large change.
-- That renaming alone never interrupts a device, from the site file to the updates, and that a `was=`
-  that's left in does nothing more. test/audit_renames.py renames, swaps and reuses names day after day,
-  and audits each plan. On a day of renames alone, an update may only set descriptions.
-  src/rename_harms.tests draws small sites with `count=` and with the very same `was=` a second time.
-  Renaming alone has to disturb nothing or be refused, and a `was=` that's left in can't take a device
-  that's still there. The refusals of a `was=` that's done are only tested.
-- That "without moving" is only said when nothing fits round what stays, or the search says that it
-  gave up. That's compared with every arrangement of small changed sites.
-- That a crash, a failing disk or a second run leaves one whole plan in the folder, and that your own
-  files there aren't lost, nor is the earlier plan. The folder is looked through just before it's
-  replaced, so don't save anything into it during a run.
-
-**Not tested:** neither the settings nor the updates have ever been on a real switch. Try both on one
-of yours before the festival.
+**The rest is only tested:**
+- Reading and writing the files is tested by an audit, in test/, of generated festivals that change day
+  after day. It reads the settings and updates into its own model of a switch and of spanning tree,
+  cuts each cable, follows the steps above, and checks every line of the report, labels and sheets.
+  Its largest festival has 618 switches and 4,912 devices, and takes about two seconds to plan.
+- The choice of each device's switch, and the refusal of a site that doesn't fit, are compared with
+  every arrangement of small sites.
+- Tests alone cover what the proofs take as given: which port each thing had, which networks last,
+  which name a `was=` stands for and whether it's new, and the limit of 39 cables.
+- Random sites show that renaming alone interrupts nothing or is refused, and that a `was=` that's left
+  in takes no device that's still there, whatever its `count=` becomes. Tests also cover the refusals
+  of a `was=` that's done.
+- Simulated crashes, failing disks and second runs leave one whole plan in the folder, and lose neither
+  your own files nor the earlier plan.

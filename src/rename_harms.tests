@@ -118,7 +118,7 @@ test "a was= that's left in takes no device that's still there, whatever its cou
   }
 }
 
-// Each device of a line, with the earlier device that README.md says its was= stands for.
+// Each device of a line, with the earlier device that NOTES.md says its was= stands for.
 fn old_names_of(line: Line, earlier: Set<Text>) -> List<(Text, Text)> {
   was = line.was else return []
   pairs: List<(Text, Text)> = match line.count {

@@ -41,7 +41,7 @@ done
 diff -r plan/switches next/switches
 
 # README.md's change.
-sed -e '/office-phone/s/count=3/count=4/' -e '/gate-reader/s/count=2/count=3/' "$example" > my.site
+sed '/office-phone/s/=3/=4/; /gate-reader/s/=2/=3/' "$example" > my.site
 expect_exit 0 "$PROGRAM" my.site --from plan --out saturday
 sed -n '/^Changes:/,/^$/p' out > changes
 diff changes - <<'END'
@@ -68,7 +68,7 @@ sed -e '/cable F1/s|$| from-port=Gi1/0/25|' -e '/cable F4/s|$| to-port=Gi1/0/28|
 expect_exit 0 "$PROGRAM" my.site --from plan
 expect_text out "  $(seq -f bar-reader-%g -s ', ' 10)"
 
-# README.md's renames.
+# README.md's rename, and a device that becomes a set.
 sed -e '/stage-wifi/s/$/ count=2 was=stage-wifi/' -e 's/bar-reader\(.*\)/till\1 was=bar-reader/' \
   "$example" > my.site
 expect_exit 0 "$PROGRAM" my.site --from plan --out renamed
